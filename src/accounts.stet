@@ -1,0 +1,37 @@
+// Logging in, and the admin's routes for the office's staff. Nobody signs up by themselves.
+import json { Json }
+import server/http { Anyone, Created, NoLimit, Reply, Request, Response, SignedIn, Staff }
+import server/members
+import server/verbs { Verbs }
+import ./state { database, Person, Role }
+
+pub fn add_routes(edit router: http.Router<Text>) {
+  router.write("POST /logout", log_out)
+
+  // These hash a password, so they get a longer time limit.
+  router.with(members.slow, group => {
+    group.write("POST /login", log_in)
+    group.write("POST /staff", add_person)
+  })
+}
+
+// server/members limits wrong guesses itself.
+fn log_in(_: Anyone<NoLimit>, request: Request) -> Response {
+  members.log_in_by_name(request, database)
+}
+
+fn log_out(caller: SignedIn<Text>, request: Request) -> Response {
+  members.log_out(request, caller, database)
+}
+
+data NewPerson is Json { name: Text, password: Text, roles: Set<Role> }
+data PersonView is Json { id: Text, name: Text, roles: List<Role> }
+
+fn add_person(admin: Staff<Text>, request: Request, new: NewPerson) -> Response {
+  password = members.hash_password(new.password, database)
+  database.write(request, admin, (state, tx) => {
+    member = members.add_account(edit tx, new.name, password, database)
+    state.staff.insert(member.id, Person { name: member.name, roles: new.roles.keys() })
+    Created(PersonView { id: member.id, name: member.name, roles: new.roles.keys() }).respond()
+  })
+}
