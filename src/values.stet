@@ -1,0 +1,191 @@
+// Reads a recipient's row for a blank or a condition. Nothing here has a default: a value that's
+// missing or of the wrong kind fails with a Flag.
+import json { Json, Tree }
+import unicode
+import ./layout
+import ./tag { Amount, Blank, Comparison, Condition, FieldPath, Filter, Source }
+
+pub type Problem =
+  | missing
+  | not_text
+  | not_a_number
+  | not_true_or_false
+  | not_a_list
+  | unprintable
+  | placeholder
+  | fraction_of_a_cent
+  | too_large
+
+// `field` is the place in the row, as in items[2].amount.
+pub data Flag is Json { field: Text, problem: Problem }
+
+// ## Finding a value
+
+// A place in a row. A value that isn't there reads as null.
+pub type Place { name: Text, value: read Tree }
+
+const null: Tree = :null
+
+fn Place.at(take self, fields: [Text]) -> Place {
+  from self
+
+  var name = @name, value: read Tree = @value
+  for field in fields {
+    name.add(if name.is_empty() { field } else { ".{field}" })
+    value = value.get(field) else null
+  }
+
+  Place { name, value }
+}
+
+fn Place.flag(self, problem: Problem) -> Flag {
+  Flag { field: @name, problem: if @is_given() { problem } else { :missing } }
+}
+
+fn Place.is_given(self) -> Bool {
+  match @value {
+    :null => false
+    :text(text) => is_visible(text)
+    :bool(_) | :number(_) | :list(_) | :object(_) => true
+  }
+}
+
+pub fn is_visible(text: Str) -> Bool {
+  text.chars.any(c => not c.is_space() and not unicode.is_default_ignorable(c))
+}
+
+// A row, and the current item of each #each that's open. An item's fields are only reached by its
+// name, so one that's missing is never taken from the recipient instead.
+pub type Scope { row: Place, items: List<(Text, Place)> = [] }
+
+pub fn Scope.new(row: Tree) -> Scope { Scope { row: Place { name: "", value: row } } }
+
+pub fn Scope.with_item(self, name: Str, item: Place) -> Scope {
+  var items = @items
+  items.push((name, item))
+  Scope { row: @row, items }
+}
+
+fn Scope.find(self, path: FieldPath) -> Place {
+  named_item = @items.last_where(((name, _)) => name == path[0])
+  if named_item is some((_, item)) { item.at(path[1..]) } else { @row.at(path) }
+}
+
+pub fn Scope.list(self, path: FieldPath) -> List<Place> {
+  place = @find(path)
+  :list(items) = place.value else fail place.flag(:not_a_list)
+  List.filled_by(items.size, index => Place { name: "{place.name}[{index}]", value: items[index] })
+}
+
+// ## Texts and numbers
+
+fn Place.text(self) -> Text {
+  text = match @value {
+    :text(written) => unicode.trim(written).replace("\r\n", "\n")
+    :number(number) => number.source
+    :null | :bool(_) | :list(_) | :object(_) => fail @flag(:not_text)
+  }
+
+  if not is_visible(text) { fail @flag(:missing) }
+  if not layout.is_printable(text) { fail @flag(:unprintable) }
+
+  // This was left unfilled by whatever made the row, and would look just the same to a reader.
+  if text.contains(`{{`) { fail @flag(:placeholder) }
+
+  text
+}
+
+// A number may be in quotes, as a spreadsheet's often are.
+fn Place.amount(self) -> Amount {
+  match @value {
+    :number(number) => Amount.read(number.source) else fail @flag(:not_a_number)
+    :text(text) => Amount.read(unicode.trim(text)) else fail @flag(:not_a_number)
+    :null | :bool(_) | :list(_) | :object(_) => fail @flag(:not_a_number)
+  }
+}
+
+fn Scope.amount(self, source: Source) -> Amount {
+  match source {
+    :field(path) => @find(path).amount()
+    :count(path) => Amount.from_ratio(@list(path).size, 1, :down) else panic("a list is shorter")
+    :total(path, field) => {
+      amounts = @list(path).map(item => item.at([field]).amount())
+      total_of(amounts) else fail @flag(source, :too_large)
+    }
+  }
+}
+
+fn total_of(amounts: [Amount]) -> Amount? {
+  claim if result is some(total) { total.units == amounts.sum(amount => amount.units) }
+
+  Amount.units(try Int.of(amounts.sum(amount => i128(amount.units))))
+}
+
+fn Scope.flag(self, source: Source, problem: Problem) -> Flag {
+  field = match source {
+    :field(path) | :count(path) => @find(path).name
+    :total(path, name) => "{@find(path).name}[].{name}"
+  }
+
+  Flag { field, problem }
+}
+
+// ## Blanks
+
+type Money = Decimal(2)
+
+pub fn Scope.fill(self, blank: Blank) -> Text {
+  text = if blank.filters.has(:money) {
+    // Rounding could print lines that don't add up to their total.
+    money =
+      Money.read(@amount(blank.source).text()) else fail @flag(blank.source, :fraction_of_a_cent)
+    money.text().with_commas()
+  } else if blank.source is :field(path) {
+    @find(path).text()
+  } else {
+    @amount(blank.source).text().without_trailing_zeros()
+  }
+
+  aligned(text, blank.filters)
+}
+
+// A value that's wider than its column isn't cut.
+fn aligned(take text: Text, filters: [Filter]) -> Text {
+  var out = text
+  for filter in filters {
+    match filter {
+      :left(columns) => out = unicode.pad_end(out, columns)
+      :right(columns) => out = unicode.pad_start(out, columns)
+      :money => {}
+    }
+  }
+
+  out
+}
+
+// ## Conditions
+
+pub fn Scope.meets(self, condition: Condition) -> Bool {
+  answer = match condition.question {
+    :is_true(path) => {
+      place = @find(path)
+      place.value.as_bool() else fail place.flag(:not_true_or_false)
+    }
+    :is_given(path) => @find(path).is_given()
+    :is_text(path, wanted) => @find(path).text() == wanted
+    :compares(source, comparison, limit) => holds(@amount(source), comparison, limit)
+  }
+
+  answer != condition.is_negated
+}
+
+fn holds(amount: Amount, comparison: Comparison, limit: Amount) -> Bool {
+  match comparison {
+    :equal => amount == limit
+    :unequal => amount != limit
+    :less => amount < limit
+    :at_most => amount <= limit
+    :greater => amount > limit
+    :at_least => amount >= limit
+  }
+}

@@ -1,0 +1,74 @@
+fn tree(text: Str) -> Tree { Tree.read_json(text) else panic("that's JSON") }
+
+fn tag_of(text: Str) -> tag.Tag {
+  tag.parse(text) catch _ { panic("that's a tag") }
+}
+
+fn filled(blank: Str, row: Str) -> Text {
+  :blank(parsed) = tag_of(blank) else panic("that's a blank")
+  Scope.new(tree(row)).fill(parsed)
+}
+
+fn is_met(condition: Str, row: Str) -> Bool {
+  :begin_if(parsed) = tag_of("#if {condition}") else panic("#if begins a choice")
+  Scope.new(tree(row)).meets(parsed)
+}
+
+expect filled("a.b", `{"a":{"b":" 1 High St\r\nLeeds "}}`) == "1 High St\nLeeds"
+expect filled("a", `{"a":12.50}`) == "12.50"
+expect filled("a", `{"a":0}`) == "0"
+expect filled("a | left 4", `{"a":"é"}`) == "é   "
+expect filled("a | left 2", `{"a":"long"}`) == "long"
+expect filled("a | money | right 10", `{"a":"-1234.5"}`) == " -1,234.50"
+
+test "a value that's absent, null, empty or invisible is missing" {
+  row = each(`{}`, `[]`, `{"a":null}`, `{"a":""}`, `{"a":" \n\u00a0"}`, `{"a":"\u200b"}`)
+  missing = Flag { field: "a", problem: :missing }
+  expect filled(each("a", "a | money", "a | left 5", "count a", "total a.b"), row) fails missing
+  expect is_met(each("a", "not a", "a > 1", `a != "b"`), row) fails missing
+  expect not is_met("has a", row)
+}
+
+test "a value of the wrong kind is flagged" {
+  (blank, value, problem) = each(
+    ("a", `true`, Problem.not_text),
+    ("a", `["b"]`, Problem.not_text),
+    ("a", `"b\u000cc"`, Problem.unprintable),
+    ("a", `"\u001a"`, Problem.unprintable),
+    ("a", `"Dear {{name}}"`, Problem.placeholder),
+    ("a | money", `"1,000"`, Problem.not_a_number),
+    ("a | money", `1e30`, Problem.not_a_number),
+    ("a | money", `1.005`, Problem.fraction_of_a_cent),
+    ("count a", `3`, Problem.not_a_list),
+  )
+
+  flag = Flag { field: "a", problem }
+  expect filled(blank, "\{\"a\":{value}}") fails flag
+}
+
+test "totals are exact" {
+  row = `{"a":[{"b":0.1},{"b":"0.2"},{"b":1000}],"none":[]}`
+  expect filled("total a.b", row) == "1000.3"
+  expect filled("total a.b | money", row) == "1,000.30"
+  expect filled("total none.b", row) == "0"
+  expect filled("count a", row) == "3"
+}
+
+test "a total never skips an item, or overflows" {
+  expect filled("total a.b", `{"a":[{"b":1},{}]}`) fails Flag { field: "a[1].b", problem: :missing }
+  expect filled("total a.b", `{"a":[{"b":9e14},{"b":9e14}]}`) fails Flag {
+    field: "a[].b",
+    problem: :too_large,
+  }
+}
+
+test "conditions" {
+  row = `{"late":false,"kind":"final","due":"10.00"}`
+  expect is_met(each("not late", "has late", `kind == "final"`, `kind != "Final"`), row)
+  expect is_met(
+    each("due == 10", "due <= 10", "due >= 10", "due > 9.99", "due < 11", "due != 9"),
+    row,
+  )
+  expect not is_met(each("late", "due != 10", "due < 10", "due > 10", "due <= 9", "due >= 11"), row)
+  expect is_met("kind", row) fails Flag { field: "kind", problem: :not_true_or_false }
+}
