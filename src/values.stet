@@ -15,8 +15,10 @@ pub type Problem =
   | placeholder
   | fraction_of_a_cent
   | too_large
+  | letter_too_long
+  | letter_empty
 
-// `field` is the place in the row, as in items[2].amount.
+// `field` is the place in the row, as in items[2].amount, or "" for the letter as a whole.
 pub data Flag is Json { field: Text, problem: Problem }
 
 // ## Finding a value

@@ -1,0 +1,110 @@
+// Merges a template with one recipient's row.
+import json { Tree }
+import server/store
+import ./layout { Pages, PageSize }
+import ./tag { Blank }
+import ./template { BranchId, Choice, Node, Repeat, Section, Template }
+import ./values { Flag, Scope }
+
+// A finished letter that has no number yet, and the branches that it uses. Only `merge` can make
+// one, and nothing else can be issued.
+pub type Draft { pub readonly pages: Pages, pub readonly branches: Set<BranchId> }
+pub Draft is store.Row, Equal
+
+pub type Outcome = ready(Draft) | flagged(List<Flag>)
+
+// Stands in for the reference, in a letter that hasn't been issued.
+const no_reference = "UNISSUED"
+
+pub fn Draft.proof_text(self) -> Text { @pages.with_reference(no_reference) }
+
+pub fn merge(template: Template, size: PageSize, row: Tree) -> Outcome {
+  var merger = Merger {}
+  merger.add_section(template.body, Scope.new(row)) catch _ {
+    return :flagged([Flag { field: "", problem: :letter_too_long }])
+  }
+
+  if not merger.flags.is_empty() { return :flagged(merger.flags.keys()) }
+
+  pages = layout.paginate(merger.text, size)
+  if pages.count == 0 {
+    return :flagged([Flag { field: "", problem: :letter_empty }])
+  }
+
+  :ready(Draft { pages, branches: take merger.branches })
+}
+
+// Nested sections multiply, so a small template and row can ask for any amount of work. It's
+// counted in bytes of text, and each step counts as one more.
+const max_work = 1_000_000
+const page_break_work = 500  // for the padding and the footer
+
+type TooLong {}
+
+// A flag doesn't stop the merge, so that the clerk hears of all of a row's problems at once.
+type Merger {
+  text: Text = "",
+  branches: Set<BranchId> = Set(),
+  flags: Set<Flag> = Set(),
+  work: Int = 0,
+}
+
+// This is the only way to a section's text, so none is used without its branch being recorded.
+fn Merger.add_section(edit self, section: Section, scope: Scope) {
+  @spend(1)
+  @branches.add(section.branch)
+  for node in section.nodes { @add_node(node, scope) }
+}
+
+fn Merger.add_node(edit self, node: Node, scope: Scope) {
+  match node {
+    :wording(text) => @add_text(text)
+    :blank(blank) => @add_blank(blank, scope)
+    :reference => @add_text(layout.reference_mark)
+    :page_break => {
+      @spend(page_break_work)
+      @add_text(layout.page_break)
+    }
+    :choice(choice) => @add_choice(choice, scope)
+    :repeat(repeat) => @add_repeat(repeat, scope)
+  }
+}
+
+fn Merger.add_blank(edit self, blank: Blank, scope: Scope) {
+  text = scope.fill(blank) catch flag { return @add_flag(flag) }
+  @add_text(text)
+}
+
+fn Merger.add_choice(edit self, choice: Choice, scope: Scope) {
+  for arm in choice.arms {
+    @spend(1)
+    is_met = scope.meets(arm.condition) catch flag { return @add_flag(flag) }
+    if is_met { return @add_section(arm.section, scope) }
+  }
+
+  @add_section(choice.otherwise, scope)
+}
+
+fn Merger.add_repeat(edit self, repeat: Repeat, scope: Scope) {
+  items = scope.list(repeat.list) catch flag { return @add_flag(flag) }
+  if items.is_empty() { return @add_section(repeat.if_empty, scope) }
+
+  for item in items {
+    @add_section(repeat.body, scope.with_item(repeat.item, item))
+  }
+}
+
+fn Merger.add_text(edit self, text: Str) {
+  @spend(text.size + 1)
+  @text.add(text)
+}
+
+fn Merger.add_flag(edit self, flag: Flag) {
+  @spend(flag.field.size + 1)
+  @flags.add(flag)
+}
+
+fn Merger.spend(edit self, work: Int) {
+  if work > max_work - @work { fail TooLong {} }
+  @work += work
+}

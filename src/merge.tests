@@ -1,0 +1,158 @@
+fn outcome_of(source: Str, row: Str) -> Outcome {
+  parsed = template.parse(source) catch _ { panic("that's a template") }
+  merge(parsed, PageSize {}, Tree.read_json(row) else panic("that's JSON"))
+}
+
+// The text of a one-page letter, without its padding and footer.
+fn body_of(source: Str, row: Str) -> Text {
+  :ready(draft) = outcome_of(source, row) else panic("the row is flagged")
+  draft.proof_text().cut_text("Ref. ").0.trim_end()
+}
+
+fn flags_of(source: Str, row: Str) -> List<Text> {
+  :flagged(flags) = outcome_of(source, row) else return []
+  flags.map(flag => "{flag.field} {flag.problem.name}")
+}
+
+const statement = [
+  `Dear {{name}},`,
+  `{{#each items as item}}`,
+  `  {{item.name | left 8}}{{item.amount | money | right 9}}`,
+  `{{else}}`,
+  `Nothing is owed.`,
+  `{{/each}}`,
+  `{{#if total items.amount > 1000}}`,
+  `Pay {{total items.amount | money}} now, quoting {{@reference}}.`,
+  `{{else if count items > 0}}`,
+  `Pay soon.`,
+  `{{/if}}`,
+].join("\n")
+
+test "a letter has conditions, repeated sections and totals" {
+  items = `[{"name":"Rent","amount":1200},{"name":"Water","amount":0.5}]`
+  expect body_of(statement, "\{\"name\":\"Ann\",\"items\":{items}}")
+    == "Dear Ann,\n  Rent     1,200.00\n  Water        0.50\nPay 1,200.50 now, quoting UNISSUED."
+  expect body_of(statement, `{"name":"Bo","items":[]}`) == "Dear Bo,\nNothing is owed."
+}
+
+test "each of a row's problems is flagged once, and an item doesn't borrow the recipient's name" {
+  expect flags_of(statement, `{"name":"Ann","items":[{"amount":"x"}]}`)
+    == ["items[0].name missing", "items[0].amount not_a_number"]
+  expect flags_of(statement, `{}`) == ["name missing", "items missing"]
+}
+
+test "a value is only needed if its branch is used" {
+  source = `Hi{{#if late}} {{fee}}{{/if}}`
+  expect body_of(source, `{"late":false}`) == "Hi"
+  expect flags_of(source, `{"late":true}`) == ["fee missing"]
+}
+
+test "an inner section sees the outer item, unless its own has the same name" {
+  row = `{"a":[{"id":"p","b":[1,2]},{"id":"q","b":[3]}]}`
+  expect body_of(`{{#each a as x}}{{#each x.b as y}}{{x.id}}{{y}}{{/each}}{{/each}}`, row)
+    == "p1p2q3"
+  expect body_of(`{{#each a as x}}{{#each x.b as x}}{{x}}{{/each}}{{x.id}}{{/each}}`, row)
+    == "12p3q"
+}
+
+expect outcome_of(`a{{@page_break}}b`, `{}`) is :ready(draft) and draft.pages.count == 2
+expect flags_of(`{{#if a}}Hi{{/if}}`, `{"a":false}`) == [" letter_empty"]
+
+test "sections that multiply are stopped, even if they print nothing" {
+  source = `{{#each a as b}}`.repeat(30) + `{{/each}}`.repeat(30)
+  expect flags_of(source, `{"a":[1,2,3,4,5,6,7,8,9]}`) == [" letter_too_long"]
+}
+
+// ## A plain model
+// It writes a template in which each branch prints its own number, and works out the letter from
+// the generated values alone.
+
+type Field = Int where 0 <= it < 2
+type Part = blank(Field) | when(Field, List<Part>, List<Part>) | repeated(Field, List<Part>)
+type Count = Int where 0 <= it <= 2
+data Facts { has_word: [Bool; 2], answers: [Bool?; 2], counts: [Count?; 2] }
+
+fn Facts.row(self) -> Text {
+  var fields = List<Text>()
+  for i in 0..2 {
+    if @has_word[i] { fields.push("\"word{i}\":\"w{i}\"") }
+    if @answers[i] is some(answer) { fields.push("\"answer{i}\":{answer}") }
+    if @counts[i] is some(count) {
+      fields.push("\"list{i}\":{json.encode(List.filled(count, 0))}")
+    }
+  }
+
+  "\{" + fields.join(",") + "}"
+}
+
+// `words` is none if the letter needs a value that the row lacks.
+data Modeled { source: Text, words: List<Text>? }
+
+fn tagged(text: Str) -> Text { `{{` + text + `}}` }
+
+fn model(parts: [Part], facts: Facts, edit next_branch: Int) -> Modeled {
+  var source = "b{next_branch} ", words: List<Text>? = ["b{next_branch}"]
+  next_branch += 1
+  for part in parts {
+    modeled = model_part(part, facts, edit next_branch)
+    source.add(modeled.source)
+    words = if words is some(before) and modeled.words is some(more) { before + more } else { none }
+  }
+
+  Modeled { source, words }
+}
+
+fn model_part(part: Part, facts: Facts, edit next_branch: Int) -> Modeled {
+  match part {
+    :blank(i) => Modeled {
+      source: tagged("word{i}") + " ",
+      words: if facts.has_word[i] { ["w{i}"] } else { none },
+    }
+    :when(i, if_so, if_not) => {
+      yes = model(if_so, facts, edit next_branch)
+      no = model(if_not, facts, edit next_branch)
+      Modeled {
+        source: tagged("#if answer{i}") + yes.source + `{{else}}` + no.source + `{{/if}}`,
+        words: match facts.answers[i] {
+          some(true) => yes.words
+          some(false) => no.words
+          none => none
+        },
+      }
+    }
+    :repeated(i, inner) => {
+      body = model(inner, facts, edit next_branch)
+      empty = model([], facts, edit next_branch)
+      Modeled {
+        source: tagged("#each list{i} as x")
+          + body.source
+          + `{{else}}`
+          + empty.source
+          + `{{/each}}`,
+        words: match facts.counts[i] {
+          some(0) => empty.words
+          some(count) => body.words.map(once => List.filled(count, once).flat_map(words => words))
+          none => none
+        },
+      }
+    }
+  }
+}
+
+test "a letter is ready just when it lacks nothing, and reports just the branches that it prints" (
+  parts: List<Part>,
+  facts: Facts,
+) {
+  var next_branch = 0
+  modeled = model(parts, facts, edit next_branch)
+  match outcome_of(modeled.source, facts.row()) {
+    :flagged(flags) => expect modeled.words is none and flags.all(flag => flag.problem == :missing)
+    :ready(draft) => {
+      text = draft.proof_text()
+      printed: List<Text> = text.words().filter(word => word[0] is 'b' | 'w').map(word => copy word)
+      expect some(printed) == modeled.words
+      expect Set.of(draft.branches.map(branch => "b{branch}"))
+        == Set.of(printed.filter(word => word.starts_with("b")))
+    }
+  }
+}
