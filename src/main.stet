@@ -11,9 +11,11 @@ import server/members
 import server/saved_state
 import ./accounts
 import ./state { admin_role, database }
+import ./templates
 
 fn add_routes(edit router: http.Router<Text>) {
   accounts.add_routes(edit router)
+  templates.add_routes(edit router)
   router.health("/healthz", () => true)
 }
 

@@ -15,6 +15,21 @@ fn new_person(name: Str, roles: List<Text>) -> Text {
   json.object().put("name", name).put("password", "{name} password").put("roles", roles).finish()
 }
 
+fn hire(name: Str, role: Str) -> TestClient {
+  expect log_in("admin").post("/staff", new_person(name, [role])).status() == 201
+  log_in(name)
+}
+
+const reminder = [
+  `Dear {{name}},`,
+  `{{#if late}}Your payment is late.{{else}}Thank you for paying.{{/if}}`,
+  `Please quote {{@reference}}.`,
+].join("\n")
+
+fn new_template(name: Str, text: Str) -> Text {
+  json.object().put("name", name).put("text", text).put("width", 40).put("height", 10).finish()
+}
+
 // ## Staff
 
 test "only the admin adds people, and their accounts outlast a crash" with scenarios {
@@ -51,5 +66,46 @@ test "a new password ends the sessions of the one that the admin chose" with sce
     expect ann.post("/password", change).status() == 200
     expect earlier.post("/logout", "").status() == 401
     expect anonymous().post("/login", "name=ann&password=ann+password", :form).status() == 401
+  })
+}
+
+// ## Templates
+
+test "an author uploads a template, which the others can read" with scenarios {
+  with_server(() => {
+    (author, clerk) = (hire("ann", "author"), hire("cy", "clerk"))
+    expect clerk.post("/templates", new_template("Old", reminder)).status() == 403
+    id = author.post("/templates", new_template("Old", reminder)).text_at("id")
+    expect author.post("/templates", new_template("New", "Hello")).status() == 201
+
+    expect clerk.get("/templates/{id}").text_at("text") == reminder
+    expect clerk.get("/templates/{id}").text_at("branches.1.label") == "#if late"
+    expect clerk.get("/templates/other").status() == 404
+
+    first = clerk.get("/templates?limit=1")
+    expect first.text_at("templates.0.name") == "New"
+    expect clerk.get("/templates?from={first.text_at("next")}").text_at("templates.0.id") == id
+  })
+}
+
+test "a template with a mistake is refused, with its line" with scenarios {
+  with_server(() => {
+    author = hire("ann", "author")
+    refusal = author.post("/templates", new_template("Bad", "Hello\n" + `{{#if late}}`))
+    expect refusal.status() == 400
+    expect refusal.body == `{"error":"bad_template","message":"#if late isn't closed","line":2}`
+    expect author.get("/templates").int_at("templates.size") == 0
+  })
+}
+
+test "a preview shows a letter or its flags" with scenarios {
+  with_server(() => {
+    author = hire("ann", "author")
+    id = author.post("/templates", new_template("Reminder", reminder)).text_at("id")
+    expect author.post("/templates/{id}/preview", `{"row":{"name":"Di","late":true}}`)
+      .text_at("text")
+      .starts_with("Dear Di,\nYour payment is late.\nPlease quote UNISSUED.\n")
+    expect author.post("/templates/{id}/preview", `{"row":{"name":"Di"}}`).body
+      == `{"flags":[{"field":"late","problem":"missing"}]}`
   })
 }

@@ -1,6 +1,8 @@
 // The stored data, and the rules that every change has to follow.
 import server/saved_state { Tx }
 import server/store
+import ./layout { PageSize }
+import ./template { Template }
 
 pub type Role = author | clerk | supervisor
 
@@ -10,8 +12,35 @@ pub data Person { name: Text, roles: List<Role> }
 // The account role of whoever manages the staff. It gives them none of the roles above.
 pub const admin_role = 1
 
-pub type State { pub staff: store.Table<Text, Person> = store.Table() }  // by account id
+pub type TemplateName = Text where not it.is_blank() and it.size <= 200
+pub type TemplateText = Text where not it.is_blank() and it.size <= 65_536
+
+// Here and below, a person is recorded by their account id.
+pub data SavedTemplate {
+  name: TemplateName,
+  text: TemplateText,
+  size: PageSize,
+  author: Text,
+  created_at: Moment,
+}
+
+pub fn SavedTemplate.parsed(self) -> Template {
+  template.parse(@text) catch _ { panic("a template is only saved if it parses") }
+}
+
+pub type State {
+  pub staff: store.Table<Text, Person> = store.Table(),  // by account id
+  pub templates: store.Table<Text, SavedTemplate> = store.Table(),
+}
+
 pub State is store.Tables
+
+pub fn State.has_role(self, user_id: Str, role: Role) -> Bool {
+  // The rules and the routes both call this, so only this claim would notice a mistake in it.
+  claim result == (@staff.row(user_id) is some(person) and person.roles.has(role))
+
+  @staff.get(user_id) is some(person) and person.roles.has(role)
+}
 
 pub const database = saved_state.Database<State>.new()
 
@@ -21,9 +50,16 @@ pub State is saved_state.Stored {
   // This runs after every change, whichever route made it. If a rule is broken, nothing is saved.
   fn rules(before: State, after: State, edit tx: Tx) {
     // A new table won't compile until it's listed here.
-    State { staff } = after
+    State { staff, templates } = after
 
     by_admin = staff.all_changes(before.staff, (_, _, _) => tx.role >= admin_role)
     tx.guard_rule("only the admin gives out roles", by_admin)
+
+    by_author = templates.all_changes(before.templates, (_, earlier, _) => {
+      earlier is none and before.has_role(tx.user_id, :author)
+    })
+
+    kept_by_author = tx.keeps_rule("an author adds a template, and it never changes", by_author)
+    proved require kept_by_author
   }
 }

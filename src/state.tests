@@ -13,3 +13,31 @@ test "only the admin gives out roles" {
   expect is_allowed(State {}, "admin", state => state.staff.put("eve", person), role: admin_role)
   expect not is_allowed(State {}, "eve", state => state.staff.put("eve", person))
 }
+
+// Each person's id is the name of their one role.
+fn office() -> State {
+  var state = State {}
+  for role in Role.all {
+    state.staff.put(role.name, Person { name: role.name, roles: [role] })
+  }
+
+  state.templates.put("t", template_of(`Dear {{name}}`))
+  state
+}
+
+fn template_of(text: TemplateText) -> SavedTemplate {
+  SavedTemplate {
+    name: "Note",
+    text,
+    size: PageSize {},
+    author: "author",
+    created_at: Moment.epoch(),
+  }
+}
+
+test "an author adds a template, and it never changes" {
+  expect is_allowed(office(), "author", state => state.templates.put("u", template_of("Hi")))
+  expect not is_allowed(office(), "clerk", state => state.templates.put("u", template_of("Hi")))
+  expect not is_allowed(office(), "author", state => state.templates.put("t", template_of("Hi")))
+  expect not is_allowed(office(), "author", state => state.templates.remove("t"))
+}

@@ -114,6 +114,7 @@ fn Token.ends_section(self) -> Bool {
   self is :tag(written) and written.tag is (:else_if(_) | :otherwise | :end_if | :end_each)
 }
 
+// allow(may-not-terminate): each node uses up a token, and `section` stops at `max_nesting`.
 fn Parser.node(edit self, depth: Int) -> Node {
   token = @tokens[@at]
   @at += 1
