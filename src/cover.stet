@@ -1,0 +1,107 @@
+// Picks a small set of letters that together use every branch that any of them does. A letter is
+// given as the set of its branches, and is picked by its position.
+import ./template { BranchId }
+
+pub spec fn is_shown(branch: BranchId, letters: [Set<BranchId>], picked: [Size]) -> Bool {
+  any at in picked { at < letters.size and letters[at].has(branch) }
+}
+
+// Whether the letter at `at` shows a branch that no other picked letter does.
+spec fn is_needed(at: Size, letters: [Set<BranchId>], picked: [Size]) -> Bool {
+  at < letters.size and any branch in letters[at] {
+    every other in picked {
+      if other != at and other < letters.size { not letters[other].has(branch) }
+    }
+  }
+}
+
+// The smallest such set is too slow to find in general. This one has no letter to spare.
+pub fn pick(letters: [Set<BranchId>]) -> List<Size> {
+  claim every letter in letters {
+    every branch in letter { is_shown(branch, letters, result) }
+  }
+
+  claim every at in result { is_needed(at, letters, result) }
+
+  without_spares(letters, pick_greedily(letters).sorted())
+}
+
+fn pick_greedily(letters: [Set<BranchId>]) -> List<Size> {
+  claim every at in result { at < letters.size }
+  claim every letter in letters {
+    every branch in letter { is_shown(branch, letters, result) }
+  }
+
+  var picked = List<Size>(), shown = Set<BranchId>(), gains = Gains.new(letters)
+  for done, letter in letters {
+    invariant every at in picked { at < letters.size }
+    invariant every branch in shown { is_shown(branch, letters, picked) }
+    invariant every i in 0..done {
+      every branch in letters[i] { shown.has(branch) }
+    }
+
+    while not shown.has_all(letter) {
+      invariant every at in picked { at < letters.size }
+      invariant every branch in shown { is_shown(branch, letters, picked) }
+      invariant every i in 0..done {
+        every branch in letters[i] { shown.has(branch) }
+      }
+
+      best = gains.take_best(letters)
+      picked.push(best)
+      shown.add_all(letters[best])
+    }
+  }
+
+  picked
+}
+
+// A pick is a spare if later ones happened to show all of its branches.
+fn without_spares(letters: [Set<BranchId>], picked: [Size]) -> List<Size> {
+  proved require every at in picked { at < letters.size }
+  claim every at in picked {
+    every branch in letters[at] { is_shown(branch, letters, result) }
+  }
+
+  claim every at in result { is_needed(at, letters, result) }
+
+  var kept = copy picked
+  for done, candidate in picked {
+    invariant every at in kept { picked.has(at) }
+    invariant every at in picked {
+      every branch in letters[at] { is_shown(branch, letters, kept) }
+    }
+
+    invariant every i in 0..done {
+      if kept.has(picked[i]) { is_needed(picked[i], letters, kept) }
+    }
+
+    others = kept.filter(at => at != candidate)
+    if letters[candidate].all(branch => others.any(at => letters[at].has(branch))) { kept = others }
+  }
+
+  kept
+}
+
+// How many branches each letter would add to those that are shown. These only guide the choice.
+type Gains { counts: List<Int>, users_of_unshown: Map<BranchId, List<Size>> }
+
+fn Gains.new(letters: [Set<BranchId>]) -> Gains {
+  var users = Map<BranchId, List<Size>>()
+  for at, letter in letters {
+    for branch in letter { users.get_or_insert(branch, []).push(at) }
+  }
+
+  Gains { counts: letters.map(letter => Int(letter.size)), users_of_unshown: users }
+}
+
+// Returns the earliest of the letters that add the most.
+fn Gains.take_best(edit self, letters: [Set<BranchId>]) -> Size {
+  best = @counts.find_min_by(count => -count) else panic("there's a letter to show")
+  for branch in letters[best] {
+    users = @users_of_unshown.swap_remove(branch) else continue
+    for at in users { @counts[at] -= 1 }
+  }
+
+  best
+}

@@ -1,0 +1,26 @@
+fn picked_from(letters: [List<BranchId>]) -> List<Size> { pick(letters.map(each => Set.of(each))) }
+
+expect picked_from([]) == []
+expect picked_from([[0, 1], [0, 1], [0, 1]]) == [0]
+expect picked_from([[1], [2], [3], [1, 2, 3]]) == [3]
+
+test "the letter with the most branches is dropped if the others show them all" {
+  expect picked_from([[1, 2, 3, 4], [1, 2, 5], [3, 4, 6]]) == [1, 2]
+}
+
+test "every combination of ten conditions takes two proofs" {
+  letters =
+    List.filled_by(1_024, bits => Set.of(List.filled_by(10, i => Size(2 * i + (bits >> i) % 2))))
+  expect pick(letters) == [0, 1_023]
+}
+
+type FewBranches = Size where it < 8
+
+test "the proofs show every branch, and each shows one that no other does" (
+  letters: List<List<FewBranches>>,
+) {
+  picked = picked_from(letters.map(letter => letter.map(branch => Size(branch))))
+  shown = picked.flat_map(at => Set.of(letters[at]).keys())
+  expect letters.all(letter => letter.all(branch => shown.has(branch)))
+  expect picked.all(at => letters[at].any(branch => shown.count(each => each == branch) == 1))
+}
