@@ -2,12 +2,15 @@
 import error
 import ./state { Role, State }
 
-pub type Action = see_templates | add_template
+pub type Action = see_templates | add_template | see_runs | submit_run
 
+// Runs and letters hold recipients' data, which an author has no need to see.
 table may(role: Role, action: Action) -> Bool {
-  _       | :see_templates => true
-  :author | :add_template  => true
-  _       | _              => false
+  _           | :see_templates           => true
+  :author     | :add_template            => true
+  :clerk      | :see_runs or :submit_run => true
+  :supervisor | :see_runs                => true
+  _           | _                        => false
 }
 
 // A write calls this inside its change, so that it's refused if the role has just been taken away.

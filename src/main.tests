@@ -30,6 +30,38 @@ fn new_template(name: Str, text: Str) -> Text {
   json.object().put("name", name).put("text", text).put("width", 40).put("height", 10).finish()
 }
 
+data Office { author: TestClient, clerk: TestClient, supervisor: TestClient, template: Text }
+
+fn open_office(name: Str = "main") -> Office {
+  author = hire("{name}-author", "author")
+  Office {
+    author,
+    clerk: hire("{name}-clerk", "clerk"),
+    supervisor: hire("{name}-supervisor", "supervisor"),
+    template: author.post("/templates", new_template("{name} reminder", reminder)).text_at("id"),
+  }
+}
+
+// The second has no name, so three are ready, and rows 1 and 4 are the proofs.
+const four_rows =
+  `[{"name":"Di","late":true},{"late":true},{"name":"Ed","late":true},{"name":"Flo","late":false}]`
+
+fn Office.new_run(self, rows: Str = four_rows) -> Text {
+  "\{\"template\":\"{@template}\",\"rows\":{rows}}"
+}
+
+// Returns the run's path.
+fn Office.submit(self, rows: Str = four_rows) -> Text {
+  "/runs/" + @clerk.post("/runs", @new_run(rows)).text_at("id")
+}
+
+// A whole letter from `reminder`.
+fn letter(name: Str, is_late: Bool, reference: Str) -> Text {
+  wording = if is_late { "Your payment is late." } else { "Thank you for paying." }
+  "Dear {name},\n{wording}\nPlease quote {reference}.\n\n\n\n\n\n\n"
+    + "Ref. {reference}                Page 1 of 1\n\u{c}"
+}
+
 // ## Staff
 
 test "only the admin adds people, and their accounts outlast a crash" with scenarios {
@@ -107,5 +139,33 @@ test "a preview shows a letter or its flags" with scenarios {
       .starts_with("Dear Di,\nYour payment is late.\nPlease quote UNISSUED.\n")
     expect author.post("/templates/{id}/preview", `{"row":{"name":"Di"}}`).body
       == `{"flags":[{"field":"late","problem":"missing"}]}`
+  })
+}
+
+// ## Runs
+
+test "a run reports its flags, and proofs that show each wording" with scenarios {
+  with_server(() => {
+    office = open_office()
+    run = office.submit()
+
+    report = office.supervisor.get(run)
+    expect report.int_at("ready_count") == 3 and report.int_at("flagged_count") == 1
+    expect report.json_at("flagged") == `[{"row":2,"flags":[{"field":"name","problem":"missing"}]}]`
+    expect report.json_at("proofs") == "[1,4]"
+    expect report.json_at("branches.1")
+      == `{"line":2,"label":"#if late","letter_count":2,"proofs":[1]}`
+    expect office.supervisor.get("{run}/proofs").body
+      == letter("Di", true, "UNISSUED") + letter("Flo", false, "UNISSUED")
+    expect office.clerk.get("/runs").text_at("runs.0.id") == report.text_at("id")
+  })
+}
+
+test "a run needs a template and some rows" with scenarios {
+  with_server(() => {
+    office = open_office()
+    expect office.clerk.post("/runs", office.new_run("[]")).status() == 400
+    expect office.clerk.post("/runs", `{"template":"other","rows":[{}]}`).status() == 404
+    expect office.clerk.get("/runs").int_at("runs.size") == 0
   })
 }

@@ -1,6 +1,7 @@
 // The stored data, and the rules that every change has to follow.
 import server/saved_state { Tx }
 import server/store
+import ./batch { Batch }
 import ./layout { PageSize }
 import ./template { Template }
 
@@ -28,9 +29,19 @@ pub fn SavedTemplate.parsed(self) -> Template {
   template.parse(@text) catch _ { panic("a template is only saved if it parses") }
 }
 
+pub data Run {
+  template_id: Text,
+  clerk: Text,
+  submitted_at: Moment,
+  ready_count: Size,
+  flagged_count: Size,
+}
+
 pub type State {
   pub staff: store.Table<Text, Person> = store.Table(),  // by account id
   pub templates: store.Table<Text, SavedTemplate> = store.Table(),
+  pub runs: store.Table<Text, Run> = store.Table(),
+  pub batches: store.Table<Text, Batch, store.OnDisk> = store.Table(),  // by run id
 }
 
 pub State is store.Tables
@@ -42,6 +53,10 @@ pub fn State.has_role(self, user_id: Str, role: Role) -> Bool {
   @staff.get(user_id) is some(person) and person.roles.has(role)
 }
 
+pub fn State.batch_of(self, run_id: Str) -> Batch {
+  @batches.get(run_id) else panic("a run is saved with its batch")
+}
+
 pub const database = saved_state.Database<State>.new()
 
 pub State is saved_state.Stored {
@@ -50,7 +65,7 @@ pub State is saved_state.Stored {
   // This runs after every change, whichever route made it. If a rule is broken, nothing is saved.
   fn rules(before: State, after: State, edit tx: Tx) {
     // A new table won't compile until it's listed here.
-    State { staff, templates } = after
+    State { staff, templates, runs, batches } = after
 
     by_admin = staff.all_changes(before.staff, (_, _, _) => tx.role >= admin_role)
     tx.guard_rule("only the admin gives out roles", by_admin)
@@ -61,5 +76,16 @@ pub State is saved_state.Stored {
 
     kept_by_author = tx.keeps_rule("an author adds a template, and it never changes", by_author)
     proved require kept_by_author
+
+    by_clerk = runs.all_changes(before.runs, (id, earlier, _) => {
+      earlier is none and batches.has(id) and before.has_role(tx.user_id, :clerk)
+    })
+
+    kept_by_clerk = tx.keeps_rule("a clerk submits a run, with its batch", by_clerk)
+    proved require kept_by_clerk
+
+    drafts_are_fixed = batches.all_old_rows(before.batches, _ => false)
+    kept_drafts = tx.keeps_rule("a run's drafts and proofs never change", drafts_are_fixed)
+    proved require kept_drafts
   }
 }

@@ -1,6 +1,8 @@
 // These tests break each rule in `State.rules` on purpose. The routes never do, so nothing else
 // would notice if a rule were weakened or removed.
 
+import json
+
 fn is_allowed(before: State, user_id: Str, make_edit: fn(edit State), role: Int = 0) -> Bool {
   var after = copy before, tx = saved_state.fake_tx(user_id, Moment.epoch(), role)
   make_edit(edit after)
@@ -40,4 +42,44 @@ test "an author adds a template, and it never changes" {
   expect not is_allowed(office(), "clerk", state => state.templates.put("u", template_of("Hi")))
   expect not is_allowed(office(), "author", state => state.templates.put("t", template_of("Hi")))
   expect not is_allowed(office(), "author", state => state.templates.remove("t"))
+}
+
+fn add_run(edit state: State, id: Str, rows: Str = `[{"name":"Di"},{},{"name":"Ed"}]`) {
+  saved = template_of(`Dear {{name}}`)
+  prepared = batch.prepare(saved.parsed(), saved.size, json.decode<List<json.Tree>>(rows)) catch _ {
+    panic("those rows make a batch")
+  }
+
+  run = Run {
+    template_id: "t",
+    clerk: "clerk",
+    submitted_at: Moment.epoch(),
+    ready_count: prepared.ready.size,
+    flagged_count: prepared.flagged.size,
+  }
+
+  state.runs.put(id, run)
+  state.batches.put(id, prepared)
+}
+
+fn office_with_run() -> State {
+  var state = office()
+  add_run(edit state, "r")
+  state
+}
+
+test "a clerk submits a run, with its batch" {
+  expect is_allowed(office(), "clerk", state => add_run(edit state, "r"))
+  expect not is_allowed(office(), "supervisor", state => add_run(edit state, "r"))
+  expect not is_allowed(office_with_run(), "clerk", state => state.runs.remove("r"))
+  expect not is_allowed(office(), "clerk", state => {
+    add_run(edit state, "r")
+    state.batches.remove("r")
+  })
+}
+
+test "a run's drafts and proofs never change" {
+  other_names = `[{"name":"Flo"},{},{"name":"Ed"}]`
+  expect not is_allowed(office_with_run(), "clerk", state => add_run(edit state, "r", other_names))
+  expect not is_allowed(office_with_run(), "clerk", state => state.batches.remove("r"))
 }

@@ -1,0 +1,148 @@
+// The routes for runs. A run's letters and proofs are fixed when it's submitted, so corrected rows
+// go in a new run.
+import error
+import format
+import json { Json, Tree }
+import server/http { Created, Later, Reply, Request, Response, SignedIn }
+import server/verbs { Verbs }
+import ./access
+import ./batch { Batch, FlaggedRow, RowNumber }
+import ./paging { Paging }
+import ./state { database, Run }
+import ./template { Branch }
+
+pub fn add_routes(edit router: http.Router<Text>) {
+  router.read("GET /runs", list)
+  router.read("GET /runs/:id", show)
+  router.read("GET /runs/:id/proofs", download_proofs)
+
+  // The time is for reading and saving the largest run. Merging it holds up no other request.
+  router.with(http.Options { max_body: 8_000_000, cpu: 5s }, group => {
+    group.write("POST /runs", submit)
+  })
+}
+
+data RunView is Json {
+  id: Text,
+  template: Text,
+  clerk: Text,
+  submitted_at: Moment,
+  ready_count: Int,
+  flagged_count: Int,
+}
+
+fn view_of(id: Str, run: Run) -> RunView {
+  RunView {
+    id,
+    template: run.template_id,
+    clerk: run.clerk,
+    submitted_at: run.submitted_at,
+    ready_count: run.ready_count,
+    flagged_count: run.flagged_count,
+  }
+}
+
+// ## Submitting
+
+type Rows = List<Tree> where 1 <= it.size <= 10_000, "must have 1 to 10,000 rows"
+data NewRun is Json { template: Text, rows: Rows }
+
+fn submit(caller: SignedIn<Text>, request: Request, body: Later<NewRun>) -> Response {
+  // Ask first, so that only a clerk can make the server read and merge a large body.
+  access.permit(database.state(), caller.id, :submit_run)
+  new = body.read()
+
+  // A template never changes, so it's safe to merge before the change, while others write.
+  saved = error.found(database.state().templates.get(new.template))
+  prepared = request.compute(() => {
+    Frozen.of(batch.prepare(saved.parsed(), saved.size, new.rows) catch _ { fail too_large() })
+  })
+
+  database.write(request, caller, (state, tx) => {
+    access.permit(state, tx.user_id, :submit_run)
+    id = tx.new_id()
+    run = Run {
+      template_id: new.template,
+      clerk: tx.user_id,
+      submitted_at: tx.now,
+      ready_count: prepared.ready.size,
+      flagged_count: prepared.flagged.size,
+    }
+
+    state.runs.insert(id, run)
+    state.batches.insert(id, prepared)
+    Created(view_of(id, run)).respond()
+  })
+}
+
+fn too_large() -> error.Error {
+  error.new(413, "these letters are too large for one run, so split it", code: "run_too_large")
+}
+
+// ## Reading
+
+data RunList is Json { runs: List<RunView>, next: Text? }
+
+fn list(caller: SignedIn<Text>, request: Request, paging: Paging) -> RunList {
+  database.read(request, state => {
+    access.permit(state, caller.id, :see_runs)
+    page =
+      state.runs.all().reversed().page(paging.from, paging.limit, (id, run) => view_of(id, run))
+    RunList { runs: page.items, next: page.next }
+  })
+}
+
+data BranchView is Json { branch: format.Flat<Branch>, letter_count: Int, proofs: List<RowNumber> }
+data LetterView is Json { row: RowNumber, pages: Int }
+
+data Report is Json {
+  run: format.Flat<RunView>,
+  proofs: List<RowNumber>,
+  branches: List<BranchView>,
+  flagged: List<FlaggedRow>,
+  letters: List<LetterView>,
+}
+
+fn show(caller: SignedIn<Text>, request: Request, id: Str) -> Report {
+  database.read(request, state => {
+    access.permit(state, caller.id, :see_runs)
+    run = error.found(state.runs.get(id))
+    saved = state.templates.get(run.template_id) else panic("a template is never removed")
+    prepared = state.batch_of(id)
+    Report {
+      run: format.Flat(view_of(id, run)),
+      proofs: prepared.proof_rows(),
+      branches: branch_views(saved.parsed().branches, prepared),
+      flagged: prepared.flagged,
+      letters: prepared.ready.map(letter => LetterView {
+        row: letter.row,
+        pages: letter.draft.pages.count,
+      }),
+    }
+  })
+}
+
+// Tells the supervisor how many letters use each wording, and which proofs to find it in.
+fn branch_views(branches: [Branch], prepared: Batch) -> List<BranchView> {
+  var views =
+    branches.map(branch => BranchView { branch: format.Flat(branch), letter_count: 0, proofs: [] })
+  for letter in prepared.ready {
+    for branch in letter.draft.branches { views[branch].letter_count += 1 }
+  }
+
+  for at in prepared.proofs {
+    proof_letter = prepared.ready[at]
+    for branch in proof_letter.draft.branches { views[branch].proofs.push(proof_letter.row) }
+  }
+
+  views
+}
+
+fn download_proofs(caller: SignedIn<Text>, request: Request, id: Str) -> Response {
+  database.read(request, state => {
+    access.permit(state, caller.id, :see_runs)
+    if not state.runs.has(id) { fail error.not_found() }
+    prepared = state.batch_of(id)
+    http.text(200, prepared.proofs.map(at => prepared.ready[at].draft.proof_text()).join(""))
+  })
+}
