@@ -1,0 +1,64 @@
+// The office's issued letters, by number. Only `issue` can change them.
+import server/store
+import ./batch { ReadyRow }
+import ./layout { Reference }
+
+// The most that fit in a reference.
+pub const max_number = 99_999_999
+pub type Number = Int where 1 <= it <= max_number
+type Count = Int where 0 <= it <= max_number
+
+pub fn reference_of(number: Number) -> Reference { number.zero_pad(layout.reference_width) }
+
+// The text is kept whole, so that no later change to merging or layout can alter a reprint.
+pub data Letter { run_id: Text, text: Text }
+
+pub type Register {
+  pub readonly letters: store.Table<Int, Letter, store.OnDisk> = store.Table(),
+  pub readonly last_number: Count = 0,
+}
+
+pub Register is store.Tables
+
+pub spec fn Register.has_no_gaps(self) -> Bool {
+  every number: Int {
+    (@letters.row(number) is not none) == (1 <= number <= @last_number)
+  }
+}
+
+// Gives the drafts the next numbers, in order, and returns the first. Returns none if there are no
+// drafts, or too few numbers left for them all.
+pub fn Register.issue(edit self, run_id: Str, ready: [ReadyRow]) -> Number? {
+  spec last = old @last_number
+  claim (result is none) == (ready.is_empty() or last + ready.size > max_number)
+  claim if result is some(first) {
+    first == last + 1 and @last_number == last + ready.size
+  } else {
+    identical(self, old self)
+  }
+
+  // Each letter is its draft, with its own number filled in.
+  claim every number in last + 1..@last_number + 1 {
+    @letters.row(number) is some(letter)
+      and letter.run_id == run_id
+      and letter.text == ready[number - last - 1].draft.pages.with_reference(reference_of(number))
+  }
+
+  claim every number: Int {
+    if not (last < number <= @last_number) { @letters.row(number) == (old @letters).row(number) }
+  }
+
+  if ready.is_empty() or ready.size > max_number - @last_number { return none }
+
+  first = @last_number + 1
+  for offset, each in ready {
+    number = first + offset
+    @letters.insert(number, Letter {
+      run_id,
+      text: each.draft.pages.with_reference(reference_of(number)),
+    })
+  }
+
+  @last_number += ready.size
+  first
+}

@@ -1,0 +1,26 @@
+import json
+import ./template
+
+fn drafts(count: Int) -> List<ReadyRow> {
+  parsed = template.parse(`No. {{@reference}}`) catch _ { panic("that's a template") }
+  rows = List.filled(count, json.Tree.null)
+  (batch.prepare(parsed, layout.PageSize {}, rows) catch _ { panic("that's small") }).ready
+}
+
+test "one run's numbers follow the last one's" {
+  var register = Register {}
+  expect register.issue("a", drafts(2)) == 1
+  expect register.issue("b", drafts(0)) is none
+  expect register.issue("c", drafts(1)) == 3
+  expect register.letters.get(3) is some(letter) and letter.text.starts_with("No. 00000003\n")
+}
+
+test "a run is refused whole if the numbers would run out" {
+  var register = Register { last_number: max_number - 2 }
+  expect register.issue("a", drafts(3)) is none
+  expect register.issue("a", drafts(2)) == max_number - 1
+}
+
+test "a reference reads back as its number" (number: Number) {
+  expect reference_of(number).to_int() == number
+}
