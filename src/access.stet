@@ -2,14 +2,14 @@
 import error
 import ./state { Role, State }
 
-pub type Action = see_templates | add_template | see_runs | submit_run
+pub type Action = see_templates | add_template | see_runs | submit_run | decide_run
 
 // Runs and letters hold recipients' data, which an author has no need to see.
 table may(role: Role, action: Action) -> Bool {
   _           | :see_templates           => true
   :author     | :add_template            => true
   :clerk      | :see_runs or :submit_run => true
-  :supervisor | :see_runs                => true
+  :supervisor | :see_runs or :decide_run => true
   _           | _                        => false
 }
 

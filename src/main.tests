@@ -1,6 +1,7 @@
 // These tests run the real server on a simulated network, disk and clock.
 import json
-import server/scenarios { TestClient, anonymous, as_user, kill, start }
+import tasks
+import server/scenarios { Reply, TestClient, anonymous, as_user, kill, start }
 
 fn with_server(scene: fn()) {
   scenarios.run(main, settings: ["ADMIN_NAME=admin", "ADMIN_PASSWORD=admin password"], scene)
@@ -53,6 +54,14 @@ fn Office.new_run(self, rows: Str = four_rows) -> Text {
 // Returns the run's path.
 fn Office.submit(self, rows: Str = four_rows) -> Text {
   "/runs/" + @clerk.post("/runs", @new_run(rows)).text_at("id")
+}
+
+fn Office.approve(self, run: Str, proofs: Str = "[1,4]") -> Reply {
+  @supervisor.post("{run}/approve", "\{\"proofs\":{proofs}}")
+}
+
+fn Office.reject(self, run: Str) -> Reply {
+  @supervisor.post("{run}/reject", `{"reason":"Too curt"}`)
 }
 
 // A whole letter from `reminder`.
@@ -167,5 +176,59 @@ test "a run needs a template and some rows" with scenarios {
     expect office.clerk.post("/runs", office.new_run("[]")).status() == 400
     expect office.clerk.post("/runs", `{"template":"other","rows":[{}]}`).status() == 404
     expect office.clerk.get("/runs").int_at("runs.size") == 0
+  })
+}
+
+// ## Decisions
+
+test "numbers go in order of approval, and skip no flagged row or rejected run" with scenarios {
+  with_server(() => {
+    office = open_office()
+    (first, second, third) = (office.submit(), office.submit(), office.submit())
+    expect office.approve(third).text_at("last_reference") == "00000003"
+    expect office.reject(second).text_at("reason") == "Too curt"
+    expect office.approve(first, "[4,1]").text_at("first_reference") == "00000004"
+
+    report = office.clerk.get(first)
+    expect report.text_at("status") == "approved"
+    expect report.json_at("letters.1") == `{"row":3,"pages":1,"reference":"00000005"}`
+  })
+}
+
+test "an approval has to name the run's proofs, and a decision is final" with scenarios {
+  with_server(() => {
+    office = open_office()
+    (run, rejected) = (office.submit(), office.submit())
+    for proofs in ["[]", "[1]", "[1,1]", "[3,4]", "[1,3,4]"] {
+      expect office.approve(run, proofs).text_at("error") == "wrong_proofs"
+    }
+
+    expect office.approve(office.submit("[\{}]"), "[]").text_at("error") == "no_letters"
+    expect office.approve(run).text_at("first_reference") == "00000001"
+    expect office.reject(rejected).status() == 200
+    for decided in [run, rejected] {
+      expect office.approve(decided).text_at("error") == "already_decided"
+      expect office.reject(decided).text_at("error") == "already_decided"
+    }
+  })
+}
+
+test "when supervisors act at once, each run is decided once and no number is shared"
+    with scenarios {
+  with_server(() => {
+    office = open_office()
+    (contested, other) = (office.submit(), office.submit())
+    replies = simulate(only: [], () => tasks.map_index(4, i => match i {
+      0 | 1 => office.approve(contested)
+      2 => office.reject(contested)
+      else => office.approve(other)
+    }))
+
+    expect replies[..3].map(reply => reply.status()).sorted() == [200, 409, 409]
+    firsts = replies
+      .filter(reply => reply.contains("first_reference"))
+      .map(reply => reply.text_at("first_reference"))
+    expect firsts.sorted()
+      == if replies[2].status() == 200 { ["00000001"] } else { ["00000001", "00000004"] }
   })
 }

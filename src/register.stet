@@ -20,10 +20,22 @@ pub type Register {
 
 pub Register is store.Tables
 
+pub fn Register.new() -> Register { Register {} }
+
 pub spec fn Register.has_no_gaps(self) -> Bool {
   every number: Int {
     (@letters.row(number) is not none) == (1 <= number <= @last_number)
   }
+}
+
+// Whether the letters that have changed are just those that `last_number` has moved past.
+pub fn Register.follows(self, before: Register) -> Bool {
+  @last_number >= before.last_number
+    and @letters.all_changes(
+      before.letters,
+      (number, _, _) => before.last_number < number <= @last_number,
+    )
+    and every number in before.last_number + 1..@last_number + 1 { @letters.has(number) }
 }
 
 // Gives the drafts the next numbers, in order, and returns the first. Returns none if there are no

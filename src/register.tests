@@ -24,3 +24,21 @@ test "a run is refused whole if the numbers would run out" {
 test "a reference reads back as its number" (number: Number) {
   expect reference_of(number).to_int() == number
 }
+
+test "a register doesn't follow another if it skips a number, or reuses or overshoots one" {
+  var before = Register {}
+  _ = before.issue("a", drafts(2))
+  var after = copy before
+  _ = after.issue("b", drafts(2))
+  expect after.follows(before)
+
+  letter = Letter { run_id: "b", text: "Hello" }
+  match each(0..4) {
+    0 => after.letters.remove(3)
+    1 => after.letters.put(2, letter)
+    2 => after.letters.put(5, letter)
+    else => after = Register { ..copy before, last_number: 1 }
+  }
+
+  expect not after.follows(before)
+}

@@ -8,6 +8,7 @@ import server/verbs { Verbs }
 import ./access
 import ./batch { Batch, FlaggedRow, RowNumber }
 import ./paging { Paging }
+import ./register
 import ./state { database, Run }
 import ./template { Branch }
 
@@ -22,17 +23,25 @@ pub fn add_routes(edit router: http.Router<Text>) {
   })
 }
 
-data RunView is Json {
+pub type Status = pending | approved | rejected
+
+pub data RunView is Json {
   id: Text,
   template: Text,
   clerk: Text,
   submitted_at: Moment,
   ready_count: Int,
   flagged_count: Int,
+  status: Status = :pending,
+  supervisor: Text? = none,
+  decided_at: Moment? = none,
+  first_reference: Text? = none,
+  last_reference: Text? = none,
+  reason: Text? = none,
 }
 
-fn view_of(id: Str, run: Run) -> RunView {
-  RunView {
+pub fn view_of(id: Str, run: Run) -> RunView {
+  view = RunView {
     id,
     template: run.template_id,
     clerk: run.clerk,
@@ -40,6 +49,31 @@ fn view_of(id: Str, run: Run) -> RunView {
     ready_count: run.ready_count,
     flagged_count: run.flagged_count,
   }
+
+  match run.decision {
+    :pending => view
+    :approved(approval) => RunView {
+      ..view,
+      status: :approved,
+      supervisor: approval.supervisor,
+      decided_at: approval.at,
+      first_reference: reference_at(run, 0),
+      last_reference: reference_at(run, run.ready_count - 1),
+    }
+    :rejected(rejection) => RunView {
+      ..view,
+      status: :rejected,
+      supervisor: rejection.supervisor,
+      decided_at: rejection.at,
+      reason: rejection.reason,
+    }
+  }
+}
+
+// The reference of one of a run's ready rows, once it has been issued.
+fn reference_at(run: Run, position: Int) -> Text? {
+  :approved(approval) = run.decision else return none
+  register.reference_of(approval.first_number + position)
 }
 
 // ## Submitting
@@ -93,7 +127,7 @@ fn list(caller: SignedIn<Text>, request: Request, paging: Paging) -> RunList {
 }
 
 data BranchView is Json { branch: format.Flat<Branch>, letter_count: Int, proofs: List<RowNumber> }
-data LetterView is Json { row: RowNumber, pages: Int }
+data LetterView is Json { row: RowNumber, pages: Int, reference: Text? }
 
 data Report is Json {
   run: format.Flat<RunView>,
@@ -114,9 +148,13 @@ fn show(caller: SignedIn<Text>, request: Request, id: Str) -> Report {
       proofs: prepared.proof_rows(),
       branches: branch_views(saved.parsed().branches, prepared),
       flagged: prepared.flagged,
-      letters: prepared.ready.map(letter => LetterView {
-        row: letter.row,
-        pages: letter.draft.pages.count,
+      letters: List.filled_by(prepared.ready.size, at => {
+        letter = prepared.ready[at]
+        LetterView {
+          row: letter.row,
+          pages: letter.draft.pages.count,
+          reference: reference_at(run, at),
+        }
       }),
     }
   })

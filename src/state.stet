@@ -3,6 +3,7 @@ import server/saved_state { Tx }
 import server/store
 import ./batch { Batch }
 import ./layout { PageSize }
+import ./register { Number, Register }
 import ./template { Template }
 
 pub type Role = author | clerk | supervisor
@@ -29,12 +30,20 @@ pub fn SavedTemplate.parsed(self) -> Template {
   template.parse(@text) catch _ { panic("a template is only saved if it parses") }
 }
 
+pub type Reason = Text where not it.is_blank() and it.size <= 4_000
+
+// The run's ready rows have the numbers from `first_number` on, in order.
+pub data Approval { supervisor: Text, at: Moment, first_number: Number }
+pub data Rejection { supervisor: Text, at: Moment, reason: Reason }
+pub type Decision = pending | approved(Approval) | rejected(Rejection)
+
 pub data Run {
   template_id: Text,
   clerk: Text,
   submitted_at: Moment,
   ready_count: Size,
   flagged_count: Size,
+  decision: Decision = :pending,
 }
 
 pub type State {
@@ -42,6 +51,7 @@ pub type State {
   pub templates: store.Table<Text, SavedTemplate> = store.Table(),
   pub runs: store.Table<Text, Run> = store.Table(),
   pub batches: store.Table<Text, Batch, store.OnDisk> = store.Table(),  // by run id
+  pub register: Register = Register(),
 }
 
 pub State is store.Tables
@@ -65,7 +75,7 @@ pub State is saved_state.Stored {
   // This runs after every change, whichever route made it. If a rule is broken, nothing is saved.
   fn rules(before: State, after: State, edit tx: Tx) {
     // A new table won't compile until it's listed here.
-    State { staff, templates, runs, batches } = after
+    State { staff, templates, runs, batches, register: _ } = after
 
     by_admin = staff.all_changes(before.staff, (_, _, _) => tx.role >= admin_role)
     tx.guard_rule("only the admin gives out roles", by_admin)
@@ -77,8 +87,9 @@ pub State is saved_state.Stored {
     kept_by_author = tx.keeps_rule("an author adds a template, and it never changes", by_author)
     proved require kept_by_author
 
-    by_clerk = runs.all_changes(before.runs, (id, earlier, _) => {
-      earlier is none and batches.has(id) and before.has_role(tx.user_id, :clerk)
+    by_clerk = runs.all_changes(before.runs, (id, earlier, run) => {
+      earlier is not none
+        or (run?.decision == :pending and batches.has(id) and before.has_role(tx.user_id, :clerk))
     })
 
     kept_by_clerk = tx.keeps_rule("a clerk submits a run, with its batch", by_clerk)
@@ -87,5 +98,41 @@ pub State is saved_state.Stored {
     drafts_are_fixed = batches.all_old_rows(before.batches, _ => false)
     kept_drafts = tx.keeps_rule("a run's drafts and proofs never change", drafts_are_fixed)
     proved require kept_drafts
+
+    decided_once = runs.all_changes(before.runs, (_, earlier, later) => {
+      was = earlier else return true
+      was.decision is :pending
+        and before.has_role(tx.user_id, :supervisor)
+        and later is some(run)
+        and run == Run { ..was, decision: run.decision }
+    })
+
+    kept_decided_once = tx.keeps_rule("a supervisor decides a run, and only once", decided_once)
+    proved require kept_decided_once
+
+    letters = after.register.letters
+    letters_are_fixed = letters.all_old_rows(before.register.letters, _ => false)
+    kept_letters = tx.keeps_rule("an issued letter never changes", letters_are_fixed)
+    proved require kept_letters
+
+    by_approval = letters.all_new_values(
+      before.register.letters,
+      letter => letter.run_id,
+      id => before.runs.get(id)?.decision == :pending
+        and runs.get(id)?.decision is some(:approved(_)),
+    )
+
+    kept_by_approval = tx.keeps_rule("a letter is issued as its run is approved", by_approval)
+    proved require kept_by_approval
+
+    is_consecutive = after.register.follows(before.register)
+    kept_consecutive = tx.keeps_rule("new letters take just the next numbers", is_consecutive)
+    proved require kept_consecutive
+
+    if not tx.skips_proof {
+      proved require if before.register.has_no_gaps() { after.register.has_no_gaps() }
+    }
   }
 }
+
+pub proof fn a_new_register_has_no_gaps() { claim State {}.register.has_no_gaps() }

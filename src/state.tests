@@ -83,3 +83,44 @@ test "a run's drafts and proofs never change" {
   expect not is_allowed(office_with_run(), "clerk", state => add_run(edit state, "r", other_names))
   expect not is_allowed(office_with_run(), "clerk", state => state.batches.remove("r"))
 }
+
+fn decide(edit state: State, decision: Decision) {
+  expect state.runs.update("r", run => { run.decision = decision })
+}
+
+fn issue(edit state: State) { _ = state.register.issue("r", state.batch_of("r").ready) }
+
+const approval: Decision =
+  :approved(Approval { supervisor: "supervisor", at: Moment.epoch(), first_number: 1 })
+
+fn approve(edit state: State) {
+  issue(edit state)
+  decide(edit state, approval)
+}
+
+fn office_with_letters() -> State {
+  var state = office_with_run()
+  approve(edit state)
+  state
+}
+
+test "a supervisor decides a run, and only once" {
+  expect is_allowed(office_with_run(), "supervisor", state => approve(edit state))
+  expect not is_allowed(office_with_run(), "clerk", state => approve(edit state))
+  expect not is_allowed(office_with_letters(), "supervisor", state => decide(edit state, :pending))
+  expect not is_allowed(office(), "clerk", state => {
+    add_run(edit state, "r")
+    decide(edit state, approval)
+  })
+}
+
+test "a letter is issued as its run is approved" {
+  expect not is_allowed(office_with_run(), "supervisor", state => issue(edit state))
+  expect not is_allowed(office_with_letters(), "supervisor", state => issue(edit state))
+}
+
+test "the register can't be started again" {
+  expect not is_allowed(office_with_letters(), "supervisor", state => {
+    state.register = Register.new()
+  })
+}

@@ -1,0 +1,86 @@
+// A supervisor approves a run, which issues its letters, or rejects it. Either is final.
+import error
+import json { Json }
+import server/http { Request, Response, SignedIn }
+import server/saved_state { Tx }
+import server/verbs { Verbs }
+import ./access
+import ./batch { RowNumber }
+import ./register { reference_of }
+import ./runs
+import ./state { Approval, database, Reason, Rejection, Run, State }
+
+pub fn add_routes(edit router: http.Router<Text>) {
+  // The largest run has 32 MB of letters to save, and may have thousands of proofs to name.
+  router.with(http.Options { max_body: 1 << 20, cpu: 5s }, group => {
+    group.write("POST /runs/:id/approve", approve)
+  })
+
+  router.write("POST /runs/:id/reject", reject)
+}
+
+// The rows that the supervisor says they've proofread, which have to be the run's proofs.
+data Proofread is Json { proofs: List<RowNumber> }
+
+fn approve(caller: SignedIn<Text>, request: Request, id: Str, proofread: Proofread) -> Response {
+  database.write(request, caller, (state, tx) => {
+    run = pending_run(state, tx, id)
+    approved = Run {
+      ..run,
+      decision: :approved(issue_letters(edit state, tx, id, proofread.proofs)),
+    }
+
+    state.runs.put(id, approved)
+    http.json_of(200, runs.view_of(id, approved))
+  })
+}
+
+fn issue_letters(edit state: State, tx: Tx, id: Str, proofread: [RowNumber]) -> Approval {
+  // What's issued is the saved drafts that the proofs were picked from, and all of them.
+  claim if succeeds {
+    (old state).batches.row(id) is some(saved)
+      and every at in saved.proofs { at < saved.ready.size and proofread.has(saved.ready[at].row) }
+      and result.first_number == (old state).register.last_number + 1
+      and state.register.last_number == (old state).register.last_number + saved.ready.size
+      and every number in result.first_number..state.register.last_number + 1 {
+        state.register.letters.row(number) is some(letter)
+          and letter.text == saved.ready[number - result.first_number].draft.pages.with_reference(
+            reference_of(number)
+          )
+      }
+  }
+
+  prepared = state.batch_of(id)
+  if prepared.ready.is_empty() {
+    fail error.conflict("every row is flagged", code: "no_letters")
+  }
+
+  if proofread.sorted() != prepared.proof_rows() {
+    fail error.conflict("those aren't this run's proofs", code: "wrong_proofs")
+  }
+
+  first_number = state.register.issue(id, prepared.ready)
+    else fail error.conflict("too few reference numbers are left", code: "out_of_numbers")
+  Approval { supervisor: tx.user_id, at: tx.now, first_number }
+}
+
+data Objection is Json { reason: Reason }
+
+fn reject(caller: SignedIn<Text>, request: Request, id: Str, objection: Objection) -> Response {
+  database.write(request, caller, (state, tx) => {
+    rejection = Rejection { supervisor: tx.user_id, at: tx.now, reason: objection.reason }
+    rejected = Run { ..pending_run(state, tx, id), decision: :rejected(rejection) }
+    state.runs.put(id, rejected)
+    http.json_of(200, runs.view_of(id, rejected))
+  })
+}
+
+fn pending_run(state: State, tx: Tx, id: Str) -> Run {
+  access.permit(state, tx.user_id, :decide_run)
+  run = error.found(state.runs.get(id))
+  if run.decision is not :pending {
+    fail error.conflict("this run has already been decided", code: "already_decided")
+  }
+
+  run
+}
