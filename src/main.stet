@@ -12,6 +12,7 @@ import server/saved_state
 import server/saved_state_disk
 import ./accounts
 import ./decisions
+import ./letters
 import ./runs
 import ./state { admin_role, database }
 import ./templates
@@ -21,6 +22,7 @@ fn add_routes(edit router: http.Router<Text>) {
   templates.add_routes(edit router)
   runs.add_routes(edit router)
   decisions.add_routes(edit router)
+  letters.add_routes(edit router)
   router.health("/healthz", () => true)
 }
 

@@ -1,7 +1,9 @@
 // These tests run the real server on a simulated network, disk and clock.
 import json
 import tasks
-import server/scenarios { Reply, TestClient, anonymous, as_user, kill, start }
+import server/scenarios {
+  Reply, TestClient, anonymous, as_user, day, kill, power_loss, start, wait,
+}
 
 fn with_server(scene: fn()) {
   scenarios.run(main, settings: ["ADMIN_NAME=admin", "ADMIN_PASSWORD=admin password"], scene)
@@ -230,5 +232,80 @@ test "when supervisors act at once, each run is decided once and no number is sh
       .map(reply => reply.text_at("first_reference"))
     expect firsts.sorted()
       == if replies[2].status() == 200 { ["00000001"] } else { ["00000001", "00000004"] }
+  })
+}
+
+// ## Letters
+
+// What `four_rows` become, from this number on.
+fn three_letters(first: Int) -> Text {
+  letter("Di", true, first.zero_pad(8))
+    + letter("Ed", true, (first + 1).zero_pad(8))
+    + letter("Flo", false, (first + 2).zero_pad(8))
+}
+
+test "letters can be downloaded once they're approved, and not before" with scenarios {
+  with_server(() => {
+    office = open_office()
+    (first, second, rejected) = (office.submit(), office.submit(), office.submit())
+    expect office.clerk.get("{first}/letters").text_at("error") == "not_approved"
+    expect office.clerk.get("/letters/1").status() == 404
+
+    expect office.approve(first).status() == 200 and office.approve(second).status() == 200
+    expect office.reject(rejected).status() == 200
+    expect office.clerk.get("{first}/letters").body == three_letters(1)
+    expect office.clerk.get("{second}/letters").body == three_letters(4)
+    expect office.clerk.get("{rejected}/letters").text_at("error") == "not_approved"
+    expect office.clerk.get("/letters/00000005").body == letter("Ed", true, "00000005")
+    expect office.clerk.get("/letters/7").status() == 404
+  })
+}
+
+test "a reprint is the same after a new template, a power failure and a month" with scenarios {
+  with_server(() => {
+    office = open_office()
+    run = office.submit()
+    expect office.approve(run).status() == 200
+    expect office.author.post("/templates", new_template("main reminder", "Pay up.")).status()
+      == 201
+
+    power_loss()
+    start([])
+    wait(day * 31)
+    expect log_in("main-clerk").get("{run}/letters").body == three_letters(1)
+  })
+}
+
+// This runs many times, with a crash, a power loss, a full disk or a failed sync at each write.
+test "whatever fails, a run is issued whole or not at all, and leaves no gap" with scenarios {
+  set_time_limit(5m)
+  with_server(() => {
+    office = open_office()
+    runs = [office.submit(), office.submit()]
+    replies = simulate(() => tasks.map(runs, run => office.approve(run)))
+
+    for at, run in runs {
+      status = office.clerk.get(run).text_at("status")
+      if replies[at].end is :status(200) { expect status == "approved" }
+      expect office.approve(run).status() == if status == "approved" { 409 } else { 200 }
+    }
+
+    printed = runs.map(run => office.clerk.get("{run}/letters").body)
+    expect printed.sorted() == [three_letters(1), three_letters(4)]
+    expect office.clerk.get("/letters/7").status() == 404
+  })
+}
+
+test "whatever fails, a run that's sent again with its key is saved once" with scenarios {
+  set_time_limit(5m)
+  with_server(() => {
+    office = open_office()
+    clerk = office.clerk.with_header("idempotency-key", "january")
+    first = simulate(() => clerk.post("/runs", office.new_run()))
+
+    id = clerk.post("/runs", office.new_run()).text_at("id")
+    if first.end is :status(201) { expect first.text_at("id") == id }
+    expect office.clerk.get("/runs").int_at("runs.size") == 1
+    expect office.approve("/runs/{id}").status() == 200
   })
 }
