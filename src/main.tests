@@ -1,6 +1,8 @@
 // These tests run the real server on a simulated network, disk and clock.
 import json
 import tasks
+import server/access_test { Customer }
+import server/request_search
 import server/scenarios {
   Reply, TestClient, anonymous, as_user, day, kill, power_loss, start, wait,
 }
@@ -308,4 +310,62 @@ test "whatever fails, a run that's sent again with its key is saved once" with s
     expect office.clerk.get("/runs").int_at("runs.size") == 1
     expect office.approve("/runs/{id}").status() == 200
   })
+}
+
+// ## Access
+
+test "someone whose roles are taken away is refused at once" with scenarios {
+  with_server(() => {
+    office = open_office()
+    run = office.submit()
+    admin = log_in("admin")
+    expect admin.put("/staff/{admin.get("/staff").text_at("staff.2.id")}/roles", `{"roles":[]}`)
+        .text_at("name")
+      == "main-supervisor"
+    expect office.approve(run).status() == 403
+    expect office.supervisor.get("{run}/proofs").status() == 403
+  })
+}
+
+// The next two tests find each route by themselves. Everyone works in one office, so they're about
+// roles, and not about keeping customers apart.
+fn set_up_staff(name: Str) -> Customer {
+  office = open_office(name)
+  (approved, rejected) = (office.submit(), office.submit())
+  _ = office.submit()
+  expect office.approve(approved).status() == 200 and office.reject(rejected).status() == 200
+  expect office.clerk.get("/letters/1").status() == 200
+  expect office.author.post("/templates/{office.template}/preview", `{"row":{}}`).status() == 200
+
+  admin = log_in("admin")
+  expect admin.post("/staff", new_person("{name}-leaver", [])).status() == 201
+  change = json.object()
+    .put("old_password", "{name}-leaver password")
+    .put("new_password", "{name} has left")
+    .finish()
+  leaver = as_user("{name}-leaver").with_login(log_in("{name}-leaver").post("/password", change))
+  own_account = "/login /logout /password /healthz"
+  Customer {
+    people: [office.supervisor, office.clerk, office.author, leaver],
+    staff: [admin],
+    staff_only: ["/staff/*"],
+    refused: [
+      (office.author, "/* except /templates/* {own_account}"),
+      (office.clerk, "POST /* except /runs /templates/:id/preview {own_account}"),
+      (office.supervisor, "POST /templates"),
+      (office.supervisor, "POST /runs"),
+      (admin, "/* except /staff/* {own_account}"),
+      (leaver, "/* except {own_account}"),
+    ],
+  }
+}
+
+test "each route refuses the roles that it should" with scenarios {
+  set_time_limit(5m)
+  access_test.run(with_server, set_up_staff, [:shared("/*")])
+}
+
+test "no sequence of requests breaks a rule" (seed: request_search.Seed) with scenarios {
+  set_time_limit(5m)
+  request_search.run(with_server, seed, set_up_staff)
 }
