@@ -17,8 +17,9 @@ pub fn add_routes(edit router: http.Router<Text>) {
   router.read("GET /runs/:id", show)
   router.read("GET /runs/:id/proofs", download_proofs)
 
-  // The time is for reading and saving the largest run. Merging it holds up no other request.
-  router.with(http.Options { max_body: 8_000_000, cpu: 5s }, group => {
+  // The time is for reading and saving the largest run, and merging it holds up no other request.
+  // The memory is for a body of nothing but tiny values, each of which takes far more once read.
+  router.with(http.Options { max_body: 8_000_000, cpu: 5s, memory: 1 << 30 }, group => {
     group.write("POST /runs", submit)
   })
 }

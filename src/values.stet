@@ -73,6 +73,11 @@ fn Scope.find(self, path: FieldPath) -> Place {
   if named_item is some((_, item)) { item.at(path[1..]) } else { @row.at(path) }
 }
 
+fn Place.count(self) -> Amount {
+  :list(items) = @value else fail @flag(:not_a_list)
+  Amount.from_ratio(items.size, 1, :down) else panic("no list is that long")
+}
+
 pub fn Scope.list(self, path: FieldPath) -> List<Place> {
   place = @find(path)
   :list(items) = place.value else fail place.flag(:not_a_list)
@@ -109,7 +114,7 @@ fn Place.amount(self) -> Amount {
 fn Scope.amount(self, source: Source) -> Amount {
   match source {
     :field(path) => @find(path).amount()
-    :count(path) => Amount.from_ratio(@list(path).size, 1, :down) else panic("a list is shorter")
+    :count(path) => @find(path).count()
     :total(path, field) => {
       amounts = @list(path).map(item => item.at([field]).amount())
       total_of(amounts) else fail @flag(source, :too_large)

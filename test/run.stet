@@ -1,0 +1,115 @@
+// Takes the largest run through the built server, and reprints it after a kill.
+//
+// It starts in an empty folder, with the program's path in PROGRAM, a free port in PORT, and that
+// port's address in URL.
+import exec
+import json { Json }
+import settings
+import unix
+import web
+
+data Login is Json { name: Text, password: Text }
+data NewPerson is Json { name: Text, password: Text, roles: List<Text> }
+data Session is Json { token: Text }
+data NewTemplate is Json { name: Text, text: Text }
+data Item is Json { name: Text, amount: Int }
+data Row is Json { name: Text?, items: List<Item> }
+data NewRun is Json { template: Text, rows: List<Row> }
+data Saved is Json { id: Text }
+data Proofs is Json { proofs: List<Int> }
+data Approved is Json { last_reference: Text }
+
+const password = "a long password"
+const row_count = 10_000
+
+// With these rows, the request is nearly 8 MB and the letters are nearly 32 MB.
+const statement = `Dear {{name}},`
+  + "\n"
+  + "Please read this with care. ".repeat(92)
+  + "\n"
+  + `{{#each items as item}}{{item.name}} {{item.amount | money}}`
+  + "\n"
+  + `{{/each}}`
+  + `{{#if total items.amount > 100000}}Pay now.{{/if}}`
+
+fn row(number: Int) -> Row {
+  Row {
+    name: if number % 100 == 0 { none } else { "Recipient {number}" },
+    items: List.filled(24, Item { name: "Rent", amount: number }),
+  }
+}
+
+// Starts the server, and waits until it says that it's ready.
+fn start() -> exec.Child {
+  program = settings.program("PROGRAM") else panic("PROGRAM isn't set")
+  options = exec.Start {
+    output: :pipe,
+    error: :inherit,
+    settings: [
+      exec.EnvVar { name: "ADMIN_NAME", value: "admin" },
+      exec.EnvVar { name: "ADMIN_PASSWORD", value: password },
+    ],
+    overrides: exec.any_environment(),
+  }
+
+  :started(server) = exec.start(program, options) else panic("the server didn't start")
+  if Exec.stream(server, :output)?.next() is none { panic("the server didn't start") }
+  server
+}
+
+fn log_in(name: Str) -> web.Client {
+  url = settings.url("URL") else panic("URL isn't set")
+  var api = web.Client { site: web.site(url), timeout: 60s }
+  session = api.post_json<Session>("/login", json.encode(Login { name, password }))
+  api.auth = web.bearer_from_secret(copy session.token, url)
+  api
+}
+
+fn download(api: web.Client, run: Str) -> List<u8> {
+  api.request("/runs/{run}/letters", web.Request { max_body: 40_000_000 }).body
+}
+
+fn check_a_larger_run_is_refused(api: web.Client, rows: List<Row>) {
+  longer = NewTemplate { name: "Longer", text: statement + statement }
+  template = api.post_json<Saved>("/templates", json.encode(longer)).id
+  sent = api.send("/runs", web.Request {
+    method: "POST",
+    body: :json(json.encode(NewRun { template, rows })),
+  })
+
+  if sent.status() != 413 { panic("that run is too large") }
+}
+
+fn main() {
+  var server = start()
+  person = NewPerson { name: "ann", password, roles: ["author", "clerk", "supervisor"] }
+  _ = log_in("admin").post_json<Saved>("/staff", json.encode(person))
+  api = log_in("ann")
+
+  template = api.post_json<Saved>("/templates", json.encode(NewTemplate {
+    name: "Statement",
+    text: statement,
+  }))
+
+  rows = List.filled_by(row_count, number => row(number))
+  run = api.post_json<Saved>("/runs", json.encode(NewRun { template: template.id, rows })).id
+  check_a_larger_run_is_refused(api, rows)
+
+  proofs = api.get_json<Proofs>("/runs/{run}")
+  if proofs.proofs.size != 2 { panic("two proofs show every branch") }
+
+  approved = api.post_json<Approved>("/runs/{run}/approve", json.encode(proofs))
+  if approved.last_reference != "00009900" { panic("the 100 flagged rows take no numbers") }
+  original = download(api, run)
+  if original.size < 29_000_000 { panic("the run is only {original.size} bytes") }
+
+  _ = exec.stop(server, :kill, 0s)
+  server = start()
+  if download(api, run) != original { panic("the reprint differs") }
+
+  // On Windows, :term is a kill.
+  stopped = exec.stop(server, :term, 10s)
+  if stopped is not :exited(0) and Process.system() is not :windows {
+    panic("the server didn't stop cleanly")
+  }
+}
