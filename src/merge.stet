@@ -1,9 +1,11 @@
-// Merges a template with one recipient's row.
+// Merges a template with one recipient's row. merge_spec.stet defines what its claims mean.
+part merge_spec
+
 import json { Tree }
 import server/store
 import ./layout { Pages, PageSize }
 import ./tag { Blank }
-import ./template { BranchId, Choice, Node, Repeat, Section, Template }
+import ./template { Arm, BranchId, Choice, Node, Repeat, Section, Template }
 import ./values { Flag, Scope }
 
 // A finished letter that has no number yet, and the branches that it uses. Only `merge` can make
@@ -19,6 +21,14 @@ const no_reference = "UNISSUED"
 pub fn Draft.proof_text(self) -> Text { @pages.with_reference(no_reference) }
 
 pub fn merge(template: Template, size: PageSize, row: Tree) -> Outcome {
+  // A row that lacks a value makes no draft, and a draft names just the branches that it went
+  // through.
+  claim if result is :ready(draft) {
+    is_complete(template.body, Scope.new(row)) and every branch: BranchId {
+      draft.branches.has(branch) == reaches(template.body, Scope.new(row), branch)
+    }
+  }
+
   var merger = Merger {}
   merger.add_section(template.body, Scope.new(row)) catch _ {
     return :flagged([Flag { field: "", problem: :letter_too_long }])
@@ -51,12 +61,16 @@ type Merger {
 
 // This is the only way to a section's text, so none is used without its branch being recorded.
 fn Merger.add_section(edit self, section: Section, scope: Scope) {
+  claim if succeeds { @has_added_section(old self, section, scope) }
+
   @spend(1)
   @branches.add(section.branch)
   for node in section.nodes { @add_node(node, scope) }
 }
 
 fn Merger.add_node(edit self, node: Node, scope: Scope) {
+  claim if succeeds { @has_added(old self, node, scope) }
+
   match node {
     :wording(text) => @add_text(text)
     :blank(blank) => @add_blank(blank, scope)
@@ -71,21 +85,41 @@ fn Merger.add_node(edit self, node: Node, scope: Scope) {
 }
 
 fn Merger.add_blank(edit self, blank: Blank, scope: Scope) {
+  claim if succeeds { @has_added(old self, :blank(blank), scope) }
+
   text = scope.fill(blank) catch flag { return @add_flag(flag) }
   @add_text(text)
 }
 
 fn Merger.add_choice(edit self, choice: Choice, scope: Scope) {
-  for arm in choice.arms {
-    @spend(1)
-    is_met = scope.meets(arm.condition) catch flag { return @add_flag(flag) }
-    if is_met { return @add_section(arm.section, scope) }
+  claim if succeeds { @has_added(old self, :choice(choice), scope) }
+
+  at = first_met(choice.arms, scope) catch flag { return @add_flag(flag) }
+  @spend(at)
+  @add_section(
+    if at < choice.arms.size { choice.arms[at].section } else { choice.otherwise },
+    scope,
+  )
+}
+
+// Returns `arms.size` if no arm's condition is met.
+fn first_met(arms: [Arm], scope: Scope) -> Size {
+  claim if succeeds {
+    result <= arms.size
+      and every at in 0..result { not scope.meets(arms[at].condition) }
+      and (result == arms.size or scope.meets(arms[result].condition))
   }
 
-  @add_section(choice.otherwise, scope)
+  for at, arm in arms {
+    if scope.meets(arm.condition) { return at }
+  }
+
+  arms.size
 }
 
 fn Merger.add_repeat(edit self, repeat: Repeat, scope: Scope) {
+  claim if succeeds { @has_added(old self, :repeat(repeat), scope) }
+
   items = scope.list(repeat.list) catch flag { return @add_flag(flag) }
   if items.is_empty() { return @add_section(repeat.if_empty, scope) }
 

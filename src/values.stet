@@ -52,7 +52,7 @@ fn Place.is_given(self) -> Bool {
   }
 }
 
-pub fn is_visible(text: Str) -> Bool {
+fn is_visible(text: Str) -> Bool {
   text.chars.any(c => not c.is_space() and not unicode.is_default_ignorable(c))
 }
 
@@ -87,13 +87,14 @@ pub fn Scope.list(self, path: FieldPath) -> List<Place> {
 // ## Texts and numbers
 
 fn Place.text(self) -> Text {
+  if not @is_given() { fail @flag(:missing) }
+
   text = match @value {
     :text(written) => unicode.trim(written).replace("\r\n", "\n")
     :number(number) => number.source
     :null | :bool(_) | :list(_) | :object(_) => fail @flag(:not_text)
   }
 
-  if not is_visible(text) { fail @flag(:missing) }
   if not layout.is_printable(text) { fail @flag(:unprintable) }
 
   // This was left unfilled by whatever made the row, and would look just the same to a reader.
@@ -104,6 +105,8 @@ fn Place.text(self) -> Text {
 
 // A number may be in quotes, as a spreadsheet's often are.
 fn Place.amount(self) -> Amount {
+  if not @is_given() { fail @flag(:missing) }
+
   match @value {
     :number(number) => Amount.read(number.source) else fail @flag(:not_a_number)
     :text(text) => Amount.read(unicode.trim(text)) else fail @flag(:not_a_number)
@@ -142,6 +145,14 @@ fn Scope.flag(self, source: Source, problem: Problem) -> Flag {
 type Money = Decimal(2)
 
 pub fn Scope.fill(self, blank: Blank) -> Text {
+  claim if succeeds {
+    match blank.source {
+      :field(path) => @find(path).is_given()
+      :count(path) => @find(path).value is :list(_)
+      :total(path, field) => every item in @list(path) { item.at([field]).is_given() }
+    }
+  }
+
   text = if blank.filters.has(:money) {
     // Rounding could print lines that don't add up to their total.
     money =
