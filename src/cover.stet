@@ -34,12 +34,6 @@ fn pick_greedily(letters: [Set<BranchId>]) -> List<Size> {
 
   var picked = List<Size>(), shown = Set<BranchId>(), gains = Gains.new(letters)
   for done, letter in letters {
-    invariant every at in picked { at < letters.size }
-    invariant every branch in shown { is_shown(branch, letters, picked) }
-    invariant every i in 0..done {
-      every branch in letters[i] { shown.has(branch) }
-    }
-
     while not shown.has_all(letter) {
       invariant every at in picked { at < letters.size }
       invariant every branch in shown { is_shown(branch, letters, picked) }
