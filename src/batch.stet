@@ -40,10 +40,24 @@ pub fn prepare(template: Template, size: PageSize, rows: [Tree], limit: Int = ma
     }
   }
 
-  claim if succeeds { result.ready.size + result.flagged.size == rows.size }
+  // No proof is spare.
+  claim if succeeds {
+    every at in result.proofs {
+      cover.is_needed(at, result.ready.map(letter => letter.draft.branches), result.proofs)
+    }
+  }
+
+  // No row is lost, and the letters keep the rows' order.
+  claim if succeeds {
+    result.ready.size + result.flagged.size == rows.size
+      and every at in 1..result.ready.size { result.ready[at - 1].row < result.ready[at].row }
+  }
 
   var ready = List<ReadyRow>(), flagged = List<FlaggedRow>(), bytes = 0
   for index, row in rows {
+    invariant every letter in ready { letter.row <= index }
+    invariant every at in 1..ready.size { ready[at - 1].row < ready[at].row }
+
     outcome = merge.merge(template, size, row)
     bytes += bytes_of(outcome)
     if bytes > limit { fail TooLarge {} }

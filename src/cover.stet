@@ -7,7 +7,7 @@ pub spec fn is_shown(branch: BranchId, letters: [Set<BranchId>], picked: [Size])
 }
 
 // Whether the letter at `at` shows a branch that no other picked letter does.
-spec fn is_needed(at: Size, letters: [Set<BranchId>], picked: [Size]) -> Bool {
+pub spec fn is_needed(at: Size, letters: [Set<BranchId>], picked: [Size]) -> Bool {
   at < letters.size and any branch in letters[at] {
     every other in picked {
       if other != at and other < letters.size { not letters[other].has(branch) }

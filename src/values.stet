@@ -45,6 +45,10 @@ fn Place.flag(self, problem: Problem) -> Flag {
 }
 
 fn Place.is_given(self) -> Bool {
+  // The code and the other claims both call this, so only this claim would notice a mistake in it.
+  claim if @value is :null { not result }
+  claim if @value is :text(text) and text.chars.all(c => c.is_space()) { not result }
+
   match @value {
     :null => false
     :text(text) => is_visible(text)
@@ -79,9 +83,25 @@ fn Place.count(self) -> Amount {
 }
 
 pub fn Scope.list(self, path: FieldPath) -> List<Place> {
+  claim if succeeds {
+    @find(path).value is :list(items) and result.size == items.size
+  }
+
   place = @find(path)
   :list(items) = place.value else fail place.flag(:not_a_list)
   List.filled_by(items.size, index => Place { name: "{place.name}[{index}]", value: items[index] })
+}
+
+// For the claims below, which say that nothing is filled in or decided without a value.
+spec fn Scope.has_value(self, source: Source) -> Bool {
+  match source {
+    :field(path) => @find(path).is_given()
+    :count(path) => @find(path).value is :list(_)
+    :total(path, field) => {
+      items = @list(path) catch _ { return false }
+      every item in items { item.at([field]).is_given() }
+    }
+  }
 }
 
 // ## Texts and numbers
@@ -145,13 +165,7 @@ fn Scope.flag(self, source: Source, problem: Problem) -> Flag {
 type Money = Decimal(2)
 
 pub fn Scope.fill(self, blank: Blank) -> Text {
-  claim if succeeds {
-    match blank.source {
-      :field(path) => @find(path).is_given()
-      :count(path) => @find(path).value is :list(_)
-      :total(path, field) => every item in @list(path) { item.at([field]).is_given() }
-    }
-  }
+  claim if succeeds { @has_value(blank.source) }
 
   text = if blank.filters.has(:money) {
     // Rounding could print lines that don't add up to their total.
@@ -184,6 +198,14 @@ fn aligned(take text: Text, filters: [Filter]) -> Text {
 // ## Conditions
 
 pub fn Scope.meets(self, condition: Condition) -> Bool {
+  claim if succeeds {
+    match condition.question {
+      :is_given(_) => true
+      :is_true(path) | :is_text(path, _) => @has_value(:field(path))
+      :compares(source, _, _) => @has_value(source)
+    }
+  }
+
   answer = match condition.question {
     :is_true(path) => {
       place = @find(path)
