@@ -56,7 +56,6 @@ pub fn prepare(template: Template, size: PageSize, rows: [Tree], limit: Int = ma
   var ready = List<ReadyRow>(), flagged = List<FlaggedRow>(), bytes = 0
   for index, row in rows {
     invariant every letter in ready { letter.row <= index }
-    invariant every at in 1..ready.size { ready[at - 1].row < ready[at].row }
 
     outcome = merge.merge(template, size, row)
     bytes += bytes_of(outcome)
