@@ -16,3 +16,29 @@
 5. No letter is issued until a supervisor has approved its run's proofs, and what's issued is what
    was proofed, apart from its number.
 6. Only clerks and supervisors see recipients' data.
+
+## Other rules
+- Templates and runs are never edited or removed, and a decision is final.
+- An `else` that isn't written is still a branch, and so is an empty list. Branches that only
+  flagged rows use need no proof. Proofs show each branch, and not each combination of them.
+- Numbers go in order of approval, and then of rows. A run with no unflagged row can't be approved,
+  and nor can one that would pass 99999999.
+- The same rows sent twice are two runs. Nothing looks for a recipient who has had a letter.
+- A report counts rows from 1. A flag's field is a JSON path, whose lists count from 0.
+- A value is `missing` if it's absent, null, or has nothing visible. `has` is true of anything else,
+  including `false` and an empty list. Values in branches that a row doesn't reach aren't needed.
+- A row is also flagged for a value of the wrong kind, a control character other than a line break
+  (even a tab), a `{{` in a text, or a letter with no text at all.
+- Texts are trimmed, and compared with their case. A plain blank prints a number as it was written.
+- Nothing is rounded. A number that's added, compared or shown as money may be in quotes, and has up
+  to four decimal places and is under 922 trillion. With `money`, more than two places flag the row.
+- A value that's wider than its column isn't cut. A word that's wider than the page is.
+- A line that has only section tags or a page break leaves no blank line. A wrapped line keeps its
+  indent. Blank lines are dropped where they'd begin an overflow page, and empty pages are too.
+- A template can't have a tab, or print `{{` or `}}`, and a tag can't span lines. A mistake gets 400
+  with its `line`.
+- A template has up to 64 KiB, nested 32 deep. A page is 40 to 200 columns by 10 to 200 lines.
+- A run has up to 10,000 rows in 8 MB, and about 32 MB of letters and flags (413 past that). A row
+  whose letter is over about 1 MB is flagged. A run that takes over 30 s to merge gets 503.
+- The admin only manages the staff. They choose each first password and can add anyone in any role,
+  so they have to be trusted. A forgotten password takes a new account.

@@ -1,4 +1,120 @@
 # Numbered Letter Runs
 
-An HTTP service that merges a template with recipients' rows into paginated plain-text letters,
-picks a few proofs that show every wording, and numbers the letters once a supervisor approves.
+An HTTP service that merges a template with recipients' rows into paginated plain-text letters. It
+flags the rows that lack a value, and picks a few proofs that together show every wording in the
+run. When a supervisor approves those, the letters get consecutive reference numbers and can be
+downloaded. One server serves one office.
+
+## Running it
+
+    stet build
+    ADMIN_NAME=admin ADMIN_PASSWORD='a long password' tmp/main
+
+It listens on `HOST` and `PORT` (127.0.0.1:8080), and keeps its data in the folder `DATA` (data).
+The admin's account is made at the first start. This example gives one person all three roles, and
+needs curl and jq:
+
+```sh
+api() { path=$1; shift; curl -s "127.0.0.1:8080$path" -H "Authorization: Bearer $token" "$@"; }
+log_in() {
+  token=$(curl -s 127.0.0.1:8080/login -d "name=$1" -d "password=$2" | jq -r .token)
+}
+
+log_in admin 'a long password'
+api /staff --json '{"name": "ann", "password": "her own password",
+  "roles": ["author", "clerk", "supervisor"]}'
+log_in ann 'her own password'
+
+cat > reminder.txt <<'END'
+Dear {{name}},
+
+{{#each items as item}}
+  {{item.what | left 20}}{{item.amount | money | right 10}}
+{{/each}}
+  Total               {{total items.amount | money | right 10}}
+
+{{#if late}}
+This is overdue. Please pay today, quoting {{@reference}}.
+{{else}}
+Please pay within 30 days.
+{{/if}}
+END
+template=$(jq -Rs '{name: "Reminder", text: ., height: 12}' reminder.txt |
+  api /templates --json @- | jq -r .id)
+
+run=$(api /runs --json '{"template": "'$template'", "rows": [
+  {"name": "Di", "late": true, "items": [{"what": "Rent", "amount": 1200}]},
+  {"late": true, "items": []},
+  {"name": "Ed", "late": true, "items": [{"what": "Water", "amount": 40.5}]},
+  {"name": "Flo", "late": false, "items": [{"what": "Rent", "amount": 950}]}]}' | jq -r .id)
+
+api /runs/$run | jq '{flagged, proofs}'   # Row 2 has no name. Rows 1 and 4 are the proofs.
+api /runs/$run/proofs
+api /runs/$run/approve --json '{"proofs": [1, 4]}'
+api /runs/$run/letters                    # 00000001 to 00000003
+api /letters/00000002                     # a reprint of Ed's
+```
+
+## Routes
+
+| Route | Who | What |
+|-|-|-|
+| `POST /login` | anyone | `name` and `password`, for a bearer `token` |
+| `POST /logout`, `POST /password` | signed in | The second takes `old_password` and `new_password` |
+| `POST /staff`, `GET /staff` | admin | `name`, `password` and `roles` |
+| `PUT /staff/:id/roles` | admin | `roles`. Give none to someone who leaves |
+| `POST /templates` | author | `name`, `text`, and optionally `width` (72) and `height` (60) |
+| `GET /templates`, `GET /templates/:id` | any role | The second has its text and branches |
+| `POST /templates/:id/preview` | any role | `row`, for its letter or its flags. Nothing is saved |
+| `POST /runs` | clerk | `template` and `rows` |
+| `GET /runs`, `GET /runs/:id` | clerk, supervisor | The second has the flags, the proofs' rows, which proofs show each branch, and each row's reference |
+| `GET /runs/:id/proofs` | clerk, supervisor | Plain text, with `UNISSUED` for the reference |
+| `POST /runs/:id/approve` | supervisor | `proofs`, the rows that they've read |
+| `POST /runs/:id/reject` | supervisor | `reason` |
+| `GET /runs/:id/letters`, `GET /letters/:number` | clerk, supervisor | Plain text |
+| `GET /healthz` | anyone | Whether it's up |
+
+Templates and runs are listed newest first. Pass `?limit=`, and `?from=` with the last reply's
+`next`. An error has `error` and `message`. Send an `Idempotency-Key` header with `POST /runs`, and
+a retry won't make a second run.
+
+## Templates
+
+| Write | For |
+|-|-|
+| `{{name}}`, `{{address.town}}` | A text or a number from the row |
+| `{{total items.amount}}`, `{{count items}}` | The exact sum of a list's field, or its length |
+| `{{… \| money}}` | Two decimal places, with commas |
+| `{{… \| left 20}}`, `{{… \| right 10}}` | Padding to a column's width |
+| `{{#if …}}`, `{{else if …}}`, `{{else}}`, `{{/if}}` | A choice of wordings |
+| `{{#each items as item}}`, `{{else}}`, `{{/each}}` | A section for each item, and one for an empty list |
+| `{{@reference}}`, `{{@page_break}}` | The letter's eight-digit number, or a new page |
+
+A condition is a field that's true or false (`late`), a text (`kind == "final"`, or `!=`), or a
+comparison of a field, total or count with a number (`total items.amount >= 100`). Any may begin
+with `not`. A value that's missing flags its row, even in a condition, so ask about an optional one
+with `has`, as in `{{#if has flat}}Flat {{flat}}{{/if}}`.
+
+Long lines are wrapped. Each page has a footer with the reference and "Page 1 of 2", and ends with
+a form feed. NOTES.md has the finer rules and the limits.
+
+## What's proved, and what's tested
+
+These are proved, taking the store and the libraries on trust:
+- **Every branch that a run's letters go through is in one of its proofs,** and each proof has a
+  branch that no other does. That holds for the template as it was parsed. It may not be the
+  smallest such set.
+- **Issued numbers are exactly 1 to the last one,** whichever route runs. An approval gives the next
+  numbers to all of the run's unflagged rows, in order.
+- **A row only makes a letter if it has a value for each blank, condition and list that it
+  reaches.** That the value is then printed in its place is only tested.
+- **An issued letter's saved text never changes.** That a download sends that text is only tested.
+- **A letter is only issued as a supervisor approves its run,** having named each of the proofs. Its
+  text is the draft that was saved with the run, with its number filled in.
+
+The rules about saved data are also checked at every change.
+
+These are only tested: parsing templates, finding a field in a row, conditions, totals and their
+formatting, wrapping and pagination, the text and reports that the routes send, and who may read
+what or manage the staff. So are simultaneous approvals, crashes and disk faults, and the largest
+run, which takes about a second and 300 MB.
