@@ -29,11 +29,37 @@ pub data Template { body: Section, branches: List<Branch> }
 pub data SyntaxError { line: Int, reason: Text }
 
 pub fn parse(source: Str) -> Template {
+  // The sections are numbered 0, 1, 2 and so on, as they're written, and `branches` has just those.
+  claim if succeeds {
+    branch_ids(result.body) == range_list(0, result.branches.size)
+  }
+
+  // Two wordings that shared a number would need only one proof between them.
+  claim if succeeds {
+    every later, id in branch_ids(result.body) {
+      every earlier in 0..later { branch_ids(result.body)[earlier] != id }
+    }
+  }
+
   var parser = Parser { tokens: tokenize(source) }
   body = parser.section(Branch { line: 1, label: "fixed text" }, depth: 0)
   if parser.next_tag() is some(stray) { fail stray.unexpected() }
 
   Template { body, branches: take parser.branches }
+}
+
+// The numbers of a section and of every section inside it, in the order that they're written.
+spec fn branch_ids(section: Section) -> [Int] {
+  [Int(section.branch)] + section.nodes.flat_map(node => node_branch_ids(node))
+}
+
+spec fn node_branch_ids(node: Node) -> [Int] {
+  match node {
+    :wording(_) | :blank(_) | :reference | :page_break => []
+    :choice(choice) =>
+      choice.arms.flat_map(arm => branch_ids(arm.section)) + branch_ids(choice.otherwise)
+    :repeat(repeat) => branch_ids(repeat.body) + branch_ids(repeat.if_empty)
+  }
 }
 
 // ## Tokens
@@ -95,8 +121,15 @@ const max_nesting = 32
 
 type Parser { tokens: List<Token>, at: Size = 0, branches: List<Branch> = [] }
 
+// Whether `ids` are just the numbers that have been given out since `before`, in order.
+spec fn Parser.has_given(self, before: Parser, ids: [Int]) -> Bool {
+  before.branches.size <= @branches.size and ids == range_list(before.branches.size, @branches.size)
+}
+
 // Reads up to the tag that ends the section, and leaves that for the caller.
 fn Parser.section(edit self, take branch: Branch, depth: Int) -> Section {
+  claim if succeeds { @has_given(old self, branch_ids(result)) }
+
   if depth > max_nesting {
     fail SyntaxError { line: branch.line, reason: "sections nest at most {max_nesting} deep" }
   }
@@ -104,6 +137,8 @@ fn Parser.section(edit self, take branch: Branch, depth: Int) -> Section {
   var section = Section { branch: @branches.size, nodes: [] }
   @branches.push(branch)
   while @tokens.get(@at) is some(token) and not token.ends_section() {
+    invariant @has_given(old self, branch_ids(section))
+
     section.nodes.push(@node(depth))
   }
 
@@ -116,6 +151,8 @@ fn Token.ends_section(self) -> Bool {
 
 // allow(may-not-terminate): each node uses up a token, and `section` stops at `max_nesting`.
 fn Parser.node(edit self, depth: Int) -> Node {
+  claim if succeeds { @has_given(old self, node_branch_ids(result)) }
+
   token = @tokens[@at]
   @at += 1
   match token {
@@ -137,8 +174,12 @@ fn Parser.node(edit self, depth: Int) -> Node {
 fn WrittenTag.branch(self) -> Branch { Branch { line: @line, label: @text } }
 
 fn Parser.choice(edit self, opening: WrittenTag, first: Condition, depth: Int) -> Choice {
+  claim if succeeds { @has_given(old self, node_branch_ids(:choice(result))) }
+
   var arms: List<Arm> = [Arm { condition: first, section: @section(opening.branch(), depth) }]
   while @next_tag() is some(written) and written.tag is :else_if(condition) {
+    invariant @has_given(old self, arms.flat_map(arm => branch_ids(arm.section)))
+
     @at += 1
     arms.push(Arm { condition, section: @section(written.branch(), depth) })
   }
@@ -148,6 +189,8 @@ fn Parser.choice(edit self, opening: WrittenTag, first: Condition, depth: Int) -
 
 // Reads the else and the closing tag. With no else, the section is an empty one.
 fn Parser.last_section(edit self, opening: WrittenTag, closing: Tag, depth: Int) -> Section {
+  claim if succeeds { @has_given(old self, branch_ids(result)) }
+
   unclosed = SyntaxError { line: opening.line, reason: "{opening.text} isn't closed" }
   next = @next_tag() else fail unclosed
   if next.tag is :otherwise { @at += 1 }
