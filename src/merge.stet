@@ -6,7 +6,7 @@ import server/store
 import ./layout { Pages, PageSize }
 import ./tag { Blank }
 import ./template { Arm, BranchId, Choice, Node, Repeat, Section, Template }
-import ./values { Flag, Scope }
+import ./values { Flag, Place, Scope }
 
 // A finished letter that has no number yet, and the branches that it uses. Only `merge` can make
 // one, and nothing else can be issued.
@@ -26,6 +26,32 @@ pub fn merge(template: Template, size: PageSize, row: Tree) -> Outcome {
   claim if result is :ready(draft) {
     is_complete(template.body, Scope.new(row)) and every branch: BranchId {
       draft.branches.has(branch) == reaches(template.body, Scope.new(row), branch)
+    }
+  }
+
+  // A draft is the template's wording, with each value in its blank's place, laid out in pages.
+  spec letter = merged(template.body, Scope.new(row))
+  claim if result is :ready(draft) {
+    any text: Text {
+      text.bytes == letter.text and draft.pages == layout.paginate(text, size)
+    }
+  }
+
+  // A row with all of its values makes a letter, unless that would be too long or have no pages.
+  claim if is_complete(template.body, Scope.new(row)) and letter.work <= 1_000_000 {
+    result is :ready(_) or any text: Text {
+      text.bytes == letter.text and layout.paginate(text, size).count == 0
+    }
+  }
+
+  // A flagged row is told of each of its own problems, and of no others.
+  claim if result is :flagged(flags) {
+    if letter.work > 1_000_000 {
+      flags == [Flag { field: "", problem: :letter_too_long }]
+    } else if is_complete(template.body, Scope.new(row)) {
+      flags == [Flag { field: "", problem: :letter_empty }]
+    } else {
+      not flags.is_empty() and every flag: Flag { flags.has(flag) == letter.flags.has(flag) }
     }
   }
 
@@ -62,14 +88,29 @@ type Merger {
 // This is the only way to a section's text, so none is used without its branch being recorded.
 fn Merger.add_section(edit self, section: Section, scope: Scope) {
   claim if succeeds { @has_added_section(old self, section, scope) }
+  claim if (old self).has_room_for(merged(section, scope)) {
+    succeeds and @has_merged(old self, merged(section, scope))
+  } else {
+    fails
+  }
 
   @spend(1)
   @branches.add(section.branch)
-  for node in section.nodes { @add_node(node, scope) }
+  for at, node in section.nodes {
+    invariant @work <= max_work
+    invariant @has_left(merged_from(section, at, scope), old self, merged(section, scope))
+
+    @add_node(node, scope)
+  }
 }
 
 fn Merger.add_node(edit self, node: Node, scope: Scope) {
   claim if succeeds { @has_added(old self, node, scope) }
+  claim if (old self).has_room_for(merged_node(node, scope)) {
+    succeeds and @has_merged(old self, merged_node(node, scope))
+  } else {
+    fails
+  }
 
   match node {
     :wording(text) => @add_text(text)
@@ -86,6 +127,11 @@ fn Merger.add_node(edit self, node: Node, scope: Scope) {
 
 fn Merger.add_blank(edit self, blank: Blank, scope: Scope) {
   claim if succeeds { @has_added(old self, :blank(blank), scope) }
+  claim if (old self).has_room_for(merged_node(:blank(blank), scope)) {
+    succeeds and @has_merged(old self, merged_node(:blank(blank), scope))
+  } else {
+    fails
+  }
 
   text = scope.fill(blank) catch flag { return @add_flag(flag) }
   @add_text(text)
@@ -93,6 +139,11 @@ fn Merger.add_blank(edit self, blank: Blank, scope: Scope) {
 
 fn Merger.add_choice(edit self, choice: Choice, scope: Scope) {
   claim if succeeds { @has_added(old self, :choice(choice), scope) }
+  claim if (old self).has_room_for(merged_node(:choice(choice), scope)) {
+    succeeds and @has_merged(old self, merged_node(:choice(choice), scope))
+  } else {
+    fails
+  }
 
   at = first_met(choice.arms, scope) catch flag { return @add_flag(flag) }
   @spend(at)
@@ -119,11 +170,23 @@ fn first_met(arms: [Arm], scope: Scope) -> Size {
 
 fn Merger.add_repeat(edit self, repeat: Repeat, scope: Scope) {
   claim if succeeds { @has_added(old self, :repeat(repeat), scope) }
+  claim if (old self).has_room_for(merged_node(:repeat(repeat), scope)) {
+    succeeds and @has_merged(old self, merged_node(:repeat(repeat), scope))
+  } else {
+    fails
+  }
 
   items = scope.list(repeat.list) catch flag { return @add_flag(flag) }
   if items.is_empty() { return @add_section(repeat.if_empty, scope) }
 
-  for item in items {
+  for at, item in items {
+    invariant at == 0 or @work <= max_work
+    invariant @has_left(
+      merged_items(repeat, items, at, scope),
+      old self,
+      merged_items(repeat, items, 0, scope),
+    )
+
     @add_section(repeat.body, scope.with_item(repeat.item, item))
   }
 }
