@@ -8,7 +8,12 @@ pub const max_number = 99_999_999
 pub type Number = Int where 1 <= it <= max_number
 type Count = Int where 0 <= it <= max_number
 
-pub fn reference_of(number: Number) -> Reference { number.zero_pad(layout.reference_width) }
+pub fn reference_of(number: Number) -> Reference {
+  // So no two numbers look the same on paper.
+  claim result.to_int() == number
+
+  number.zero_pad(layout.reference_width)
+}
 
 // The text is kept whole, so that no later change to merging or layout can alter a reprint.
 pub data Letter { run_id: Text, text: Text }
