@@ -1,5 +1,7 @@
 // Wraps a letter's text and cuts it into pages. That's done before the letter has a number, so
 // every reference has the same width, and filling one in can't move a word.
+part layout_spec
+
 import unicode
 
 pub type Width = Int where 40 <= it <= 200
@@ -32,17 +34,61 @@ const footer_height = 2
 // Every page has exactly `size.height` lines and ends with a form feed, so letters can be joined
 // and sent to a printer. A text with nothing to show has no pages.
 pub fn paginate(text: Str, size: PageSize) -> Pages {
+  // Every line is printed, in order, and only footers and white space are added.
+  claim result.count == lay_out(text, size).size
+  claim ink(result.parts.join(reference_mark))
+    == printed_ink(lay_out(text, size), result.count, size.width)
+
+  // Only a text with nothing to show has no pages.
+  claim if result.count == 0 { ink(text) == [] or text.contains(byte_order_mark) }
+
   room = size.height - footer_height
-  pages = text.split_text(page_break).list().flat_map(part => fill_pages(part, size.width, room))
+  pages = lay_out(text, size)
 
   var out = ""
   for index, lines in pages {
-    for line in lines { out.add("{line}\n") }
+    invariant ink(out) == printed_ink(pages, index, size.width)
+
+    spec earlier = out
+    for done, line in lines {
+      invariant ink(out) == ink(earlier) + ink_of_lines(lines[..done])
+
+      out.add("{line}\n")
+    }
+
+    prove ink(out) == ink(earlier) + ink_of_lines(lines)
+    proof padding_has_no_ink("\n".repeat(room - lines.size))
     out.add("\n".repeat(room - lines.size))
+    prove ink(out) == ink(earlier) + ink_of_lines(lines)
     out.add("\n{footer(index + 1, pages.size, size.width)}\n{page_break}")
+    prove ink(out)
+      == ink(earlier) + ink_of_lines(lines) + ink(footer(index + 1, pages.size, size.width))
   }
 
+  proof parts_join_again(out, reference_mark)
   Pages { count: pages.size, parts: out.split_text(reference_mark).map(part => copy part) }
+}
+
+// The lines of each page.
+fn lay_out(text: Str, size: PageSize) -> List<List<Text>> {
+  // Nothing but white space is lost, added or moved. That leaves out a text with a byte order mark,
+  // which `lines` may drop.
+  claim if not text.contains(byte_order_mark) { ink_of_pages(result) == ink(text) }
+  claim every page in result { 1 <= page.size <= size.height - footer_height }
+
+  room = size.height - footer_height
+  parts = text.split_text(page_break)
+  proof parts_keep_ink(text)
+  var pages = List<List<Text>>()
+  for done, part in parts {
+    invariant if not text.contains(byte_order_mark) {
+      ink_of_pages(pages) == ink_of_lines(parts[..done])
+    }
+
+    pages.append(fill_pages(part, size.width, room))
+  }
+
+  pages
 }
 
 fn footer(page: Int, page_count: Int, width: Width) -> Text {
@@ -53,9 +99,33 @@ fn footer(page: Int, page_count: Int, width: Width) -> Text {
 // Blank lines at the start are kept, since they leave room for a letterhead. Those that would
 // begin a later page are dropped.
 fn fill_pages(text: Str, width: Width, room: Int) -> List<List<Text>> {
+  claim if not text.starts_with(byte_order_mark) { ink_of_pages(result) == ink(text) }
+  claim if room > 0 {
+    every page in result { 1 <= page.size <= room }
+  }
+
   var pages = List<List<Text>>(), page = List<Text>()
-  for paragraph in text.trim_end().lines() {
-    for line in wrap(paragraph, width) {
+  paragraphs = text.trim_end().lines()
+  proof lines_keep_ink(text.trim_end())
+  proof trimming_keeps_ink(text)
+  prove if not text.starts_with(byte_order_mark) { paragraphs == text.trim_end().line_list() }
+  prove if not text.starts_with(byte_order_mark) { ink_of_lines(paragraphs) == ink(text) }
+  for done, paragraph in paragraphs {
+    invariant ink_of_pages(pages) + ink_of_lines(page) == ink_of_lines(paragraphs[..done])
+
+    invariant if room > 0 {
+      page.size < room and every full in pages { full.size == room }
+    }
+
+    wrapped = wrap(paragraph, width)
+    for at, line in wrapped {
+      invariant ink_of_pages(pages) + ink_of_lines(page)
+        == ink_of_lines(paragraphs[..done]) + ink_of_lines(wrapped[..at])
+
+      invariant if room > 0 {
+        page.size < room and every full in pages { full.size == room }
+      }
+
       if line.is_empty() and page.is_empty() and not pages.is_empty() { continue }
       page.push(line)
       if page.size == room { pages.push(replace(edit page, [])) }
@@ -69,21 +139,33 @@ fn fill_pages(text: Str, width: Width, room: Int) -> List<List<Text>> {
 // A line that fits keeps its spacing, so that columns stay aligned. A longer one breaks at spaces,
 // and its indent, up to half the page, is repeated on each line.
 fn wrap(paragraph: Str, width: Width) -> List<Text> {
+  claim ink_of_lines(result) == ink(paragraph)
+
   whole = paragraph.trim_end()
+  proof trimming_keeps_ink(paragraph)
   if columns(whole) <= width { return [whole] }
 
   words = whole.trim_start()
+  proof trimming_keeps_ink(whole)
   indent = " ".repeat(min(whole.size - words.size, width / 2))
+  proof padding_has_no_ink(indent)
   room = width - indent.size
 
   var lines = List<Text>(), line = "", used = 0, gap = 0
+  proof words_keep_ink(words)
   for word in words.split(' ') {
+    invariant ink_of_lines(lines) + ink(line) + ink_of_lines(_rest.remaining()) == ink(words)
+
     if word.is_empty() {
       gap += 1
       continue
     }
 
-    for chunk in chunks(word, room) {
+    spec earlier = ink_of_lines(lines) + ink(line)
+    pieces = chunks(word, room)
+    for at, chunk in pieces {
+      invariant ink_of_lines(lines) + ink(line) == earlier + ink_of_lines(pieces[..at])
+
       needed = columns(chunk)
       if not line.is_empty() and used + gap + needed > room {
         lines.push(indent + replace(edit line, ""))
@@ -91,7 +173,10 @@ fn wrap(paragraph: Str, width: Width) -> List<Text> {
         gap = 0
       }
 
+      prove ink_of_lines(lines) + ink(line) == earlier + ink_of_lines(pieces[..at])
+      proof padding_has_no_ink(" ".repeat(gap))
       line.add(" ".repeat(gap))
+      prove ink_of_lines(lines) + ink(line) == earlier + ink_of_lines(pieces[..at])
       line.add(chunk)
       used += gap + needed
       gap = 0
@@ -106,10 +191,14 @@ fn wrap(paragraph: Str, width: Width) -> List<Text> {
 
 // Cuts a word that's wider than a line, between the characters that a reader sees.
 fn chunks(word: Str, room: Int) -> List<Str> {
+  claim ink_of_lines(result) == ink(word)
+
   if columns(word) <= room { return [word] }
 
   var found = List<Str>(), start = 0, end = 0, used = 0
   for character in unicode.graphemes(word) {
+    invariant start <= word.size and ink_of_lines(found) == ink(word[..start])
+
     if used + columns(character) > room and start < end {
       found.push(word[start..end])
       start = end

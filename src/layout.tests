@@ -76,3 +76,16 @@ test "every page has the right size, and no character is lost" (bits: List<Bit>,
       .replace("\n", "")
       .replace(" ", "")
 }
+
+// The claims ignore white space, so they wouldn't notice words that ran together or were split.
+type Length = Int where 1 <= it <= 20
+
+test "a word that fits on a line stays a word" (lengths: List<(Length, Length)>, size: PageSize) {
+  text = lengths.map(((gap, length)) => " ".repeat(gap) + "x".repeat(length)).join("")
+  expect printed(text, size).words().filter(word => word.contains("x")) == text.words().list()
+}
+
+test "a byte order mark costs no other character" {
+  mark = byte_order_mark
+  expect bodies("{mark}a{mark}b{page_break}{mark}c") == ["a{mark}b", "c"]
+}
