@@ -2,7 +2,7 @@
 // missing or of the wrong kind fails with a Flag.
 import json { Json, Tree }
 import unicode
-import ./layout
+import ./layout { ink }
 import ./tag { Amount, Blank, Comparison, Condition, FieldPath, Filter, Source }
 
 pub type Problem =
@@ -30,14 +30,22 @@ const null: Tree = :null
 
 fn Place.at(take self, fields: [Text]) -> Place {
   from self
+  claim identical(result.value, value_at((old self).value, fields))
 
   var name = @name, value: read Tree = @value
-  for field in fields {
+  for done, field in fields {
+    invariant identical(value, value_at((old self).value, fields[..done]))
+
     name.add(if name.is_empty() { field } else { ".{field}" })
     value = value.get(field) else null
   }
 
   Place { name, value }
+}
+
+spec fn value_at(start: Tree, fields: [Text]) -> Tree {
+  last = fields.last() else return start
+  value_at(start, fields[..fields.size - 1]).get(last) else null
 }
 
 fn Place.flag(self, problem: Problem) -> Flag {
@@ -48,6 +56,8 @@ fn Place.is_given(self) -> Bool {
   // The code and the other claims both call this, so only this claim would notice a mistake in it.
   claim if @value is :null { not result }
   claim if @value is :text(text) and text.chars.all(c => c.is_space()) { not result }
+  claim if @value is :number(_) | :bool(_) | :list(_) | :object(_) { result }
+  claim if @value is :text(text) and text.chars.any(c => c is '!'..='~') { result }
 
   match @value {
     :null => false
@@ -73,6 +83,18 @@ pub fn Scope.with_item(self, name: Str, item: Place) -> Scope {
 }
 
 fn Scope.find(self, path: FieldPath) -> Place {
+  // A path that starts with an open item's name is read from the innermost such item, and any other
+  // path from the row.
+  claim if every item in @items { item.0 != path[0] } {
+    identical(result.value, value_at(@row.value, path))
+  }
+
+  claim every at, item in @items {
+    if item.0 == path[0] and every inner in at + 1..@items.size { @items[inner].0 != path[0] } {
+      identical(result.value, value_at(item.1.value, path[1..]))
+    }
+  }
+
   named_item = @items.last_where(((name, _)) => name == path[0])
   if named_item is some((_, item)) { item.at(path[1..]) } else { @row.at(path) }
 }
@@ -83,8 +105,12 @@ fn Place.count(self) -> Amount {
 }
 
 pub fn Scope.list(self, path: FieldPath) -> List<Place> {
-  claim if succeeds {
-    @find(path).value is :list(items) and result.size == items.size
+  claim if @find(path).value is :list(items) {
+    succeeds
+      and result.size == items.size
+      and every at, item in items { identical(result[at].value, item) }
+  } else {
+    fails
   }
 
   place = @find(path)
@@ -107,6 +133,20 @@ spec fn Scope.has_value(self, source: Source) -> Bool {
 // ## Texts and numbers
 
 fn Place.text(self) -> Text {
+  claim if succeeds {
+    match @value {
+      :text(written) => result == unicode.trim(written).replace("\r\n", "\n")
+      :number(number) => result == number.source
+      :null | :bool(_) | :list(_) | :object(_) => false
+    }
+  }
+
+  // A text is only refused for the reasons that NOTES.md gives.
+  claim if @value is :text(written) {
+    text = unicode.trim(written).replace("\r\n", "\n")
+    succeeds == (@is_given() and layout.is_printable(text) and not text.contains(`{{`))
+  }
+
   if not @is_given() { fail @flag(:missing) }
 
   text = match @value {
@@ -167,6 +207,14 @@ type Money = Decimal(2)
 pub fn Scope.fill(self, blank: Blank) -> Text {
   claim if succeeds { @has_value(blank.source) }
 
+  // A value that's there is never called missing.
+  claim if fails Flag { problem: :missing, .. } { not @has_value(blank.source) }
+
+  // A plain blank is filled with its field's text, whatever its padding.
+  claim if blank.source is :field(path) and not blank.filters.has(:money) {
+    if @find(path).text() returns value { succeeds and ink(result) == ink(value) }
+  }
+
   text = if blank.filters.has(:money) {
     // Rounding could print lines that don't add up to their total.
     money =
@@ -183,16 +231,26 @@ pub fn Scope.fill(self, blank: Blank) -> Text {
 
 // A value that's wider than its column isn't cut.
 fn aligned(take text: Text, filters: [Filter]) -> Text {
+  claim ink(result) == ink(old text)
+
   var out = text
   for filter in filters {
+    invariant ink(out) == ink(old text)
+
     match filter {
-      :left(columns) => out = unicode.pad_end(out, columns)
-      :right(columns) => out = unicode.pad_start(out, columns)
+      :left(columns) => out = out + padding(out, columns)
+      :right(columns) => out = padding(out, columns) + out
       :money => {}
     }
   }
 
   out
+}
+
+fn padding(text: Str, columns: Int) -> Text {
+  claim ink(result) == []
+
+  " ".repeat(columns - unicode.display_width(text))
 }
 
 // ## Conditions
@@ -204,6 +262,14 @@ pub fn Scope.meets(self, condition: Condition) -> Bool {
       :is_true(path) | :is_text(path, _) => @has_value(:field(path))
       :compares(source, _, _) => @has_value(source)
     }
+  }
+
+  claim match condition.question {
+    :is_true(path) => if @find(path).value is :bool(value) {
+      succeeds and result == (value != condition.is_negated)
+    }
+    :is_given(path) => succeeds and result == (@find(path).is_given() != condition.is_negated)
+    :is_text(_, _) | :compares(_, _, _) => true
   }
 
   answer = match condition.question {

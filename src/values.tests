@@ -72,3 +72,36 @@ test "conditions" {
   expect not is_met(each("late", "due != 10", "due < 10", "due > 10", "due <= 9", "due >= 11"), row)
   expect is_met("kind", row) fails Flag { field: "kind", problem: :not_true_or_false }
 }
+
+test "a column is padded as the library would pad it" (text: Text, columns: tag.Columns) {
+  expect aligned(text, [:left(columns)]) == unicode.pad_end(text, columns)
+  expect aligned(text, [:right(columns)]) == unicode.pad_start(text, columns)
+}
+
+test "whatever a field holds, its blank shows something or is flagged" (sample: json.Sample) {
+  blank = each("a", "a | right 9", "a | money", "count a", "total a.b")
+  text = filled(blank, "\{\"a\":{json.encode(sample.tree())}}") catch flag {
+    expect flag.field.starts_with("a")
+    return
+  }
+
+  expect text.chars.any(c => not c.is_space() and not unicode.is_default_ignorable(c))
+}
+
+type Cents = Int where -1_000_000_000_000 <= it <= 1_000_000_000_000
+
+fn written(cents: Int) -> Text {
+  sign = if cents < 0 { "-" } else { "" }
+  "{sign}{cents.abs() / 100}.{(cents.abs() % 100).zero_pad(2)}"
+}
+
+test "a total is printed and compared as the sum of its cents" (
+  amounts: List<Cents>,
+  limit: Cents,
+) {
+  row = "\{\"a\":[" + amounts.map(cents => "\{\"b\":{written(cents)}}").join(",") + "]}"
+  total = amounts.sum()
+  expect filled("total a.b | money", row).replace(",", "") == written(total)
+  expect is_met("total a.b == {written(total)}", row)
+  expect is_met("total a.b < {written(limit)}", row) == (total < limit)
+}
