@@ -53,9 +53,29 @@ pub fn prepare(template: Template, size: PageSize, rows: [Tree], limit: Int = ma
       and every at in 1..result.ready.size { result.ready[at - 1].row < result.ready[at].row }
   }
 
+  // Each letter is the merge of its own row, and so is each flagged row's list of flags.
+  claim if succeeds {
+    every letter in result.ready { letter.is_from(template, size, rows) }
+  }
+
+  claim if succeeds {
+    every each in result.flagged { each.is_from(template, size, rows) }
+  }
+
+  // Each row is one or the other, and no row is flagged twice.
+  claim if succeeds {
+    every row in 1..rows.size + 1 { is_listed(row, result.ready, result.flagged) }
+      and every at in 1..result.flagged.size { result.flagged[at - 1].row < result.flagged[at].row }
+  }
+
+  // The proofs are in the rows' order, which an approval relies on.
+  claim if succeeds { result.proofs.is_sorted() }
+
   var ready = List<ReadyRow>(), flagged = List<FlaggedRow>(), bytes = 0
   for index, row in rows {
-    invariant every letter in ready { letter.row <= index }
+    invariant every letter in ready { letter.row <= index and letter.is_from(template, size, rows) }
+    invariant every each in flagged { each.row <= index and each.is_from(template, size, rows) }
+    invariant every earlier in 1..index + 1 { is_listed(earlier, ready, flagged) }
 
     outcome = merge.merge(template, size, row)
     bytes += bytes_of(outcome)
@@ -69,6 +89,22 @@ pub fn prepare(template: Template, size: PageSize, rows: [Tree], limit: Int = ma
 
   proofs = cover.pick(ready.map(letter => letter.draft.branches))
   Batch { ready, flagged, proofs }
+}
+
+spec fn ReadyRow.is_from(self, template: Template, size: PageSize, rows: [Tree]) -> Bool {
+  rows.get(@row - 1) is some(row)
+    and merge.merge(template, size, row) is :ready(draft)
+    and identical(draft, @draft)
+}
+
+spec fn FlaggedRow.is_from(self, template: Template, size: PageSize, rows: [Tree]) -> Bool {
+  rows.get(@row - 1) is some(row)
+    and merge.merge(template, size, row) is :flagged(flags)
+    and flags == @flags
+}
+
+spec fn is_listed(row: Int, ready: [ReadyRow], flagged: [FlaggedRow]) -> Bool {
+  (any letter in ready { letter.row == row }) or (any each in flagged { each.row == row })
 }
 
 // Roughly what it takes to hold.

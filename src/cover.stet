@@ -22,6 +22,7 @@ pub fn pick(letters: [Set<BranchId>]) -> List<Size> {
   }
 
   claim every at in result { is_needed(at, letters, result) }
+  claim result.is_sorted()
 
   without_spares(letters, pick_greedily(letters).sorted())
 }
@@ -58,9 +59,11 @@ fn without_spares(letters: [Set<BranchId>], picked: [Size]) -> List<Size> {
   }
 
   claim every at in result { is_needed(at, letters, result) }
+  claim if picked.is_sorted() { result.is_sorted() }
 
   var kept = copy picked
   for done, candidate in picked {
+    invariant if picked.is_sorted() { kept.is_sorted() }
     invariant every at in kept { picked.has(at) }
     invariant every at in picked {
       every branch in letters[at] { is_shown(branch, letters, kept) }
