@@ -33,6 +33,34 @@ pub spec fn Register.has_no_gaps(self) -> Bool {
   }
 }
 
+// Whether the letters from `first` on are a run's drafts, each with its own number filled in.
+pub spec fn Register.holds(self, run_id: Str, first: Int, ready: [ReadyRow]) -> Bool {
+  every number in first..first + ready.size {
+    1 <= number <= max_number
+      and @letters.row(number) is some(letter)
+      and letter.run_id == run_id
+      and letter.text.bytes == numbered(ready[number - first], number)
+  }
+}
+
+// This doesn't call `with_reference` or `reference_of`, so that it would notice a mistake in them.
+spec fn numbered(ready: ReadyRow, number: Int) -> [u8] {
+  ready.draft.pages.parts.join(zero_padded(number, 8))
+}
+
+// The part of `holds` that's cheap enough to check at each approval.
+pub fn Register.are_of_run(self, run_id: Str, first: Number, count: Size) -> Bool {
+  claim result == every number in first..first + count {
+    @letters.row(number) is some(letter) and letter.run_id == run_id
+  }
+
+  for number in first..first + count {
+    if @letters.read(number, letter => letter.run_id == run_id) != true { return false }
+  }
+
+  true
+}
+
 // Whether the letters that have changed are just those that `last_number` has moved past.
 pub fn Register.follows(self, before: Register) -> Bool {
   @last_number >= before.last_number
@@ -55,6 +83,13 @@ pub fn Register.issue(edit self, run_id: Str, ready: [ReadyRow]) -> Number? {
   }
 
   // Each letter is its draft, with its own number filled in.
+  claim if result is some(first) { @holds(run_id, first, ready) }
+  claim every number in last + 1..@last_number + 1 {
+    @letters.row(number) is some(letter)
+      and letter.run_id == run_id
+      and letter.text == ready[number - last - 1].draft.pages.with_reference(reference_of(number))
+  }
+
   claim every number in last + 1..@last_number + 1 {
     @letters.row(number) is some(letter)
       and letter.run_id == run_id
@@ -69,6 +104,8 @@ pub fn Register.issue(edit self, run_id: Str, ready: [ReadyRow]) -> Number? {
 
   first = @last_number + 1
   for offset, each in ready {
+    invariant @holds(run_id, first, ready[..offset])
+
     number = first + offset
     @letters.insert(number, Letter {
       run_id,

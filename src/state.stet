@@ -46,6 +46,11 @@ pub data Run {
   decision: Decision = :pending,
 }
 
+fn Run.has_number(self, number: Int) -> Bool {
+  @decision is :approved(approval)
+    and approval.first_number <= number < approval.first_number + @ready_count
+}
+
 pub type State {
   pub staff: store.Table<Text, Person> = store.Table(),  // by account id
   pub templates: store.Table<Text, SavedTemplate> = store.Table(),
@@ -67,6 +72,44 @@ pub fn State.batch_of(self, run_id: Str) -> Batch {
   @batches.get(run_id) else panic("a run is saved with its batch")
 }
 
+fn State.describes_batch(self, id: Str, run: Run) -> Bool {
+  @batches.read(
+    id,
+    saved => saved.ready.size == run.ready_count and saved.flagged.size == run.flagged_count,
+  ) == true
+}
+
+// A new state is valid, and the rules below prove that every change keeps it so.
+pub spec fn State.is_valid(self) -> Bool {
+  @register.has_no_gaps() and @runs_have_their_letters() and @letters_have_their_runs()
+}
+
+// Every run has its batch, and once it's approved, the letters from its `first_number` on are that
+// batch's drafts.
+spec fn State.runs_have_their_letters(self) -> Bool {
+  every id: Text {
+    if @runs.row(id) is some(run) {
+      @batches.row(id) is some(saved)
+        and run.ready_count == saved.ready.size
+        and run.flagged_count == saved.flagged.size
+        and if run.decision is :approved(approval) {
+          saved.ready.size > 0 and @register.holds(id, approval.first_number, saved.ready)
+        }
+    }
+  }
+}
+
+// Every letter is one of those of an approved run.
+spec fn State.letters_have_their_runs(self) -> Bool {
+  every number: Int {
+    if @register.letters.row(number) is some(letter) {
+      @runs.row(letter.run_id) is some(run)
+        and run.decision is :approved(approval)
+        and approval.first_number <= number < approval.first_number + run.ready_count
+    }
+  }
+}
+
 pub const database = saved_state.Database<State>.new()
 
 pub State is saved_state.Stored {
@@ -78,7 +121,8 @@ pub State is saved_state.Stored {
     State { staff, templates, runs, batches, register: _ } = after
 
     by_admin = staff.all_changes(before.staff, (_, _, _) => tx.role >= admin_role)
-    tx.guard_rule("only the admin gives out roles", by_admin)
+    kept_by_admin = tx.keeps_rule("only the admin gives out roles", by_admin)
+    proved require kept_by_admin
 
     by_author = templates.all_changes(before.templates, (_, earlier, _) => {
       earlier is none and before.has_role(tx.user_id, :author)
@@ -94,6 +138,13 @@ pub State is saved_state.Stored {
 
     kept_by_clerk = tx.keeps_rule("a clerk submits a run, with its batch", by_clerk)
     proved require kept_by_clerk
+
+    matches_batch = runs.all_changes(before.runs, (id, earlier, later) => {
+      earlier is not none or (later is some(run) and after.describes_batch(id, run))
+    })
+
+    kept_matches_batch = tx.keeps_rule("a run's counts are those of its batch", matches_batch)
+    proved require kept_matches_batch
 
     drafts_are_fixed = batches.all_old_rows(before.batches, _ => false)
     kept_drafts = tx.keeps_rule("a run's drafts and proofs never change", drafts_are_fixed)
@@ -125,14 +176,32 @@ pub State is saved_state.Stored {
     kept_by_approval = tx.keeps_rule("a letter is issued as its run is approved", by_approval)
     proved require kept_by_approval
 
+    // The proofs of these two need the facts below, so they're stated there.
+    has_its_letters = runs.all_changes(before.runs, (id, _, later) => {
+      run = later else return true
+      :approved(approval) = run.decision else return true
+      run.ready_count > 0 and after.register.are_of_run(id, approval.first_number, run.ready_count)
+    })
+
+    tx.guard_rule("an approved run's numbers are those of its own letters", has_its_letters)
+
+    is_in_its_run = letters.all_changes(before.register.letters, (number, _, later) => {
+      later is some(letter) and runs.get(letter.run_id) is some(run) and run.has_number(number)
+    })
+
+    tx.guard_rule("a letter has one of its run's numbers", is_in_its_run)
+
     is_consecutive = after.register.follows(before.register)
     kept_consecutive = tx.keeps_rule("new letters take just the next numbers", is_consecutive)
     proved require kept_consecutive
 
     if not tx.skips_proof {
       proved require if before.register.has_no_gaps() { after.register.has_no_gaps() }
+      proved require if before.is_valid() { after.runs_have_their_letters() }
+      proved require if before.is_valid() { after.letters_have_their_runs() }
+      proved require if before.is_valid() { has_its_letters and is_in_its_run }
     }
   }
 }
 
-pub proof fn a_new_register_has_no_gaps() { claim State {}.register.has_no_gaps() }
+pub proof fn a_new_state_is_valid() { claim State {}.is_valid() }

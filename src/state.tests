@@ -4,10 +4,15 @@
 import json
 
 fn is_allowed(before: State, user_id: Str, make_edit: fn(edit State), role: Int = 0) -> Bool {
+  first_broken(before, user_id, make_edit, role) is none
+}
+
+// Rules overlap, so naming one shows that another isn't standing in for it.
+fn first_broken(before: State, user_id: Str, make_edit: fn(edit State), role: Int = 0) -> Text? {
   var after = copy before, tx = saved_state.fake_tx(user_id, Moment.epoch(), role)
   make_edit(edit after)
   saved_state.run_rules(before, after, edit tx)
-  tx.broken_rule is none
+  "{try tx.broken_rule}"
 }
 
 test "only the admin gives out roles" {
@@ -72,10 +77,18 @@ test "a clerk submits a run, with its batch" {
   expect is_allowed(office(), "clerk", state => add_run(edit state, "r"))
   expect not is_allowed(office(), "supervisor", state => add_run(edit state, "r"))
   expect not is_allowed(office_with_run(), "clerk", state => state.runs.remove("r"))
-  expect not is_allowed(office(), "clerk", state => {
+  expect first_broken(office(), "clerk", state => {
     add_run(edit state, "r")
     state.batches.remove("r")
-  })
+  }) == "a clerk submits a run, with its batch"
+}
+
+test "a run's counts are those of its batch" {
+  (ready_count, flagged_count) = each((1, 1), (3, 1), (2, 0))
+  expect first_broken(office(), "clerk", state => {
+    add_run(edit state, "r")
+    expect state.runs.update("r", run => { run = Run { ..run, ready_count, flagged_count } })
+  }) == "a run's counts are those of its batch"
 }
 
 test "a run's drafts and proofs never change" {
@@ -84,18 +97,19 @@ test "a run's drafts and proofs never change" {
   expect not is_allowed(office_with_run(), "clerk", state => state.batches.remove("r"))
 }
 
-fn decide(edit state: State, decision: Decision) {
-  expect state.runs.update("r", run => { run.decision = decision })
+fn decide(edit state: State, decision: Decision, id: Str = "r") {
+  expect state.runs.update(id, run => { run.decision = decision })
 }
 
 fn issue(edit state: State) { _ = state.register.issue("r", state.batch_of("r").ready) }
 
-const approval: Decision =
-  :approved(Approval { supervisor: "supervisor", at: Moment.epoch(), first_number: 1 })
+fn approval(first_number: Number = 1) -> Decision {
+  :approved(Approval { supervisor: "supervisor", at: Moment.epoch(), first_number })
+}
 
 fn approve(edit state: State) {
   issue(edit state)
-  decide(edit state, approval)
+  decide(edit state, approval())
 }
 
 fn office_with_letters() -> State {
@@ -108,19 +122,56 @@ test "a supervisor decides a run, and only once" {
   expect is_allowed(office_with_run(), "supervisor", state => approve(edit state))
   expect not is_allowed(office_with_run(), "clerk", state => approve(edit state))
   expect not is_allowed(office_with_letters(), "supervisor", state => decide(edit state, :pending))
-  expect not is_allowed(office(), "clerk", state => {
+  expect first_broken(office(), "clerk", state => {
     add_run(edit state, "r")
-    decide(edit state, approval)
-  })
+    decide(edit state, approval())
+  }) == "a clerk submits a run, with its batch"
 }
 
 test "a letter is issued as its run is approved" {
-  expect not is_allowed(office_with_run(), "supervisor", state => issue(edit state))
-  expect not is_allowed(office_with_letters(), "supervisor", state => issue(edit state))
+  before = each(office_with_run(), office_with_letters())
+  expect first_broken(before, "supervisor", state => issue(edit state))
+    == "a letter is issued as its run is approved"
+}
+
+const own_letters = "an approved run's numbers are those of its own letters"
+
+test "a run can't be approved with no letters, or with too few" {
+  count = each(0..2)
+  expect first_broken(office_with_run(), "supervisor", state => {
+    _ = state.register.issue("r", state.batch_of("r").ready[..count])
+    decide(edit state, approval())
+  }) == own_letters
+
+  var all_flagged = office()
+  add_run(edit all_flagged, "r", "[\{}]")
+  expect first_broken(all_flagged, "supervisor", state => decide(edit state, approval()))
+    == own_letters
+}
+
+test "a run can't be approved with another run's numbers" {
+  var before = office_with_letters()
+  add_run(edit before, "s")
+  first_number = each(1..5)
+  broken = first_broken(before, "supervisor", state => {
+    _ = state.register.issue("s", state.batch_of("s").ready)
+    decide(edit state, approval(first_number), "s")
+  })
+
+  expect broken == if first_number == 3 { none } else { some(own_letters) }
+}
+
+test "a letter has one of its run's numbers" {
+  first_number = each(1, 3)
+  expect first_broken(office_with_run(), "supervisor", state => {
+    issue(edit state)
+    issue(edit state)
+    decide(edit state, approval(first_number))
+  }) == "a letter has one of its run's numbers"
 }
 
 test "the register can't be started again" {
-  expect not is_allowed(office_with_letters(), "supervisor", state => {
+  expect first_broken(office_with_letters(), "supervisor", state => {
     state.register = Register.new()
-  })
+  }) == "an issued letter never changes"
 }
