@@ -238,7 +238,7 @@ fn aligned(take text: Text, filters: [Filter]) -> Text {
     invariant ink(out) == ink(old text)
 
     match filter {
-      :left(columns) => out = out + padding(out, columns)
+      :left(columns) => out.add(padding(out, columns))
       :right(columns) => out = padding(out, columns) + out
       :money => {}
     }
