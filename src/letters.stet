@@ -4,7 +4,7 @@ import server/http { Request, Response, SignedIn }
 import server/verbs { Verbs }
 import ./access
 import ./register { Number }
-import ./state { database }
+import ./state { database, State }
 
 pub fn add_routes(edit router: http.Router<Text>) {
   router.read("GET /letters/:number", download_one)
@@ -12,24 +12,53 @@ pub fn add_routes(edit router: http.Router<Text>) {
 }
 
 fn download_one(caller: SignedIn<Text>, request: Request, number: Number) -> Response {
-  database.read(request, state => {
-    access.permit(state, caller.id, :see_runs)
-    http.text(200, error.found(state.register.letters.get(number)).text)
-  })
+  database.read(request, state => http.text(200, reprint(state, caller.id, number)))
+}
+
+pub fn reprint(state: State, user_id: Str, number: Number) -> Text {
+  claim if access.is_clerk_or_supervisor(state, user_id)
+      and state.register.letters.row(number) is some(letter) {
+    succeeds and result == letter.text
+  } else {
+    fails
+  }
+
+  access.permit(state, user_id, :see_runs)
+  error.found(state.register.letters.get(number)).text
 }
 
 fn download_run(caller: SignedIn<Text>, request: Request, id: Str) -> Response {
-  database.read(request, state => {
-    access.permit(state, caller.id, :see_runs)
-    run = error.found(state.runs.get(id))
-    :approved(approval) =
-      run.decision else fail error.conflict("this run hasn't been approved", code: "not_approved")
+  database.read(request, state => http.text(200, letters_of_run(state, caller.id, id)))
+}
 
-    var text = ""
-    for letter in state.register.letters.all().from(approval.first_number).limit(run.ready_count) {
-      text.add(letter.value().text)
+pub fn letters_of_run(state: State, user_id: Str, id: Str) -> Text {
+  claim succeeds
+    == (access.is_clerk_or_supervisor(state, user_id)
+      and state.runs.row(id)?.decision is some(:approved(_)))
+
+  // It's this run's drafts, all of them and in order, each with its number.
+  claim if succeeds and state.is_valid() {
+    state.runs.row(id)?.decision is some(:approved(approval))
+      and state.batches.row(id) is some(saved)
+      and result.bytes == register.all_numbered(saved.ready, approval.first_number)
+  }
+
+  access.permit(state, user_id, :see_runs)
+  run = error.found(state.runs.get(id))
+  :approved(approval) =
+    run.decision else fail error.conflict("this run hasn't been approved", code: "not_approved")
+
+  var text = ""
+  for at in 0..run.ready_count {
+    invariant if state.is_valid() {
+      state.batches.row(id) is some(saved)
+        and at <= saved.ready.size
+        and text.bytes == register.all_numbered(saved.ready[..at], approval.first_number)
     }
 
-    http.text(200, text)
-  })
+    state.register.letters.read(approval.first_number + at, letter => text.add(letter.text))
+      else panic("an approved run has its letters")
+  }
+
+  text
 }

@@ -48,6 +48,12 @@ spec fn numbered(ready: ReadyRow, number: Int) -> [u8] {
   ready.draft.pages.parts.join(zero_padded(number, 8))
 }
 
+// The drafts one after another, numbered from `first`.
+pub spec fn all_numbered(ready: [ReadyRow], first: Int) -> [u8] {
+  last = ready.last() else return []
+  all_numbered(ready[..ready.size - 1], first) + numbered(last, first + ready.size - 1)
+}
+
 // The part of `holds` that's cheap enough to check at each approval.
 pub fn Register.are_of_run(self, run_id: Str, first: Number, count: Size) -> Bool {
   claim result == every number in first..first + count {
