@@ -69,7 +69,7 @@ pub fn prepare(template: Template, size: PageSize, rows: [Tree], limit: Int = ma
   }
 
   // The proofs are in the rows' order, which an approval relies on.
-  claim if succeeds { result.proofs.is_sorted() }
+  claim if succeeds { result.proof_rows().is_sorted() }
 
   var ready = List<ReadyRow>(), flagged = List<FlaggedRow>(), bytes = 0
   for index, row in rows {

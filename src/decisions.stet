@@ -50,6 +50,13 @@ fn issue_letters(edit state: State, tx: Tx, id: Str, proofread: [RowNumber]) -> 
       }
   }
 
+  // It's only refused if there are no letters, the wrong proofs are named, or the numbers run out.
+  claim if (old state).batches.row(id) is some(saved)
+      and saved.proof_rows() returns rows
+      and proofread.sorted() == rows {
+    succeeds == (1 <= saved.ready.size <= 99_999_999 - (old state).register.last_number)
+  }
+
   prepared = state.batch_of(id)
   if prepared.ready.is_empty() {
     fail error.conflict("every row is flagged", code: "no_letters")
