@@ -9,7 +9,7 @@ import ./access
 import ./batch { Batch, FlaggedRow, RowNumber }
 import ./paging { Paging }
 import ./register
-import ./state { database, Run }
+import ./state { database, Run, State }
 import ./template { Branch }
 
 pub fn add_routes(edit router: http.Router<Text>) {
@@ -42,6 +42,13 @@ pub data RunView is Json {
 }
 
 pub fn view_of(id: Str, run: Run) -> RunView {
+  claim if run.decision is :approved(approval) {
+    result.first_reference?.to_int() == approval.first_number
+      and result.last_reference?.to_int() == approval.first_number + run.ready_count - 1
+  } else {
+    result.first_reference is none and result.last_reference is none
+  }
+
   view = RunView {
     id,
     template: run.template_id,
@@ -127,10 +134,15 @@ fn list(caller: SignedIn<Text>, request: Request, paging: Paging) -> RunList {
   })
 }
 
-data BranchView is Json { branch: format.Flat<Branch>, letter_count: Int, proofs: List<RowNumber> }
-data LetterView is Json { row: RowNumber, pages: Int, reference: Text? }
+pub data BranchView is Json {
+  branch: format.Flat<Branch>,
+  letter_count: Int,
+  proofs: List<RowNumber>,
+}
 
-data Report is Json {
+pub data LetterView is Json { row: RowNumber, pages: Int, reference: Text? }
+
+pub data Report is Json {
   run: format.Flat<RunView>,
   proofs: List<RowNumber>,
   branches: List<BranchView>,
@@ -139,26 +151,46 @@ data Report is Json {
 }
 
 fn show(caller: SignedIn<Text>, request: Request, id: Str) -> Report {
-  database.read(request, state => {
-    access.permit(state, caller.id, :see_runs)
-    run = error.found(state.runs.get(id))
-    saved = state.templates.get(run.template_id) else panic("a template is never removed")
-    prepared = state.batch_of(id)
-    Report {
-      run: format.Flat(view_of(id, run)),
-      proofs: prepared.proof_rows(),
-      branches: branch_views(saved.parsed().branches, prepared),
-      flagged: prepared.flagged,
-      letters: List.filled_by(prepared.ready.size, at => {
-        letter = prepared.ready[at]
-        LetterView {
-          row: letter.row,
-          pages: letter.draft.pages.count,
-          reference: reference_at(run, at),
-        }
-      }),
-    }
-  })
+  database.read(request, state => report(state, caller.id, id))
+}
+
+pub fn report(state: State, user_id: Str, id: Str) -> Report {
+  claim succeeds
+    == (access.is_clerk_or_supervisor(state, user_id) and state.runs.row(id) is not none)
+
+  // The reference beside a row is that of the issued letter that was made from that row.
+  claim if succeeds and state.is_valid() {
+    state.batches.row(id) is some(saved)
+      and result.letters.size == saved.ready.size
+      and every at, listed in result.letters {
+        listed.row == saved.ready[at].row
+          and if listed.reference is some(reference) {
+            reference.to_int() is some(number)
+              and state.register.holds(id, number, [saved.ready[at]])
+          } else {
+            state.runs.row(id)?.decision is not some(:approved(_))
+          }
+      }
+  }
+
+  access.permit(state, user_id, :see_runs)
+  run = error.found(state.runs.get(id))
+  saved = state.templates.get(run.template_id) else panic("a template is never removed")
+  prepared = state.batch_of(id)
+  Report {
+    run: format.Flat(view_of(id, run)),
+    proofs: prepared.proof_rows(),
+    branches: branch_views(saved.parsed().branches, prepared),
+    flagged: prepared.flagged,
+    letters: List.filled_by(prepared.ready.size, at => {
+      letter = prepared.ready[at]
+      LetterView {
+        row: letter.row,
+        pages: letter.draft.pages.count,
+        reference: reference_at(run, at),
+      }
+    }),
+  }
 }
 
 // Tells the supervisor how many letters use each wording, and which proofs to find it in.
@@ -178,10 +210,34 @@ fn branch_views(branches: [Branch], prepared: Batch) -> List<BranchView> {
 }
 
 fn download_proofs(caller: SignedIn<Text>, request: Request, id: Str) -> Response {
-  database.read(request, state => {
-    access.permit(state, caller.id, :see_runs)
-    if not state.runs.has(id) { fail error.not_found() }
-    prepared = state.batch_of(id)
-    http.text(200, prepared.proofs.map(at => prepared.ready[at].draft.proof_text()).join(""))
-  })
+  database.read(request, state => http.text(200, proofs_of_run(state, caller.id, id)))
+}
+
+pub fn proofs_of_run(state: State, user_id: Str, id: Str) -> Text {
+  claim succeeds
+    == (access.is_clerk_or_supervisor(state, user_id) and state.runs.row(id) is not none)
+
+  // It's each of the proofs, from the very drafts that an approval would issue.
+  claim if succeeds {
+    state.batches.row(id) is some(saved)
+      and result.bytes == saved.proofs.flat_map(at => unnumbered(saved, at))
+  }
+
+  access.permit(state, user_id, :see_runs)
+  if not state.runs.has(id) { fail error.not_found() }
+  prepared = state.batch_of(id)
+  var text = ""
+  for done, at in prepared.proofs {
+    invariant text.bytes
+      == prepared.proofs[..done].flat_map(earlier => unnumbered(prepared, earlier))
+
+    text.add(prepared.ready[at].draft.proof_text())
+  }
+
+  text
+}
+
+spec fn unnumbered(saved: Batch, at: Int) -> [u8] {
+  letter = saved.ready.get(at) else return []
+  letter.draft.pages.parts.join("UNISSUED")
 }
