@@ -5,7 +5,7 @@ import server/account
 import server/http { Anyone, Created, NoLimit, Reply, Request, Response, SignedIn, Staff }
 import server/members
 import server/verbs { Verbs }
-import ./state { database, Person, Role }
+import ./state { database, Person, Role, State }
 
 pub fn add_routes(edit router: http.Router<Text>) {
   router.write("POST /logout", log_out)
@@ -44,7 +44,7 @@ fn change_password(caller: SignedIn<Text>, request: Request, change: PasswordCha
 }
 
 data NewPerson is Json { name: Text, password: Text, roles: Set<Role> }
-data PersonView is Json { id: Text, name: Text, roles: List<Role> }
+pub data PersonView is Json { id: Text, name: Text, roles: List<Role> }
 
 fn view_of(id: Str, person: Person) -> PersonView {
   PersonView { id, name: person.name, roles: person.roles }
@@ -60,12 +60,14 @@ fn add_person(admin: Staff<Text>, request: Request, new: NewPerson) -> Response 
   })
 }
 
-data StaffList is Json { staff: List<PersonView> }
+pub data StaffList is Json { staff: List<PersonView> }
 
 fn list_staff(_: Staff<Text>, request: Request) -> StaffList {
-  database.read(request, state => {
-    StaffList { staff: state.staff.all().to_list().map(((id, person)) => view_of(id, person)) }
-  })
+  database.read(request, state => staff_list(state))
+}
+
+pub fn staff_list(state: State) -> StaffList {
+  StaffList { staff: state.staff.all().to_list().map(((id, person)) => view_of(id, person)) }
 }
 
 data NewRoles is Json { roles: Set<Role> }

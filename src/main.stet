@@ -13,6 +13,7 @@ import server/saved_state_disk
 import ./accounts
 import ./decisions
 import ./letters
+import ./privacy
 import ./runs
 import ./state { admin_role, database }
 import ./templates

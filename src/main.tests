@@ -3,8 +3,9 @@ import json
 import tasks
 import server/access_test { Customer }
 import server/request_search
+import server/two_worlds
 import server/scenarios {
-  Reply, TestClient, anonymous, as_user, day, kill, power_loss, start, wait,
+  Reply, TestClient, anonymous, as_user, checkpoint, day, kill, power_loss, start, wait,
 }
 
 fn with_server(scene: fn()) {
@@ -368,4 +369,77 @@ test "each route refuses the roles that it should" with scenarios {
 test "no sequence of requests breaks a rule" (seed: request_search.Seed) with scenarios {
   set_time_limit(5m)
   request_search.run(with_server, seed, set_up_staff)
+}
+
+// ## Recipients' data
+
+// These differ from `four_rows` in their names, flags, proofs and number of letters.
+const other_rows =
+  `[{"name":"Gus","late":false},{"name":"Hal"},{},{"name":7},{"name":"Ivy","late":false}]`
+
+// Submits a run, and takes it as far as `status`.
+fn Office.take_to(self, status: runs.Status, rows: Str) -> Reply {
+  submitted = @clerk.post("/runs", @new_run(rows))
+  run = "/runs/" + submitted.text_at("id")
+  match status {
+    :pending => {}
+    :approved => expect @approve(run, @supervisor.get(run).json_at("proofs")).status() == 200
+    :rejected => expect @reject(run).status() == 200
+  }
+
+  submitted
+}
+
+fn outsiders_of(office: Office) -> List<TestClient> {
+  admin = log_in("admin")
+  expect admin.post("/staff", new_person("leaver", [])).status() == 201
+  [office.author, admin, log_in("leaver"), anonymous()]
+}
+
+test "nobody but a clerk or a supervisor can tell what a run holds" with scenarios {
+  set_time_limit(5m)
+  status = each(runs.Status.all)
+  two_worlds.run(with_server, worlds => {
+    office = open_office()
+    _ = worlds.secretly_either(
+      owner: office.clerk,
+      outsiders: outsiders_of(office),
+      () => office.take_to(status, four_rows),
+      () => office.take_to(status, other_rows),
+    )
+
+    worlds.also_get(["/letters/1", "/letters/3", "/runs?limit=1", "/templates?limit=1"])
+  })
+}
+
+test "nobody but a clerk or a supervisor can tell that there's a run" with scenarios {
+  set_time_limit(5m)
+  two_worlds.run(with_server, worlds => {
+    office = open_office()
+    _ = worlds.secretly(
+      owner: office.clerk,
+      outsiders: outsiders_of(office),
+      () => office.take_to(:approved, four_rows),
+    )
+    worlds.also_get(["/letters/1"])
+  })
+}
+
+test "a recipient's data stays out of the log, even from a request that's refused" with scenarios {
+  with_server(() => {
+    office = open_office()
+    since = checkpoint()
+    run = office.submit(`[{"name":"Zebedee","late":true},{"name":["Zebedee"],"late":"Zebedee"}]`)
+    expect office.approve(run, "[1]").status() == 200
+    expect office.clerk.get("{run}/letters").contains("Zebedee")
+
+    for rows in [`"Zebedee"`, `[{"name":Zebedee}]`, `[{"name":"Zebedee"}`] {
+      expect office.clerk.post("/runs", office.new_run(rows)).status() == 400
+    }
+
+    expect office.author.post("/runs", office.new_run(`[{"name":"Zebedee"}]`)).status() == 403
+    wait(1m)
+    expect since.places_reached("Zebedee") == []
+    expect since.was_logged("/runs")
+  })
 }

@@ -123,15 +123,16 @@ fn too_large() -> error.Error {
 
 // ## Reading
 
-data RunList is Json { runs: List<RunView>, next: Text? }
+pub data RunList is Json { runs: List<RunView>, next: Text? }
 
 fn list(caller: SignedIn<Text>, request: Request, paging: Paging) -> RunList {
-  database.read(request, state => {
-    access.permit(state, caller.id, :see_runs)
-    page =
-      state.runs.all().reversed().page(paging.from, paging.limit, (id, run) => view_of(id, run))
-    RunList { runs: page.items, next: page.next }
-  })
+  database.read(request, state => run_list(state, caller.id, paging))
+}
+
+pub fn run_list(state: State, user_id: Str, paging: Paging) -> RunList {
+  access.permit(state, user_id, :see_runs)
+  page = state.runs.all().reversed().page(paging.from, paging.limit, (id, run) => view_of(id, run))
+  RunList { runs: page.items, next: page.next }
 }
 
 pub data BranchView is Json {

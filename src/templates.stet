@@ -7,7 +7,7 @@ import ./access
 import ./layout { Height, PageSize, Width }
 import ./merge
 import ./paging { Paging }
-import ./state { database, SavedTemplate, TemplateName, TemplateText }
+import ./state { database, SavedTemplate, State, TemplateName, TemplateText }
 import ./template { Branch }
 import ./values { Flag }
 
@@ -27,7 +27,7 @@ data NewTemplate is Json {
   height: Height = 60,
 }
 
-data TemplateView is Json {
+pub data TemplateView is Json {
   id: Text,
   name: Text,
   text: Text,
@@ -78,37 +78,43 @@ fn create(caller: SignedIn<Text>, request: Request, new: NewTemplate) -> Respons
 }
 
 fn show(caller: SignedIn<Text>, request: Request, id: Str) -> TemplateView {
-  database.read(request, state => {
-    access.permit(state, caller.id, :see_templates)
-    view_of(id, error.found(state.templates.get(id)))
-  })
+  database.read(request, state => one_template(state, caller.id, id))
 }
 
-data TemplateSummary is Json { id: Text, name: Text, created_at: Moment }
-data TemplateList is Json { templates: List<TemplateSummary>, next: Text? }
+pub fn one_template(state: State, user_id: Str, id: Str) -> TemplateView {
+  access.permit(state, user_id, :see_templates)
+  view_of(id, error.found(state.templates.get(id)))
+}
+
+pub data TemplateSummary is Json { id: Text, name: Text, created_at: Moment }
+pub data TemplateList is Json { templates: List<TemplateSummary>, next: Text? }
 
 fn list(caller: SignedIn<Text>, request: Request, paging: Paging) -> TemplateList {
-  database.read(request, state => {
-    access.permit(state, caller.id, :see_templates)
-    page = state.templates.all().reversed().page(paging.from, paging.limit, (id, saved) => {
-      TemplateSummary { id, name: saved.name, created_at: saved.created_at }
-    })
+  database.read(request, state => template_list(state, caller.id, paging))
+}
 
-    TemplateList { templates: page.items, next: page.next }
+pub fn template_list(state: State, user_id: Str, paging: Paging) -> TemplateList {
+  access.permit(state, user_id, :see_templates)
+  page = state.templates.all().reversed().page(paging.from, paging.limit, (id, saved) => {
+    TemplateSummary { id, name: saved.name, created_at: saved.created_at }
   })
+
+  TemplateList { templates: page.items, next: page.next }
 }
 
 data Sample is Json { row: Tree }
-data Preview is Json { text: Text?, flags: List<Flag> }
+pub data Preview is Json { text: Text?, flags: List<Flag> }
 
 // Lets an author try a template on a row of their own. Nothing is saved.
 fn preview(caller: SignedIn<Text>, request: Request, id: Str, sample: Sample) -> Preview {
-  database.read(request, state => {
-    access.permit(state, caller.id, :see_templates)
-    saved = error.found(state.templates.get(id))
-    match merge.merge(saved.parsed(), saved.size, sample.row) {
-      :ready(draft) => Preview { text: draft.proof_text(), flags: [] }
-      :flagged(flags) => Preview { text: none, flags }
-    }
-  })
+  database.read(request, state => preview_of(state, caller.id, id, sample.row))
+}
+
+pub fn preview_of(state: State, user_id: Str, id: Str, row: Tree) -> Preview {
+  access.permit(state, user_id, :see_templates)
+  saved = error.found(state.templates.get(id))
+  match merge.merge(saved.parsed(), saved.size, row) {
+    :ready(draft) => Preview { text: draft.proof_text(), flags: [] }
+    :flagged(flags) => Preview { text: none, flags }
+  }
 }
