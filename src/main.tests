@@ -175,6 +175,21 @@ test "a run reports its flags, and proofs that show each wording" with scenarios
   })
 }
 
+test "a report names each proof that shows a branch, and counts each letter's pages"
+    with scenarios {
+  with_server(() => {
+    main_office = open_office()
+    text = `Dear {{name}}{{#if late}}{{@page_break}}Pay up{{/if}}`
+    template = main_office.author.post("/templates", new_template("Long", text)).text_at("id")
+    office = Office { ..main_office, template }
+
+    report = office.supervisor.get(office.submit())
+    expect [0, 1, 2].map(at => report.json_at("branches.{at}.proofs")) == ["[1,4]", "[1]", "[4]"]
+    expect [0, 1, 2].map(at => report.int_at("branches.{at}.letter_count")) == [3, 2, 1]
+    expect [0, 1, 2].map(at => report.int_at("letters.{at}.pages")) == [2, 2, 1]
+  })
+}
+
 test "a run needs a template and some rows" with scenarios {
   with_server(() => {
     office = open_office()

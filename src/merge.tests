@@ -55,6 +55,19 @@ test "an inner section sees the outer item, unless its own has the same name" {
     == "12p3q"
 }
 
+test "a blank or a reference on a line of its own keeps that line" {
+  source = [`{{@reference}}`, `  {{name}}`, `Hello`].join("\n")
+  expect body_of(source, `{"name":"Di"}`) == "UNISSUED\n  Di\nHello"
+}
+
+test "every line of a long template is printed, in order" {
+  source = List.filled_by(4_000, at => "line{at}:" + `{{a}}`).join("\n")
+  :ready(draft) = outcome_of(source, `{"a":"x"}`) else panic("the row is flagged")
+  text = draft.proof_text()
+  expect text.words().filter(word => word.starts_with("line")).join(" ")
+    == List.filled_by(4_000, at => "line{at}:x").join(" ")
+}
+
 expect outcome_of(`a{{@page_break}}b`, `{}`) is :ready(draft) and draft.pages.count == 2
 expect flags_of(`{{#if a}}Hi{{/if}}`, `{"a":false}`) == [" letter_empty"]
 
@@ -68,7 +81,13 @@ test "sections that multiply are stopped, even if they print nothing" {
 // the generated values alone.
 
 type Field = Int where 0 <= it < 2
-type Part = blank(Field) | when(Field, List<Part>, List<Part>) | repeated(Field, List<Part>)
+
+type Part =
+  | blank(Field)
+  | when(Field, List<Part>, List<Part>)
+  | either(List<Part>, List<Part>, List<Part>)
+  | repeated(Field, List<Part>)
+
 type Count = Int where 0 <= it <= 2
 data Facts { has_word: [Bool; 2], answers: [Bool?; 2], counts: [Count?; 2] }
 
@@ -117,6 +136,26 @@ fn model_part(part: Part, facts: Facts, edit next_branch: Int) -> Modeled {
           some(true) => yes.words
           some(false) => no.words
           none => none
+        },
+      }
+    }
+    :either(if_first, if_second, if_neither) => {
+      first = model(if_first, facts, edit next_branch)
+      second = model(if_second, facts, edit next_branch)
+      neither = model(if_neither, facts, edit next_branch)
+      Modeled {
+        source: `{{#if answer0}}`
+          + first.source
+          + `{{else if answer1}}`
+          + second.source
+          + `{{else}}`
+          + neither.source
+          + `{{/if}}`,
+        words: match (facts.answers[0], facts.answers[1]) {
+          (some(true), _) => first.words
+          (some(false), some(true)) => second.words
+          (some(false), some(false)) => neither.words
+          (none, _) | (some(false), none) => none
         },
       }
     }

@@ -20,6 +20,7 @@ expect filled("a", `{"a":0}`) == "0"
 expect filled("a | left 4", `{"a":"é"}`) == "é   "
 expect filled("a | left 2", `{"a":"long"}`) == "long"
 expect filled("a | money | right 10", `{"a":"-1234.5"}`) == " -1,234.50"
+expect filled("a | money", `{"a":" 12 "}`) == "12.00"
 
 test "a value that's absent, null, empty or invisible is missing" {
   row = each(`{}`, `[]`, `{"a":null}`, `{"a":""}`, `{"a":" \n\u00a0"}`, `{"a":"\u200b"}`)
@@ -70,6 +71,7 @@ test "conditions" {
     row,
   )
   expect not is_met(each("late", "due != 10", "due < 10", "due > 10", "due <= 9", "due >= 11"), row)
+  expect not is_met(each(`kind == "fin"`, `kind == "finals"`, `kind != "final"`), row)
   expect is_met("kind", row) fails Flag { field: "kind", problem: :not_true_or_false }
 }
 
