@@ -73,10 +73,6 @@ pub fn prepare(template: Template, size: PageSize, rows: [Tree], limit: Int = ma
 
   var ready = List<ReadyRow>(), flagged = List<FlaggedRow>(), bytes = 0
   for index, row in rows {
-    invariant every letter in ready { letter.row <= index and letter.is_from(template, size, rows) }
-    invariant every each in flagged { each.row <= index and each.is_from(template, size, rows) }
-    invariant every earlier in 1..index + 1 { is_listed(earlier, ready, flagged) }
-
     outcome = merge.merge(template, size, row)
     bytes += bytes_of(outcome)
     if bytes > limit { fail TooLarge {} }

@@ -65,6 +65,8 @@ fn without_spares(letters: [Set<BranchId>], picked: [Size]) -> List<Size> {
   for done, candidate in picked {
     invariant if picked.is_sorted() { kept.is_sorted() }
     invariant every at in kept { picked.has(at) }
+
+    // Dropping a spare never loses a branch.
     invariant every at in picked {
       every branch in letters[at] { is_shown(branch, letters, kept) }
     }

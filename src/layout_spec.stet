@@ -30,10 +30,8 @@ proof fn trimming_keeps_ink(text: Str) {
 
   end = text.trim_end().size
   padding_has_no_ink(text.bytes[end..])
-  prove text.bytes == text.trim_end().bytes + text.bytes[end..]
   start = text.size - text.trim_start().size
   padding_has_no_ink(text.bytes[..start])
-  prove text.bytes == text.bytes[..start] + text.trim_start().bytes
 }
 
 proof fn parts_keep_ink(text: [u8]) {

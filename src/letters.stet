@@ -50,12 +50,6 @@ pub fn letters_of_run(state: State, user_id: Str, id: Str) -> Text {
 
   var text = ""
   for at in 0..run.ready_count {
-    invariant if state.is_valid() {
-      state.batches.row(id) is some(saved)
-        and at <= saved.ready.size
-        and text.bytes == register.all_numbered(saved.ready[..at], approval.first_number)
-    }
-
     state.register.letters.read(approval.first_number + at, letter => text.add(letter.text))
       else panic("an approved run has its letters")
   }

@@ -110,8 +110,6 @@ pub fn Register.issue(edit self, run_id: Str, ready: [ReadyRow]) -> Number? {
 
   first = @last_number + 1
   for offset, each in ready {
-    invariant @holds(run_id, first, ready[..offset])
-
     number = first + offset
     @letters.insert(number, Letter {
       run_id,

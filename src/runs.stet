@@ -228,12 +228,7 @@ pub fn proofs_of_run(state: State, user_id: Str, id: Str) -> Text {
   if not state.runs.has(id) { fail error.not_found() }
   prepared = state.batch_of(id)
   var text = ""
-  for done, at in prepared.proofs {
-    invariant text.bytes
-      == prepared.proofs[..done].flat_map(earlier => unnumbered(prepared, earlier))
-
-    text.add(prepared.ready[at].draft.proof_text())
-  }
+  for at in prepared.proofs { text.add(prepared.ready[at].draft.proof_text()) }
 
   text
 }

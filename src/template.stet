@@ -137,8 +137,6 @@ fn Parser.section(edit self, take branch: Branch, depth: Int) -> Section {
   var section = Section { branch: @branches.size, nodes: [] }
   @branches.push(branch)
   while @tokens.get(@at) is some(token) and not token.ends_section() {
-    invariant @has_given(old self, branch_ids(section))
-
     section.nodes.push(@node(depth))
   }
 

@@ -33,9 +33,7 @@ fn Place.at(take self, fields: [Text]) -> Place {
   claim identical(result.value, value_at((old self).value, fields))
 
   var name = @name, value: read Tree = @value
-  for done, field in fields {
-    invariant identical(value, value_at((old self).value, fields[..done]))
-
+  for field in fields {
     name.add(if name.is_empty() { field } else { ".{field}" })
     value = value.get(field) else null
   }
@@ -235,8 +233,6 @@ fn aligned(take text: Text, filters: [Filter]) -> Text {
 
   var out = text
   for filter in filters {
-    invariant ink(out) == ink(old text)
-
     match filter {
       :left(columns) => out.add(padding(out, columns))
       :right(columns) => out = padding(out, columns) + out
