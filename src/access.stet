@@ -22,9 +22,11 @@ pub spec fn is_clerk_or_supervisor(state: State, user_id: Str) -> Bool {
 // A write calls this inside its change, so that it's refused if the role has just been taken away.
 pub fn permit(state: State, user_id: Str, action: Action) {
   claim if action is :see_runs { succeeds == is_clerk_or_supervisor(state, user_id) }
-  claim if succeeds and action is :submit_run | :decide_run {
-    is_clerk_or_supervisor(state, user_id)
+  claim if action is :decide_run {
+    succeeds == (state.staff.row(user_id) is some(person) and person.roles.has(:supervisor))
   }
+
+  claim if succeeds and action is :submit_run { is_clerk_or_supervisor(state, user_id) }
 
   is_allowed = Role.all.any(role => may(role, action) and state.has_role(user_id, role))
   if not is_allowed {

@@ -39,6 +39,9 @@ pub fn paginate(text: Str, size: PageSize) -> Pages {
   claim ink(result.parts.join(reference_mark))
     == printed_ink(lay_out(text, size), result.count, size.width)
 
+  // No place for the reference is missed.
+  claim every part in result.parts { not part.contains(reference_mark) }
+
   // Only a text with nothing to show has no pages.
   claim if result.count == 0 { ink(text) == [] or text.contains(byte_order_mark) }
 
@@ -66,6 +69,7 @@ pub fn paginate(text: Str, size: PageSize) -> Pages {
   }
 
   proof parts_join_again(out, reference_mark)
+  proof parts_have_no_mark(out)
   Pages { count: pages.size, parts: out.split_text(reference_mark).map(part => copy part) }
 }
 

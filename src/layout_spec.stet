@@ -42,3 +42,8 @@ proof fn parts_keep_ink(text: [u8]) {
 }
 
 proof fn parts_join_again(text: [u8], mark: [u8]) { claim text.text_parts(mark).join(mark) == text }
+
+proof fn parts_have_no_mark(text: [u8]) {
+  require is_utf8(text)
+  claim every part in text.text_parts(reference_mark) { not part.contains(reference_mark) }
+}

@@ -72,9 +72,22 @@ fn is_visible(text: Str) -> Bool {
 // name, so one that's missing is never taken from the recipient instead.
 pub type Scope { row: Place, items: List<(Text, Place)> = [] }
 
-pub fn Scope.new(row: Tree) -> Scope { Scope { row: Place { name: "", value: row } } }
+pub fn Scope.new(row: Tree) -> Scope {
+  claim every path: FieldPath { identical(result.find(path).value, value_at(row, path)) }
+
+  Scope { row: Place { name: "", value: row } }
+}
 
 pub fn Scope.with_item(self, name: Str, item: Place) -> Scope {
+  // The name now stands for this item, and every other name means what it did.
+  claim every path: FieldPath {
+    if path[0] == name {
+      identical(result.find(path).value, value_at(item.value, path[1..]))
+    } else {
+      identical(result.find(path).value, @find(path).value)
+    }
+  }
+
   var items = @items
   items.push((name, item))
   Scope { row: @row, items }
