@@ -100,21 +100,46 @@ a form feed. NOTES.md has the finer rules and the limits.
 
 ## What's proved, and what's tested
 
-These are proved, taking the store and the libraries on trust:
+These are proved, taking the store and the libraries on trust. Each says where its proof stops.
+
 - **Every branch that a run's letters go through is in one of its proofs,** and each proof has a
-  branch that no other does. That holds for the template as it was parsed. It may not be the
-  smallest such set.
-- **Issued numbers are exactly 1 to the last one,** whichever route runs. An approval gives the next
-  numbers to all of the run's unflagged rows, in order.
-- **A row only makes a letter if it has a value for each blank, condition and list that it
-  reaches.** That the value is then printed in its place is only tested.
-- **An issued letter's saved text never changes.** That a download sends that text is only tested.
-- **A letter is only issued as a supervisor approves its run,** having named each of the proofs. Its
-  text is the draft that was saved with the run, with its number filled in.
+  branch that no other does. No two sections of a parsed template count as one branch. It may not be
+  the smallest such set. That parsing finds the sections that the author wrote is only tested.
+- **Each row makes its own letter or gets its own flags,** and none is lost. A row makes a letter
+  just when it has a usable value for each blank, condition and list that it reaches, unless the
+  letter would be too long or have nothing to show. A value that's absent, null or all spaces is never
+  usable. The finer rules on what is, the field that a flag names and the limit on a whole run's
+  size are only tested.
+- **A letter is its template's wording, with each value in its blank's place.** A plain blank gets
+  the text or number of its own field. What a total, a count or `money` prints is only tested, and
+  so is the answer to a comparison.
+- **Wrapping and paging lose, add and reorder nothing but white space,** apart from the footers.
+  That leaves out a letter that has a byte order mark (U+FEFF) in it. Where lines and pages break,
+  the spaces between words and the footer's wording are only tested.
+- **Issued numbers are exactly 1 to the last one,** whichever route runs, and no two are printed
+  alike.
+- **An approved run's numbers hold its own letters, whichever route runs.** They're all of the
+  drafts that were saved with it, in order, each with its number filled in, and there are no other
+  letters.
+- **A letter is only issued as a supervisor approves its run,** whichever route runs. The approval
+  route also requires that they name each of the proofs, and it gives the next numbers. If they name
+  just those, it only refuses a pending run that has no letters or that the numbers can't cover.
+- **Templates, drafts, decisions and issued letters never change,** whichever route runs.
+- **A reprint is the letter's saved text, and a run's download is all of its letters, in order.**
+  The reference beside a row in a report is that of the row's own letter, and the proofs that are
+  sent are the saved drafts. Any clerk or supervisor gets them. The rest of a report is only tested.
+- **What anyone but a clerk or a supervisor reads doesn't depend on any run, draft or letter,** even
+  if it's a refusal. That covers the reads that src/privacy.stet lists, which are all of today's,
+  and says nothing of timing. That their writes, and the log, give nothing away is only tested.
+- **Only the admin gives out roles.** Signing in and passwords are only tested.
 
-The rules about saved data are also checked at every change.
+The proofs stop at the handlers. It's only tested that each one calls its proved function with the
+real caller and the request's inputs, and sends what that returned. So it's only tested that a run
+is merged from the rows, template and page size that were asked for.
 
-These are only tested: parsing templates, finding a field in a row, conditions, totals and their
-formatting, wrapping and pagination, the text and reports that the routes send, and who may read
-what or manage the staff. So are simultaneous approvals, crashes and disk faults, and the largest
-run, which takes about a second and 300 MB.
+The rules about saved data are also checked at every change, except that a letter's text is its
+draft, which is only proved. The proofs about numbers follow the data from an empty store, and
+nothing checks the rows that an older version saved.
+
+Simultaneous approvals, crashes and disk faults are only tested. So is the largest run, which takes
+about a second and 350 MB.
