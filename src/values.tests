@@ -30,6 +30,11 @@ test "a value that's absent, null, empty or invisible is missing" {
   expect not is_met("has a", row)
 }
 
+test "a blank braille cell, or the place of a pasted picture, fills no blank" {
+  row = each(`{"a":"\u2800"}`, `{"a":"\ufffc"}`, `{"a":" \u2800\u200b"}`)
+  expect filled("a", row) fails Flag { field: "a", problem: :missing }
+}
+
 test "a value of the wrong kind is flagged" {
   (blank, value, problem) = each(
     ("a", `true`, Problem.not_text),
