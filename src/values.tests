@@ -35,6 +35,23 @@ test "a blank braille cell, or the place of a pasted picture, fills no blank" {
   expect filled("a", row) fails Flag { field: "a", problem: :missing }
 }
 
+// This goes by the library's widths and letters, and not by the code's own idea of what's visible.
+test "no character without a width fills a blank, and every letter with one does" {
+  blank = Blank { source: :field(["a"]), filters: [] }
+  var row = tree(`{}`)
+  plane = each(0, 1, 14)  // The others have only ideographs and private characters.
+  for code in plane * 0x1_0000..(plane + 1) * 0x1_0000 {
+    c = Char.of(u32(code)) else continue
+    _ = row.put("a", :text("{c}"))
+    text = Scope.new(row).fill(blank) catch _ { "" }
+    if unicode.char_width(c) == 0 {
+      expect text == ""
+    } else if unicode.is_letter(c) and not unicode.is_default_ignorable(c) {
+      expect text == "{c}"
+    }
+  }
+}
+
 test "a value of the wrong kind is flagged" {
   (blank, value, problem) = each(
     ("a", `true`, Problem.not_text),
