@@ -22,6 +22,17 @@ pub fn is_printable(text: Str) -> Bool {
   text.chars.all(c => c == '\n' or not c.is_unsafe_to_print())
 }
 
+pub fn is_visible(text: Str) -> Bool { text.chars.any(c => not shows_nothing(c)) }
+
+// A control character isn't nothing: it's a reference's mark, or a reason to flag a row.
+fn shows_nothing(c: Char) -> Bool {
+  if c.is_space() { return true }
+  if Int(c) < 0xa0 { return false }
+
+  // The last two are an empty braille cell, and what's left of a pasted picture.
+  unicode.char_width(c) == 0 or unicode.is_default_ignorable(c) or c is '\u{2800}' | '\u{fffc}'
+}
+
 // A letter's finished pages, cut at each place where its reference goes.
 pub data Pages { count: Size, parts: List<Text> }
 

@@ -59,13 +59,9 @@ fn Place.is_given(self) -> Bool {
 
   match @value {
     :null => false
-    :text(text) => is_visible(text)
+    :text(text) => layout.is_visible(text)
     :bool(_) | :number(_) | :list(_) | :object(_) => true
   }
-}
-
-fn is_visible(text: Str) -> Bool {
-  text.chars.any(c => not c.is_space() and not unicode.is_default_ignorable(c))
 }
 
 // A row, and the current item of each #each that's open. An item's fields are only reached by its
