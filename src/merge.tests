@@ -71,6 +71,12 @@ test "every line of a long template is printed, in order" {
 expect outcome_of(`a{{@page_break}}b`, `{}`) is :ready(draft) and draft.pages.count == 2
 expect flags_of(`{{#if a}}Hi{{/if}}`, `{"a":false}`) == [" letter_empty"]
 
+test "a word processor's empty paragraph makes neither a letter nor a page" {
+  expect flags_of(`{{#if a}}Hi{{/if}}` + "\n\u{a0}\n", `{"a":false}`) == [" letter_empty"]
+  expect outcome_of(`Hi{{@page_break}}` + "\n\u{a0}\n", `{}`) is :ready(draft)
+    and draft.pages.count == 1
+}
+
 test "sections that multiply are stopped, even if they print nothing" {
   source = `{{#each a as b}}`.repeat(30) + `{{/each}}`.repeat(30)
   expect flags_of(source, `{"a":[1,2,3,4,5,6,7,8,9]}`) == [" letter_too_long"]
