@@ -89,3 +89,24 @@ test "a byte order mark costs no other character" {
   mark = byte_order_mark
   expect bodies("{mark}a{mark}b{page_break}{mark}c") == ["a{mark}b", "c"]
 }
+
+const invisibles: List<Text> = [" ", "\u{a0}", "\u{ad}", "\u{200b}", "\u{2800}", "\u{feff}"]
+type Invisible = Size where it < 6
+type Filler = word | invisible(Invisible, Run) | new_lines(Run) | new_page
+
+test "every page has something to read, and every word is on a page" (fillers: List<Filler>) {
+  text = fillers
+    .map(filler => match filler {
+      :word => "x" + ""
+      :invisible(which, count) => invisibles[which].repeat(count)
+      :new_lines(count) => "\n".repeat(count)
+      :new_page => page_break + ""
+    })
+    .join("")
+
+  pages = bodies(text)
+  expect pages.all(page => page.contains("x"))
+  expect pages.join("").count("x") == text.count("x")
+}
+
+expect bodies(reference_mark) == ["00000042"]
