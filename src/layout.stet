@@ -22,7 +22,13 @@ pub fn is_printable(text: Str) -> Bool {
   text.chars.all(c => c == '\n' or not c.is_unsafe_to_print())
 }
 
-pub fn is_visible(text: Str) -> Bool { text.chars.any(c => not shows_nothing(c)) }
+pub fn is_visible(text: Str) -> Bool {
+  // The code and the other claims both call this, so only these would notice a mistake in it.
+  claim if text.chars.all(c => c.is_space()) { not result }
+  claim if text.chars.any(c => c is '!'..='~') { result }
+
+  text.chars.any(c => not shows_nothing(c))
+}
 
 // A control character isn't nothing: it's a reference's mark, or a reason to flag a row.
 fn shows_nothing(c: Char) -> Bool {
@@ -45,19 +51,22 @@ const footer_height = 2
 // Every page has exactly `size.height` lines and ends with a form feed, so letters can be joined
 // and sent to a printer. A text with nothing to show has no pages.
 pub fn paginate(text: Str, size: PageSize) -> Pages {
-  // Every line is printed, in order, and only footers and white space are added.
-  claim result.count == lay_out(text, size).size
-  claim ink(result.parts.join(reference_mark))
-    == printed_ink(lay_out(text, size), result.count, size.width)
+  // Every page with something to see is printed, in order, and only footers and white space are
+  // added.
+  spec shown = lay_out(text, size).filter(page => page.any(line => is_visible(line)))
+  claim result.count == shown.size
+  claim ink(result.parts.join(reference_mark)) == printed_ink(shown, result.count, size.width)
 
   // No place for the reference is missed.
   claim every part in result.parts { not part.contains(reference_mark) }
 
   // Only a text with nothing to show has no pages.
-  claim if result.count == 0 { ink(text) == [] or text.contains(byte_order_mark) }
+  claim if result.count == 0 {
+    every page in lay_out(text, size) { every line in page { not is_visible(line) } }
+  }
 
   room = size.height - footer_height
-  pages = lay_out(text, size)
+  pages = lay_out(text, size).filter(page => page.any(line => is_visible(line)))
 
   var out = ""
   for index, lines in pages {
