@@ -156,6 +156,17 @@ test "a preview shows a letter or its flags" with scenarios {
   })
 }
 
+test "a list that's too long for its letter is flagged, however deep its sections" with scenarios {
+  with_server(() => {
+    author = hire("ann", "author")
+    nested = `{{#each a as b}}`.repeat(32) + `{{@page_break}}` + `{{/each}}`.repeat(32)
+    id = author.post("/templates", new_template("Nested", nested)).text_at("id")
+    sample = `{"row":{"a":` + json.encode(List.filled(200_000, 0)) + `}}`
+    expect author.post("/templates/{id}/preview", sample).body
+      == `{"flags":[{"field":"","problem":"letter_too_long"}]}`
+  })
+}
+
 // ## Runs
 
 test "a run reports its flags, and proofs that show each wording" with scenarios {
