@@ -1,3 +1,5 @@
+import tasks
+
 fn outcome_of(source: Str, row: Str) -> Outcome {
   parsed = template.parse(source) catch _ { panic("that's a template") }
   merge(parsed, PageSize {}, Tree.read_json(row) else panic("that's JSON"))
@@ -80,6 +82,22 @@ test "a word processor's empty paragraph makes neither a letter nor a page" {
 test "sections that multiply are stopped, even if they print nothing" {
   source = `{{#each a as b}}`.repeat(30) + `{{/each}}`.repeat(30)
   expect flags_of(source, `{"a":[1,2,3,4,5,6,7,8,9]}`) == [" letter_too_long"]
+}
+
+test "a merge's memory doesn't multiply a list's length by its name, or by its depth" {
+  (name, depth) = (each("a" + "", "a".repeat(500)), each(1, 32))
+  inner = each("@page_break" + "", "count {name}", "total {name}.b")
+  source = tagged("#each {name} as x").repeat(depth - 1)
+    + tagged(inner)
+    + "x".repeat(30_000)
+    + `{{/each}}`.repeat(depth - 1)
+  parsed = template.parse(source)
+  row = json.decode<Tree>("\{\"{name}\":[" + `{"b":1},`.repeat(20_000) + `{"b":1}]}`)
+
+  expect tasks.isolated(
+    limits: tasks.Limits { memory: 8 << 20 },
+    () => merge(parsed, PageSize {}, row) is :ready(_),
+  ) == (depth == 1)
 }
 
 // ## A plain model
