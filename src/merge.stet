@@ -6,7 +6,7 @@ import server/store
 import ./layout { Pages, PageSize }
 import ./tag { Blank }
 import ./template { Arm, BranchId, Choice, Node, Repeat, Section, Template }
-import ./values { Flag, Place, Scope }
+import ./values { Flag, Items, Scope }
 
 // A finished letter that has no number yet, and the branches that it uses. Only `merge` can make
 // one, and nothing else can be issued.
@@ -177,9 +177,9 @@ fn Merger.add_repeat(edit self, repeat: Repeat, scope: Scope) {
   }
 
   items = scope.list(repeat.list) catch flag { return @add_flag(flag) }
-  if items.is_empty() { return @add_section(repeat.if_empty, scope) }
+  if items.values.is_empty() { return @add_section(repeat.if_empty, scope) }
 
-  for at, item in items {
+  for at in 0..items.values.size {
     invariant at == 0 or @work <= max_work
     invariant @has_left(
       merged_items(repeat, items, at, scope),
@@ -187,7 +187,7 @@ fn Merger.add_repeat(edit self, repeat: Repeat, scope: Scope) {
       merged_items(repeat, items, 0, scope),
     )
 
-    @add_section(repeat.body, scope.with_item(repeat.item, item))
+    @add_section(repeat.body, scope.with_item(repeat.item, items.at(at)))
   }
 }
 

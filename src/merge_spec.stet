@@ -24,8 +24,10 @@ spec fn node_is_complete(node: Node, scope: Scope) -> Bool {
     }
     :repeat(repeat) => {
       items = scope.list(repeat.list) catch _ { return false }
-      if items.is_empty() { return is_complete(repeat.if_empty, scope) }
-      every item in items { is_complete(repeat.body, scope.with_item(repeat.item, item)) }
+      if items.values.is_empty() { return is_complete(repeat.if_empty, scope) }
+      every at in 0..items.values.size {
+        is_complete(repeat.body, scope.with_item(repeat.item, items.at(at)))
+      }
     }
   }
 }
@@ -49,9 +51,9 @@ spec fn node_reaches(node: Node, scope: Scope, branch: BranchId) -> Bool {
     }
     :repeat(repeat) => {
       items = scope.list(repeat.list) catch _ { return false }
-      if items.is_empty() { return reaches(repeat.if_empty, scope, branch) }
-      any item in items {
-        reaches(repeat.body, scope.with_item(repeat.item, item), branch)
+      if items.values.is_empty() { return reaches(repeat.if_empty, scope, branch) }
+      any at in 0..items.values.size {
+        reaches(repeat.body, scope.with_item(repeat.item, items.at(at)), branch)
       }
     }
   }
@@ -103,19 +105,19 @@ spec fn merged_node(node: Node, scope: Scope) -> Merged {
     }
     :repeat(repeat) => {
       items = scope.list(repeat.list) catch flag { return flagging(flag) }
-      if items.is_empty() { return merged(repeat.if_empty, scope) }
+      if items.values.is_empty() { return merged(repeat.if_empty, scope) }
       merged_items(repeat, items, 0, scope)
     }
   }
 }
 
 // The repeated section, once for each item from the one at `at` on.
-spec fn merged_items(repeat: Repeat, items: [Place], at: Int, scope: Scope) -> Merged {
-  decreases (section_size(repeat.body) + 1, max(items.size - max(at, 0), 0))
+spec fn merged_items(repeat: Repeat, items: Items, at: Int, scope: Scope) -> Merged {
+  decreases (section_size(repeat.body) + 1, max(items.values.size - max(at, 0), 0))
   claim result.work >= 0
 
-  item = items.get(at) else return Merged {}
-  merged(repeat.body, scope.with_item(repeat.item, item))
+  if not (0 <= at < items.values.size) { return Merged {} }
+  merged(repeat.body, scope.with_item(repeat.item, items.at(at)))
     .then(merged_items(repeat, items, at + 1, scope))
 }
 

@@ -111,18 +111,27 @@ fn Place.count(self) -> Amount {
   Amount.from_ratio(items.size, 1, :down) else panic("no list is that long")
 }
 
-pub fn Scope.list(self, path: FieldPath) -> List<Place> {
+// A list in a row. An item is only named when it's reached, since a long list's names would take
+// far more memory than the row does.
+pub type Items { name: Text, pub readonly values: [Tree] }
+
+pub fn Items.at(self, index: Int) -> Place {
+  require 0 <= index < @values.size
+  claim identical(result.value, @values[index])
+
+  Place { name: "{@name}[{index}]", value: @values[index] }
+}
+
+pub fn Scope.list(self, path: FieldPath) -> Items {
   claim if @find(path).value is :list(items) {
-    succeeds
-      and result.size == items.size
-      and every at, item in items { identical(result[at].value, item) }
+    succeeds and identical(result.values, items[..])
   } else {
     fails
   }
 
   place = @find(path)
   :list(items) = place.value else fail place.flag(:not_a_list)
-  List.filled_by(items.size, index => Place { name: "{place.name}[{index}]", value: items[index] })
+  Items { name: place.name, values: items }
 }
 
 // For the claims below, which say that nothing is filled in or decided without a value.
@@ -132,7 +141,7 @@ spec fn Scope.has_value(self, source: Source) -> Bool {
     :count(path) => @find(path).value is :list(_)
     :total(path, field) => {
       items = @list(path) catch _ { return false }
-      every item in items { item.at([field]).is_given() }
+      every index in 0..items.values.size { items.at(index).at([field]).is_given() }
     }
   }
 }
@@ -186,7 +195,8 @@ fn Scope.amount(self, source: Source) -> Amount {
     :field(path) => @find(path).amount()
     :count(path) => @find(path).count()
     :total(path, field) => {
-      amounts = @list(path).map(item => item.at([field]).amount())
+      items = @list(path)
+      amounts = List.filled_by(items.values.size, index => items.at(index).at([field]).amount())
       total_of(amounts) else fail @flag(source, :too_large)
     }
   }
