@@ -102,6 +102,12 @@ test "a column is padded as the library would pad it" (text: Text, columns: tag.
   expect aligned(text, [:right(columns)]) == unicode.pad_start(text, columns)
 }
 
+test "an address is aligned line by line" {
+  row = `{"a":"1 High St\nLeeds"}`
+  expect filled("a | right 20", row) == "           1 High St\n               Leeds"
+  expect filled("a | left 10 | right 12", row) == "  1 High St \n  Leeds     "
+}
+
 test "whatever a field holds, its blank shows something or is flagged" (sample: json.Sample) {
   blank = each("a", "a | right 9", "a | money", "count a", "total a.b")
   text = filled(blank, "\{\"a\":{json.encode(sample.tree())}}") catch flag {
