@@ -97,9 +97,16 @@ test "conditions" {
   expect is_met("kind", row) fails Flag { field: "kind", problem: :not_true_or_false }
 }
 
-test "a column is padded as the library would pad it" (text: Text, columns: tag.Columns) {
-  expect aligned(text, [:left(columns)]) == unicode.pad_end(text, columns)
-  expect aligned(text, [:right(columns)]) == unicode.pad_start(text, columns)
+test "each line of a column is padded as the library would pad it" (
+  parts: List<Text>,
+  columns: tag.Columns,
+) {
+  text = parts.join("\n")
+  lines = text.split('\n').list()
+  expect aligned(text, [:left(columns)])
+    == lines.map(line => unicode.pad_end(line, columns)).join("\n")
+  expect aligned(text, [:right(columns)])
+    == lines.map(line => unicode.pad_start(line, columns)).join("\n")
 }
 
 test "an address is aligned line by line" {
