@@ -10,6 +10,9 @@ pub type Height = Int where 10 <= it <= 200
 // In columns and lines. The height includes the footer.
 pub data PageSize { width: Width = 72, height: Height = 60 }
 
+// The most that one letter's text may have, before it's laid out.
+pub const max_text_bytes = 1_000_000
+
 pub const reference_width = 8
 pub type Reference = Text where it.size == reference_width
 

@@ -72,7 +72,7 @@ pub fn merge(template: Template, size: PageSize, row: Tree) -> Outcome {
 
 // Nested sections multiply, so a small template and row can ask for any amount of work. It's
 // counted in bytes of text, and each step counts as one more.
-const max_work = 1_000_000
+const max_work = layout.max_text_bytes
 const page_break_work = 500  // for the padding and the footer
 
 type TooLong {}

@@ -251,15 +251,37 @@ fn aligned(take text: Text, filters: [Filter]) -> Text {
   claim ink(result) == ink(old text)
 
   var out = text
-  for filter in filters {
-    match filter {
-      :left(columns) => out.add(padding(out, columns))
-      :right(columns) => out = padding(out, columns) + out
-      :money => {}
-    }
-  }
+  for filter in filters { out = aligned_lines(out, filter) }
 
   out
+}
+
+fn aligned_lines(text: Str, filter: Filter) -> Text {
+  claim ink(result) == ink(text)
+
+  var out = "", rest = text
+
+  // Padding can make a value a hundred times longer, so stop once no letter could hold it.
+  while out.size + rest.size <= layout.max_text_bytes {
+    invariant ink(out) + ink(rest) == ink(text)
+
+    (line, after) = rest.cut('\n')
+    out.add(aligned_line(line, filter))
+    rest = after else return out
+    out.add("\n")
+  }
+
+  out + rest
+}
+
+fn aligned_line(line: Str, filter: Filter) -> Text {
+  claim ink(result) == ink(line)
+
+  match filter {
+    :left(columns) => line + padding(line, columns)
+    :right(columns) => padding(line, columns) + line
+    :money => line
+  }
 }
 
 fn padding(text: Str, columns: Int) -> Text {

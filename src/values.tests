@@ -115,6 +115,10 @@ test "an address is aligned line by line" {
   expect filled("a | left 10 | right 12", row) == "  1 High St \n  Leeds     "
 }
 
+test "padding stops once a value is too long for any letter" {
+  expect 1_000_000 < aligned("a\n".repeat(100_000), [:right(200)]).size <= 1_000_200
+}
+
 test "whatever a field holds, its blank shows something or is flagged" (sample: json.Sample) {
   blank = each("a", "a | right 9", "a | money", "count a", "total a.b")
   text = filled(blank, "\{\"a\":{json.encode(sample.tree())}}") catch flag {
