@@ -97,6 +97,11 @@ test "conditions" {
   expect is_met("kind", row) fails Flag { field: "kind", problem: :not_true_or_false }
 }
 
+test "a text equals itself, whatever spaces are around either side" {
+  (value, wanted) = (each("final", "final ", " final"), each("final", "final ", "\u{a0}final"))
+  expect is_met("kind == \"{wanted}\"", json.object().put("kind", value).finish())
+}
+
 test "each line of a column is padded as the library would pad it" (
   parts: List<Text>,
   columns: tag.Columns,
