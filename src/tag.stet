@@ -128,7 +128,7 @@ fn parse_test(words: [Str]) -> Condition {
     [field] => Condition { question: :is_true(parse_path(field)) }
     ["has", field] => Condition { question: :is_given(parse_path(field)) }
     [field, "==" | "!=", quoted] if quoted.starts_with("\"") => Condition {
-      question: :is_text(parse_path(field), quoted.trim_chars("\"")),
+      question: :is_text(parse_path(field), unicode.trim(quoted.trim_chars("\""))),
       is_negated: words[1] == "!=",
     }
     [_, .., symbol, number] => {
