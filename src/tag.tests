@@ -12,7 +12,7 @@ test "a blank has a source and filters" {
 }
 
 test "a field may be named like a keyword, or in another alphabet" {
-  name = each("total", "count", "reference", "has", "not", "straße")
+  name = each("total", "count", "reference", "has", "not", "straße", "नाम", "ชื่อ", "பெயர்")
   expect parse(name) == :blank(Blank { source: :field([name]), filters: [] })
   expect condition(name) == Condition { question: :is_true([name]) }
 }
