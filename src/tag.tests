@@ -17,6 +17,13 @@ test "a field may be named like a keyword, or in another alphabet" {
   expect condition(name) == Condition { question: :is_true([name]) }
 }
 
+test "any letter may be in a name, even with its marks written separately" {
+  for code in 0..0x1_0000 {
+    letter = Char.of(u32(code)) else continue
+    if unicode.is_letter(letter) { expect is_name(unicode.nfd("{letter}")) }
+  }
+}
+
 test "conditions" {
   expect condition("not has flat") == Condition { question: :is_given(["flat"]), is_negated: true }
   expect condition(`kind!="a | b"`)
