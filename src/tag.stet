@@ -152,5 +152,12 @@ fn parse_path(word: Str) -> FieldPath {
 }
 
 fn is_name(word: Str) -> Bool {
-  not word.is_empty() and word.chars.all(c => unicode.is_letter(c) or c is '0'..='9' | '_' | '-')
+  not word.is_empty() and word.chars.all(c => is_name_char(c))
+}
+
+// Many alphabets write their vowels as marks.
+fn is_name_char(c: Char) -> Bool {
+  unicode.is_letter(c)
+    or unicode.category(c) is (:nonspacing_mark | :spacing_mark)
+    or c is '0'..='9' | '_' | '-'
 }
