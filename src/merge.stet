@@ -161,6 +161,15 @@ fn first_met(arms: [Arm], scope: Scope) -> Size {
       and (result == arms.size or scope.meets(arms[result].condition))
   }
 
+  // The other claims call this too, so only this one says that an arm which isn't reached needs no
+  // value.
+  claim if fails {
+    any at, arm in arms {
+      not (scope.meets(arm.condition) returns _)
+        and every earlier in 0..at { scope.meets(arms[earlier].condition) returns false }
+    }
+  }
+
   for at, arm in arms {
     if scope.meets(arm.condition) { return at }
   }

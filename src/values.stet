@@ -227,9 +227,9 @@ pub fn Scope.fill(self, blank: Blank) -> Text {
   // A value that's there is never called missing.
   claim if fails Flag { problem: :missing, .. } { not @has_value(blank.source) }
 
-  // A plain blank is filled with its field's text, whatever its padding.
+  // A plain blank is filled with its field's text, whatever its padding, and with nothing else.
   claim if blank.source is :field(path) and not blank.filters.has(:money) {
-    if @find(path).text() returns value { succeeds and ink(result) == ink(value) }
+    if @find(path).text() returns value { succeeds and ink(result) == ink(value) } else { fails }
   }
 
   text = if blank.filters.has(:money) {
@@ -304,9 +304,16 @@ pub fn Scope.meets(self, condition: Condition) -> Bool {
   claim match condition.question {
     :is_true(path) => if @find(path).value is :bool(value) {
       succeeds and result == (value != condition.is_negated)
+    } else {
+      fails
     }
     :is_given(path) => succeeds and result == (@find(path).is_given() != condition.is_negated)
-    :is_text(_, _) | :compares(_, _, _) => true
+    :is_text(path, wanted) => if @find(path).text() returns value {
+      succeeds and result == ((value == wanted) != condition.is_negated)
+    } else {
+      fails
+    }
+    :compares(source, _, _) => succeeds == (@amount(source) returns _)
   }
 
   answer = match condition.question {
