@@ -65,7 +65,9 @@ pub fn paginate(text: Str, size: PageSize) -> Pages {
 
   // Only a text with nothing to show has no pages.
   claim if result.count == 0 {
-    every page in lay_out(text, size) { every line in page { not is_visible(line) } }
+    every page in lay_out(text, size) {
+      every line in page { not is_visible(line) }
+    }
   }
 
   room = size.height - footer_height

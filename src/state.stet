@@ -124,8 +124,8 @@ pub State is saved_state.Stored {
     kept_by_admin = tx.keeps_rule("only the admin gives out roles", by_admin)
     proved require kept_by_admin
 
-    by_author = templates.all_changes(before.templates, (_, earlier, _) => {
-      earlier is none and before.has_role(tx.user_id, :author)
+    by_author = templates.all_changes(before.templates, (_, earlier, later) => {
+      earlier is none and before.has_role(tx.user_id, :author) and later?.author == tx.user_id
     })
 
     kept_by_author = tx.keeps_rule("an author adds a template, and it never changes", by_author)
@@ -160,6 +160,18 @@ pub State is saved_state.Stored {
 
     kept_decided_once = tx.keeps_rule("a supervisor decides a run, and only once", decided_once)
     proved require kept_decided_once
+
+    is_signed = runs.all_changes(before.runs, (_, earlier, later) => {
+      run = later else return true
+      match run.decision {
+        :pending => earlier is not none or run.clerk == tx.user_id
+        :approved(approval) => approval.supervisor == tx.user_id
+        :rejected(rejection) => rejection.supervisor == tx.user_id
+      }
+    })
+
+    kept_signed = tx.keeps_rule("a run names who submitted it and who decided it", is_signed)
+    proved require kept_signed
 
     letters = after.register.letters
     letters_are_fixed = letters.all_old_rows(before.register.letters, _ => false)

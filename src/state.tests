@@ -128,6 +128,25 @@ test "a supervisor decides a run, and only once" {
   }) == "a clerk submits a run, with its batch"
 }
 
+test "nobody's work is recorded under another's name" {
+  other = SavedTemplate { ..template_of("Hi"), author: "eve" }
+  expect not is_allowed(office(), "author", state => state.templates.put("u", other))
+
+  signed = "a run names who submitted it and who decided it"
+  expect first_broken(office(), "clerk", state => {
+    add_run(edit state, "r")
+    expect state.runs.update("r", run => { run.clerk = "eve" })
+  }) == signed
+
+  decision = each(
+    Decision.approved(Approval { supervisor: "eve", at: Moment.epoch(), first_number: 1 }),
+    Decision.rejected(Rejection { supervisor: "eve", at: Moment.epoch(), reason: "No" }),
+  )
+
+  expect first_broken(office_with_run(), "supervisor", state => decide(edit state, decision))
+    == signed
+}
+
 test "a letter is issued as its run is approved" {
   before = each(office_with_run(), office_with_letters())
   expect first_broken(before, "supervisor", state => issue(edit state))

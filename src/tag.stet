@@ -151,9 +151,7 @@ fn parse_path(word: Str) -> FieldPath {
   names
 }
 
-fn is_name(word: Str) -> Bool {
-  not word.is_empty() and word.chars.all(c => is_name_char(c))
-}
+fn is_name(word: Str) -> Bool { not word.is_empty() and word.chars.all(c => is_name_char(c)) }
 
 // Many alphabets write their vowels as marks.
 fn is_name_char(c: Char) -> Bool {
