@@ -96,12 +96,6 @@ pub fn Register.issue(edit self, run_id: Str, ready: [ReadyRow]) -> Number? {
       and letter.text == ready[number - last - 1].draft.pages.with_reference(reference_of(number))
   }
 
-  claim every number in last + 1..@last_number + 1 {
-    @letters.row(number) is some(letter)
-      and letter.run_id == run_id
-      and letter.text == ready[number - last - 1].draft.pages.with_reference(reference_of(number))
-  }
-
   claim every number: Int {
     if not (last < number <= @last_number) { @letters.row(number) == (old @letters).row(number) }
   }
