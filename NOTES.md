@@ -7,6 +7,16 @@
   serves one office. A template can put its own prefix before the number.
 - **Does a flagged row hold up its run?** It doesn't. The other rows can be approved and numbered,
   and the clerk sends the corrected rows as a new run.
+- **Should a row that's slow to merge be flagged?** It isn't. A total inside its own list's `#each`
+  is added up again for each item, so one row of some 20,000 items can get its whole run a 503.
+  Flagging it would take a limit that also refuses some rows that work today.
+- **Should more than `{{` count as a placeholder?** It doesn't. `{name}`, `name}}` and `N/A` in a
+  value are printed, and so is `{name}` in a template. A wider rule would flag some real texts.
+- **Should texts that only look alike be equal in a condition?** They aren't, so an `é` that's sent
+  as `e` and an accent, or a zero-width space, picks the other wording. They could be normalized.
+- **Should a section that opens in mid-line, and closes on a line of its own, end that line?** Its
+  line break is inside it, so if it's left out, the next line follows with no space. A proof shows
+  that. The alternative is to keep the closing tag's line break, or to refuse the template.
 
 ## What must always hold
 1. Every template branch that a run's letters use appears in at least one of its proofs.
@@ -32,13 +42,17 @@
 - Texts are trimmed, and compared with their case. A plain blank prints a number as it was written.
 - Nothing is rounded. A number that's added, compared or shown as money may be in quotes, and has up
   to four decimal places and is under 922 trillion. With `money`, more than two places flag the row.
-- A value that's wider than its column isn't cut. A word that's wider than the page is.
+- A value that's wider than its column isn't cut. A word that's wider than the page is. Each line of
+  a value is padded by itself, and only the first follows what comes before its blank.
 - A line that has only section tags or a page break leaves no blank line. A wrapped line keeps its
-  indent. Blank lines are dropped where they'd begin an overflow page, and empty pages are too.
-- A template can't have a tab, or print `{{` or `}}`, and a tag can't span lines. A mistake gets 400
-  with its `line`.
+  indent. Blank lines are dropped where they'd begin an overflow page, and so is a page with nothing
+  visible.
+- A field's name has letters and their marks in any alphabet, 0 to 9, `_` and `-`.
+- A template's wording can't have a tab, `{{` or `}}`, and a tag can't span lines. A mistake gets
+  400 with its `line`.
 - A template has up to 64 KiB, nested 32 deep. A page is 40 to 200 columns by 10 to 200 lines.
 - A run has up to 10,000 rows in 8 MB, and about 32 MB of letters and flags (413 past that). A row
-  whose letter is over about 1 MB is flagged. A run that takes over 30 s to merge gets 503.
+  whose letter is over about 1 MB, before indents, footers and references are added, is flagged. A
+  run that takes over 30 s to merge gets 503. A repeated key in any row gets the whole run a 400.
 - The admin only manages the staff. They choose each first password and can add anyone in any role,
   so they have to be trusted. A forgotten password takes a new account.

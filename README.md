@@ -112,10 +112,11 @@ These are proved, taking the store and the libraries on trust. Each says where i
   size are only tested.
 - **A letter is its template's wording, with each value in its blank's place.** A plain blank gets
   the text or number of its own field. What a total, a count or `money` prints is only tested, and
-  so is the answer to a comparison.
-- **Wrapping and paging lose, add and reorder nothing but white space,** apart from the footers.
-  That leaves out a letter that has a byte order mark (U+FEFF) in it. Where lines and pages break,
-  the spaces between words and the footer's wording are only tested.
+  so is the answer to a comparison of numbers.
+- **Wrapping and paging lose, add and reorder nothing but white space,** apart from adding the
+  footers and dropping pages with nothing visible. That leaves out a letter that has a byte order
+  mark (U+FEFF) in it. Which characters outside ASCII are visible, where lines and pages break, the
+  spaces between words and in columns, and the footer's wording are only tested.
 - **Issued numbers are exactly 1 to the last one,** whichever route runs, and no two are printed
   alike.
 - **An approved run's numbers hold its own letters, whichever route runs.** They're all of the
@@ -124,7 +125,8 @@ These are proved, taking the store and the libraries on trust. Each says where i
 - **A letter is only issued as a supervisor approves its run,** whichever route runs. The approval
   route also requires that they name each of the proofs, and it gives the next numbers. If they name
   just those, it only refuses a pending run that has no letters or that the numbers can't cover.
-- **Templates, drafts, decisions and issued letters never change,** whichever route runs.
+- **Templates, drafts, decisions and issued letters never change,** whichever route runs. A
+  template, a run and a decision each name the person who made them.
 - **A reprint is the letter's saved text, and a run's download is all of its letters, in order.**
   The reference beside a row in a report is that of the row's own letter, and the proofs that are
   sent are the saved drafts. Any clerk or supervisor gets them. The rest of a report is only tested.
@@ -142,4 +144,4 @@ draft, which is only proved. The proofs about numbers follow the data from an em
 nothing checks the rows that an older version saved.
 
 Simultaneous approvals, crashes and disk faults are only tested. So is the largest run, which takes
-about a second and 350 MB.
+about a second and 350 MB. Nothing is proved about time or memory.
