@@ -79,6 +79,11 @@ test "a word processor's empty paragraph makes neither a letter nor a page" {
     and draft.pages.count == 1
 }
 
+test "a value that padding makes too long is flagged, and never printed half padded" {
+  row = json.object().put("a", "x" + "\n".repeat(5_001) + "x").finish()
+  expect flags_of(`{{a | left 199}}`, row) == [" letter_too_long"]
+}
+
 test "sections that multiply are stopped, even if they print nothing" {
   source = `{{#each a as b}}`.repeat(30) + `{{/each}}`.repeat(30)
   expect flags_of(source, `{"a":[1,2,3,4,5,6,7,8,9]}`) == [" letter_too_long"]
