@@ -103,7 +103,9 @@ test "a text equals itself, whatever spaces are around either side" {
 }
 
 // A longer text flags its row, so it's never printed.
-fn if_it_fits(text: Str) -> Text? { if text.size <= 1_000_000 { text } else { none } }
+fn if_it_fits(text: Str) -> Text? {
+  if text.size <= 1_000_000 { text } else { none }
+}
 
 test "each line of a column is padded as the library would pad it" (
   parts: List<Text>,
