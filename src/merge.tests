@@ -105,6 +105,46 @@ test "a merge's memory doesn't multiply a list's length by its name, or by its d
   ) == (depth == 1)
 }
 
+// ## Tags on lines of their own
+
+// In `source`, ⏎ is a line break.
+fn lines_of(source: Str, row: Str) -> List<Text> {
+  body_of(source.replace("⏎", "\n"), row).split('\n').map(line => copy line)
+}
+
+test "a section that's left out doesn't join two lines" {
+  source = `Total 12{{#if late}}⏎Late fee 5⏎{{/if}}⏎30 days to pay`
+  expect lines_of(source, `{"late":false}`) == ["Total 12", "30 days to pay"]
+  expect lines_of(source, `{"late":true}`) == ["Total 12", "Late fee 5", "30 days to pay"]
+}
+
+test "an else on a line of its own starts a new line" {
+  source = `Please pay.{{#if late}} Today.⏎`
+    + each(`{{else}}`, `{{else if not late}}`)
+    + `⏎You have 30 days.⏎{{/if}}⏎Yours`
+  expect lines_of(source, `{"late":false}`) == ["Please pay.", "You have 30 days.", "Yours"]
+  expect lines_of(source, `{"late":true}`) == ["Please pay. Today.", "Yours"]
+}
+
+test "an empty list doesn't join two lines" {
+  source = `Items:{{#each items as item}} {{item.what}}⏎{{/each}}⏎Thank you`
+  expect lines_of(source, `{"items":[]}`) == ["Items:", "Thank you"]
+  expect lines_of(source, `{"items":[{"what":"Rent"}]}`) == ["Items: Rent", "Thank you"]
+}
+
+test "a line that's left with only its indent is dropped" {
+  indent = each("  ", "\u{a0} ")
+  source = "Di⏎{indent}" + `{{#if has flat}}Flat {{flat}}⏎{{/if}}⏎Leeds`
+  expect lines_of(source, `{}`) == ["Di", "Leeds"]
+  expect lines_of(source, `{"flat":"2b"}`) == ["Di", "{indent}Flat 2b", "Leeds"]
+}
+
+test "a closing tag beside wording starts no line" {
+  source = `Pay{{#if late}} now⏎and{{/if}} in full.`
+  expect lines_of(source, `{"late":false}`) == ["Pay in full."]
+  expect lines_of(source, `{"late":true}`) == ["Pay now", "and in full."]
+}
+
 // ## A plain model
 // It writes a template in which each branch prints its own number, and works out the letter from
 // the generated values alone.
