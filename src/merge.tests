@@ -264,3 +264,114 @@ test "a letter is ready just when it lacks nothing, and reports just the branche
     }
   }
 }
+
+// ## A model of lines
+// It writes a template with its tags anywhere on their lines, notes the bits of it that the letter
+// passes through, and types the letter from those.
+
+// An `ending` is an else, an else if or a closing tag.
+type Kind = printed | space | line_break | page_break | opening | ending
+
+table Filler     | kind: Kind  | source: Str       | prints: Str {
+  word           | :printed    | "w"               | "w"
+  blank          | :printed    | `{{name}}`        | "Di"
+  reference      | :printed    | `{{@reference}}`  | layout.reference_mark
+  indent         | :space      | "  "              | "  "
+  no_break_space | :space      | "\u{a0}"          | "\u{a0}"
+  line_break     | :line_break | "\n"              | "\n"
+  page_break     | :page_break | `{{@page_break}}` | layout.page_break
+}
+
+// One branch, and whether it begins and ends with a line break.
+data Stretch { pieces: List<Piece>, breaks: (Bool, Bool) }
+
+type Piece =
+  | filler(Filler)
+  | choice(first: (Bool, Stretch), others: List<(Bool, Stretch)>, otherwise: Stretch?)
+  | repeat(Count, Stretch, if_empty: Stretch?)
+
+const lines_row = `{"name":"Di","true":true,"false":false,"list0":[],"list1":[1],"list2":[1,2]}`
+
+data Bit { kind: Kind, source: Text, prints: Text, line: Int }
+data Sketch { bits: List<Bit> = [], line: Int = 0 }
+
+// Each of these adds to the template, and returns the bits that the letter passes through there.
+fn Sketch.add(edit self, kind: Kind, source: Str, prints: Str = "") -> List<Bit> {
+  bit = Bit { kind, source, prints, line: @line }
+  @bits.push(bit)
+  if kind == :line_break { @line += 1 }
+  [bit]
+}
+
+fn Sketch.add_pieces(edit self, pieces: [Piece]) -> List<Bit> {
+  pieces.flat_map(piece => match piece {
+    :filler(filler) => @add(filler.kind, filler.source, filler.prints)
+    :choice(first, others, otherwise) => @add_section(
+      [("#if {first.0}", first.0, first.1)]
+        + others.map(((is_met, stretch)) => ("else if {is_met}", is_met, stretch)),
+      otherwise,
+      "/if",
+    )
+    :repeat(count, body, if_empty) =>
+      @add_section([("#each list{count} as x", count > 0, body)], if_empty, "/each", max(count, 1))
+  })
+}
+
+fn Sketch.add_section(
+  edit self,
+  take arms: List<(Text, Bool, Stretch)>,
+  otherwise: Stretch?,
+  closing: Str,
+  times: Int = 1,
+) -> List<Bit> {
+  if otherwise is some(stretch) { arms.push(("else", true, stretch)) }
+
+  var chosen = List<Bit>()
+  for at, (text, is_met, stretch) in arms {
+    passed = @add(if at == 0 { :opening } else { :ending }, tagged(text))
+      + @break_if(stretch.breaks.0)
+      + @add_pieces(stretch.pieces)
+      + @break_if(stretch.breaks.1)
+    if is_met and chosen.is_empty() { chosen = passed }
+  }
+
+  List.filled(times, chosen).flat_map(bits => bits) + @add(:ending, tagged(closing))
+}
+
+fn Sketch.break_if(edit self, breaks: Bool) -> List<Bit> {
+  if breaks { @add(:line_break, "\n", "\n") } else { [] }
+}
+
+fn Sketch.lines_with(self, kinds: [Kind]) -> Set<Int> {
+  Set.of(@bits.filter(bit => kinds.has(bit.kind)).map(bit => bit.line))
+}
+
+fn Sketch.typed(self, passed: [Bit]) -> Text {
+  tag_lines = @lines_with([:opening, :ending, :page_break]).difference(@lines_with([:printed]))
+  var done = "", line = ""
+  for bit in passed {
+    if bit.kind == :page_break or not tag_lines.has(bit.line) {
+      line.add(bit.prints)
+      if bit.kind is :line_break | :page_break { done.add(replace(edit line, "")) }
+    } else if bit.kind == :ending {
+      if not line.is_blank() { done.add("{line}\n") }
+      line.clear()
+    }
+  }
+
+  done + line
+}
+
+test "a letter's lines break just where its template's tags and line breaks say" (
+  pieces: List<Piece>,
+  before: Filler,
+  after: Filler,
+) {
+  var sketch = Sketch {}
+  passed = sketch.add_pieces([:filler(before)])
+    + sketch.add_pieces(pieces)
+    + sketch.add_pieces([:filler(after), :filler(:word)])
+  :ready(draft) = outcome_of(sketch.bits.map(bit => bit.source).join(""), lines_row)
+    else panic("the row is flagged")
+  expect draft.pages == layout.paginate(sketch.typed(passed), PageSize {})
+}
