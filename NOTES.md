@@ -14,9 +14,9 @@
   value are printed, and so is `{name}` in a template. A wider rule would flag some real texts.
 - **Should texts that only look alike be equal in a condition?** They aren't, so an `é` that's sent
   as `e` and an accent, or a zero-width space, picks the other wording. They could be normalized.
-- **Should a section that opens in mid-line, and closes on a line of its own, end that line?** Its
-  line break is inside it, so if it's left out, the next line follows with no space. A proof shows
-  that. The alternative is to keep the closing tag's line break, or to refuse the template.
+- **Does a tag on a line of its own start a new line if the letter leaves out its branch?** It
+  doesn't. That's an `else` or `else if` that isn't chosen, or any tag inside a branch that isn't.
+  It only matters if the letter goes on from a tag that's beside wording, which continues the line.
 
 ## What must always hold
 1. Every template branch that a run's letters use appears in at least one of its proofs.
@@ -26,6 +26,8 @@
 5. No letter is issued until a supervisor has approved its run's proofs, and what's issued is what
    was proofed, apart from its number.
 6. Only clerks and supervisors see recipients' data.
+7. Every template that was accepted before is still accepted, with the same branches.
+8. A closing tag or an `else` on a line of its own never joins the text before it to the text after.
 
 ## Other rules
 - Templates and runs are never edited or removed, and a decision is final.
@@ -47,6 +49,8 @@
 - A line that has only section tags or a page break leaves no blank line. A wrapped line keeps its
   indent. Blank lines are dropped where they'd begin an overflow page, and so is a page with nothing
   visible.
+- A tag is still on a line of its own if a page break is beside it. The line of "only spaces" that
+  such a tag drops is any with nothing visible, such as an indent of no-break spaces.
 - A field's name has letters and their marks in any alphabet, 0 to 9, `_` and `-`.
 - A template's wording can't have a tab, `{{` or `}}`, and a tag can't span lines. A mistake gets
   400 with its `line`.

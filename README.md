@@ -95,6 +95,11 @@ comparison of a field, total or count with a number (`total items.amount >= 100`
 with `not`. A value that's missing flags its row, even in a condition, so ask about an optional one
 with `has`, as in `{{#if has flat}}Flat {{flat}}{{/if}}`.
 
+Where an `else`, an `else if` or a closing tag is on a line that has only section tags, what's
+printed after it starts a new line. If the letter's line so far is empty or only spaces, it's
+dropped, so that never makes a blank line. An opening tag starts no line, and nor does a tag that
+shares its line with wording or a blank.
+
 Long lines are wrapped. Each page has a footer with the reference and "Page 1 of 2", and ends with
 a form feed. NOTES.md has the finer rules and the limits.
 
@@ -113,6 +118,8 @@ These are proved, taking the store and the libraries on trust. Each says where i
 - **A letter is its template's wording, with each value in its blank's place.** A plain blank gets
   the text or number of its own field. What a total, a count or `money` prints is only tested, and
   so is the answer to a comparison of numbers.
+- **Where a tag starts a new line, what follows it is at the start of one,** and the line before is
+  dropped just if it has nothing visible. Which tags start a line is only tested.
 - **Wrapping and paging lose, add and reorder nothing but white space,** apart from adding the
   footers and dropping pages with nothing visible. That leaves out a letter that has a byte order
   mark (U+FEFF) in it. Which characters outside ASCII are visible, where lines and pages break, the

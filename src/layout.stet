@@ -16,10 +16,11 @@ pub const max_text_bytes = 1_000_000
 pub const reference_width = 8
 pub type Reference = Text where it.size == reference_width
 
-// These mark places in the text that's laid out. `is_printable` refuses both, so no template's
+// These mark places in the text that's laid out. `is_printable` refuses them, so no template's
 // wording or recipient's value can pass for one.
 pub const reference_mark = "\u{1a}"
 pub const page_break = "\u{c}"
+pub const fresh_line = "\u{b}"
 
 pub fn is_printable(text: Str) -> Bool {
   text.chars.all(c => c == '\n' or not c.is_unsafe_to_print())
@@ -40,6 +41,37 @@ fn shows_nothing(c: Char) -> Bool {
 
   // The last two are an empty braille cell, and what's left of a pasted picture.
   unicode.char_width(c) == 0 or unicode.is_default_ignorable(c) or c is '\u{2800}' | '\u{fffc}'
+}
+
+// Starts a new line at each `fresh_line`, and takes those marks out.
+pub fn break_lines(text: Str) -> Text {
+  // What comes before each mark has its line ended, and what follows the last is left as it is.
+  spec between = text.split_text(fresh_line)
+  claim result.bytes
+    == between[..between.size - 1].flat_map(part => line_ended(part))
+      + between[between.size - 1].bytes
+
+  parts = text.split_text(fresh_line)
+  var out = ""
+  for done, part in parts[..parts.size - 1] {
+    invariant out.bytes == parts[..done].flat_map(each => line_ended(each))
+
+    (earlier, line) = cut_last_line(part)
+    out.add(earlier)
+    if is_visible(line) { out.add("{line}\n") }
+  }
+
+  out + parts[parts.size - 1]
+}
+
+// Cuts after the last line break or page break.
+fn cut_last_line(text: Str) -> (Str, Str) {
+  claim result.0.bytes + result.1.bytes == text.bytes
+  claim result.0.bytes.last() is none | some('\n' | '\u{c}')
+  claim every byte in result.1.bytes { byte is not ('\n' | '\u{c}') }
+
+  end = text.bytes.find_last_where(byte => byte is '\n' | '\u{c}') else return ("", text)
+  (text[..end + 1], text[end + 1..])
 }
 
 // A letter's finished pages, cut at each place where its reference goes.

@@ -9,6 +9,15 @@ pub spec fn ink(text: [u8]) -> [u8] { text.filter(byte => not byte.is_space()) }
 spec fn ink_of_lines(lines: [[u8]]) -> [u8] { lines.flat_map(line => ink(line)) }
 spec fn ink_of_pages(pages: [List<Text>]) -> [u8] { pages.flat_map(page => ink_of_lines(page)) }
 
+// A text whose last line is ended, or is dropped if it has nothing to see.
+spec fn line_ended(text: Str) -> [u8] {
+  // Whatever follows is at the start of a line.
+  claim result.last() is none | some('\n' | '\u{c}')
+
+  (earlier, line) = cut_last_line(text)
+  if is_visible(line) { text.bytes + ['\n'] } else { earlier.bytes }
+}
+
 // The first `count` pages, each followed by its footer.
 spec fn printed_ink(pages: [List<Text>], count: Int, width: Width) -> [u8] {
   lines = pages.get(count - 1) else return []

@@ -33,14 +33,14 @@ pub fn merge(template: Template, size: PageSize, row: Tree) -> Outcome {
   spec letter = merged(template.body, Scope.new(row))
   claim if result is :ready(draft) {
     any text: Text {
-      text.bytes == letter.text and draft.pages == layout.paginate(text, size)
+      text.bytes == letter.text and draft.pages == layout.paginate(layout.break_lines(text), size)
     }
   }
 
   // A row with all of its values makes a letter, unless that would be too long or have no pages.
   claim if is_complete(template.body, Scope.new(row)) and letter.work <= 1_000_000 {
     result is :ready(_) or any text: Text {
-      text.bytes == letter.text and layout.paginate(text, size).count == 0
+      text.bytes == letter.text and layout.paginate(layout.break_lines(text), size).count == 0
     }
   }
 
@@ -62,7 +62,7 @@ pub fn merge(template: Template, size: PageSize, row: Tree) -> Outcome {
 
   if not merger.flags.is_empty() { return :flagged(merger.flags.keys()) }
 
-  pages = layout.paginate(merger.text, size)
+  pages = layout.paginate(layout.break_lines(merger.text), size)
   if pages.count == 0 {
     return :flagged([Flag { field: "", problem: :letter_empty }])
   }
@@ -105,6 +105,7 @@ fn Merger.add_section(edit self, section: Section, scope: Scope) {
 }
 
 fn Merger.add_node(edit self, node: Node, scope: Scope) {
+  proved require @work <= max_work
   claim if succeeds { @has_added(old self, node, scope) }
   claim if (old self).has_room_for(merged_node(node, scope)) {
     succeeds and @has_merged(old self, merged_node(node, scope))
@@ -120,6 +121,8 @@ fn Merger.add_node(edit self, node: Node, scope: Scope) {
       @spend(page_break_work)
       @add_text(layout.page_break)
     }
+    // This costs no work, since there's at most one at each end of a section, which has paid.
+    :fresh_line => @text.add(layout.fresh_line)
     :choice(choice) => @add_choice(choice, scope)
     :repeat(repeat) => @add_repeat(repeat, scope)
   }

@@ -145,6 +145,24 @@ test "a closing tag beside wording starts no line" {
   expect lines_of(source, `{"late":true}`) == ["Pay now", "and in full."]
 }
 
+test "nor does a tag in a branch that the letter leaves out" {
+  inner = each(`{{#if late}}⏎{{else}}⏎{{/if}}`, `{{else if late}}`)
+  expect lines_of(`Pay{{#if late}} now⏎` + inner + `⏎and{{/if}} in full.`, `{"late":false}`)
+    == ["Pay in full."]
+}
+
+test "a closing tag after a page break puts no blank line on the new page" {
+  source = [`a{{#if b}}`, `{{@page_break}}`, `{{/if}}`, `c`].join("\n")
+  expect outcome_of(source, `{"b":true}`) is :ready(draft)
+    and draft.proof_text().contains("\u{c}c\n")
+}
+
+test "a tag on a line of its own brings a letter no nearer to its limit" {
+  source = `a{{#each items as item}}{{#if late}}⏎{{else}}⏎{{/if}}⏎{{/each}}⏎b`
+  row = json.object().put("late", false).put("items", List.filled(333_000, 0)).finish()
+  expect lines_of(source, row) == ["a", "b"]
+}
+
 // ## A plain model
 // It writes a template in which each branch prints its own number, and works out the letter from
 // the generated values alone.

@@ -12,7 +12,7 @@ spec fn node_is_complete(node: Node, scope: Scope) -> Bool {
   decreases node_size(node)
 
   match node {
-    :wording(_) | :reference | :page_break => true
+    :wording(_) | :reference | :page_break | :fresh_line => true
     :blank(blank) => {
       _ = scope.fill(blank) catch _ { return false }
       true
@@ -43,7 +43,7 @@ spec fn node_reaches(node: Node, scope: Scope, branch: BranchId) -> Bool {
   decreases node_size(node)
 
   match node {
-    :wording(_) | :blank(_) | :reference | :page_break => false
+    :wording(_) | :blank(_) | :reference | :page_break | :fresh_line => false
     :choice(choice) => {
       at = first_met(choice.arms, scope) catch _ { return false }
       if at >= choice.arms.size { return reaches(choice.otherwise, scope, branch) }
@@ -94,6 +94,7 @@ spec fn merged_node(node: Node, scope: Scope) -> Merged {
     :wording(text) => printing(text)
     :reference => printing(layout.reference_mark)
     :page_break => Merged { work: page_break_work }.then(printing(layout.page_break))
+    :fresh_line => Merged { text: layout.fresh_line.bytes }
     :blank(blank) => {
       value = scope.fill(blank) catch flag { return flagging(flag) }
       printing(value)
@@ -164,7 +165,7 @@ spec fn node_size(node: Node) -> Int {
   claim result >= 1
 
   match node {
-    :wording(_) | :blank(_) | :reference | :page_break => 1
+    :wording(_) | :blank(_) | :reference | :page_break | :fresh_line => 1
     :choice(choice) =>
       1 + choice.arms.sum(arm => section_size(arm.section)) + section_size(choice.otherwise)
     :repeat(repeat) => 1 + section_size(repeat.body) + section_size(repeat.if_empty)

@@ -21,6 +21,7 @@ pub type Node =
   | blank(Blank)
   | reference
   | page_break
+  | fresh_line  // What follows starts a line, unless it's at the start of one already.
   | choice(Choice)
   | repeat(Repeat)
 
@@ -55,7 +56,7 @@ spec fn branch_ids(section: Section) -> [Int] {
 
 spec fn node_branch_ids(node: Node) -> [Int] {
   match node {
-    :wording(_) | :blank(_) | :reference | :page_break => []
+    :wording(_) | :blank(_) | :reference | :page_break | :fresh_line => []
     :choice(choice) =>
       choice.arms.flat_map(arm => branch_ids(arm.section)) + branch_ids(choice.otherwise)
     :repeat(repeat) => branch_ids(repeat.body) + branch_ids(repeat.if_empty)
@@ -65,7 +66,7 @@ spec fn node_branch_ids(node: Node) -> [Int] {
 // ## Tokens
 
 data WrittenTag { tag: Tag, text: Text, line: Int }
-type Token = wording(Text) | tag(WrittenTag)
+type Token = wording(Text) | tag(WrittenTag) | fresh_line
 
 fn WrittenTag.unexpected(self) -> SyntaxError {
   SyntaxError { line: @line, reason: "{@text} doesn't belong here" }
@@ -78,7 +79,12 @@ fn tokenize(source: Str) -> List<Token> {
 
     // A line with nothing to print, such as an #if by itself, leaves no blank line behind.
     if not line.is_blank() and in_line.all(token => token.prints_nothing()) {
-      tokens.append(in_line.filter(token => token is :tag(_)))
+      for token in in_line {
+        if token is :tag(_) { tokens.push(token) }
+
+        // The line break before this tag is in a section that a letter may leave out.
+        if token.ends_section() { tokens.push(:fresh_line) }
+      }
     } else {
       tokens.append(in_line)
       tokens.push(:wording("\n"))
@@ -92,6 +98,7 @@ fn Token.prints_nothing(self) -> Bool {
   match self {
     :wording(text) => text.is_blank()
     :tag(written) => written.tag is not (:blank(_) | :reference)
+    :fresh_line => true
   }
 }
 
@@ -155,6 +162,7 @@ fn Parser.node(edit self, depth: Int) -> Node {
   @at += 1
   match token {
     :wording(text) => :wording(text)
+    :fresh_line => :fresh_line
     :tag(written) => match written.tag {
       :blank(blank) => :blank(blank)
       :reference => :reference

@@ -18,8 +18,9 @@ test "every arm is a branch, and so is an else that isn't written" {
 }
 
 test "a section's tag on a line of its own leaves no blank line" {
-  [:choice(choice)] = parse(`  {{#if a}} ` + "\r\nyes\r\n\r\n" + `{{/if}}`).body.nodes[..]
-    else panic("that's one choice")
+  [:choice(choice), :fresh_line] = parse(
+    `  {{#if a}} ` + "\r\nyes\r\n\r\n" + `{{/if}}`
+  ).body.nodes[..] else panic("that's one choice")
   expect choice.arms[0].section.nodes == [:wording("yes"), :wording("\n"), :wording("\n")]
 }
 
