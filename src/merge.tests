@@ -105,6 +105,25 @@ test "a merge's memory doesn't multiply a list's length by its name, or by its d
   ) == (depth == 1)
 }
 
+test "an accent picks the same wording however it's written, and is printed as it was sent" {
+  town = each("Orl\u{e9}ans", "Orle\u{301}ans")
+  source = tagged("#if town == \"{town}\"") + `local{{else}}far{{/if}}: {{town}}`
+  expect body_of(source, `{"town":"Orle\u0301ans"}`) == "local: Orle\u{301}ans"
+  expect body_of(source, `{"town":"Orl\u00e9ans"}`) == "local: Orl\u{e9}ans"
+  expect body_of(source, `{"town":"Orleans"}`) == "far: Orleans"
+  expect body_of(source, `{"town":"orl\u00e9ans"}`) == "far: orl\u{e9}ans"
+}
+
+test "a character that no clerk can see doesn't pick the wording" {
+  source = `{{#if kind != "final notice"}}first{{else}}FINAL{{/if}}`
+  expect body_of(source, `{"kind":"final\u00a0notice"}`) == "FINAL"
+  expect body_of(source, `{"kind":"final notice \u200b"}`) == "FINAL"
+  expect body_of(source, `{"kind":"\ufefffi\u00adnal notice"}`) == "FINAL"
+  expect body_of(source, `{"kind":"finalnotice"}`) == "first"
+  expect body_of(source, `{"kind":"final\u200bnotice"}`) == "first"
+  expect flags_of(source, `{"kind":"\u200b"}`) == ["kind missing"]
+}
+
 // ## Tags on lines of their own
 
 // In `source`, ⏎ is a line break.
