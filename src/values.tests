@@ -1,3 +1,5 @@
+import sim
+
 fn tree(text: Str) -> Tree { Tree.read_json(text) else panic("that's JSON") }
 
 fn tag_of(text: Str) -> tag.Tag {
@@ -100,6 +102,61 @@ test "conditions" {
 test "a text equals itself, whatever spaces are around either side" {
   (value, wanted) = (each("final", "final ", " final"), each("final", "final ", "\u{a0}final"))
   expect is_met("kind == \"{wanted}\"", json.object().put("kind", value).finish())
+}
+
+// Each glyph differs from all the others, and its spellings are between the commas.
+table Glyph   | spellings: Str {
+  e           | "e"
+  capital_e   | "E"
+  cyrillic_e  | "\u{435}"
+  wide_e      | "\u{ff45}"
+  one_accent  | "\u{e9},e\u{301},e\u{341}"
+  two_accents | "\u{1ec7},\u{ea}\u{323},e\u{323}\u{302},e\u{302}\u{323}"
+  angstrom    | "\u{c5},\u{212b},A\u{30a}"
+  hangul      | "\u{d55c},\u{d558}\u{11ab},\u{1112}\u{1161}\u{11ab}"
+  joiner      | "\u{200d}"
+  space       | " ,\u{a0},\u{202f}"
+  en_space    | "\u{2002},\u{2000}"
+}
+
+fn maybe_ignored() -> Str {
+  sim.one_of(["", "", "\u{200b}", "\u{2060}", "\u{feff}", "\u{ad}"])
+}
+
+fn any_spelling(glyphs: [Glyph]) -> Text {
+  var text = copy maybe_ignored()
+  for glyph in any_margin() + glyphs + any_margin() {
+    spellings = glyph.spellings.split(',').list()
+    for c in sim.one_of(spellings).chars { text.add("{c}{maybe_ignored()}") }
+  }
+
+  text
+}
+
+fn any_margin() -> List<Glyph> {
+  List.filled_by(Sim.below(3), _ => sim.one_of([Glyph.space, :en_space]))
+}
+
+// The two share most of their glyphs, so that they're often equal, or nearly so.
+test "two texts are equal just when they have the same glyphs, however those are spelled" (
+  common: List<Glyph>,
+  in_value: Glyph?,
+  in_quotes: Glyph?,
+) {
+  quoted = spelling_with(common, in_quotes)
+  for glyph in [in_value, in_quotes] {
+    row = json.object().put("a", spelling_with(common, glyph)).finish()
+    expect is_met("a == \"{quoted}\"", row) == (glyph == in_quotes)
+    expect is_met("a != \"{quoted}\"", row) == (glyph != in_quotes)
+  }
+}
+
+// A letter at each end keeps the other glyphs from being trimmed.
+fn spelling_with(common: [Glyph], extra: Glyph?) -> Text {
+  var glyphs: List<Glyph> = [:one_accent]
+  glyphs.extend(common)
+  if extra is some(glyph) { glyphs.push(glyph) }
+  any_spelling(glyphs + [:e])
 }
 
 // A longer text flags its row, so it's never printed.
