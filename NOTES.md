@@ -12,8 +12,6 @@
   Flagging it would take a limit that also refuses some rows that work today.
 - **Should more than `{{` count as a placeholder?** It doesn't. `{name}`, `name}}` and `N/A` in a
   value are printed, and so is `{name}` in a template. A wider rule would flag some real texts.
-- **Should texts that only look alike be equal in a condition?** They aren't, so an `é` that's sent
-  as `e` and an accent, or a zero-width space, picks the other wording. They could be normalized.
 - **Does a tag on a line of its own start a new line if the letter leaves out its branch?** It
   doesn't. That's an `else` or `else if` that isn't chosen, or any tag inside a branch that isn't.
   It only matters if the letter goes on from a tag that's beside wording, which continues the line.
@@ -28,6 +26,8 @@
 6. Only clerks and supervisors see recipients' data.
 7. Every template that was accepted before is still accepted, with the same branches.
 8. A closing tag or an `else` on a line of its own never joins the text before it to the text after.
+9. Two usable values that are equal by README.md's rule for texts get the same answer from every
+   comparison with a quoted text.
 
 ## Other rules
 - Templates and runs are never edited or removed, and a decision is final.
@@ -41,7 +41,7 @@
   including `false` and an empty list. Values in branches that a row doesn't reach aren't needed.
 - A row is also flagged for a value of the wrong kind, a control character other than a line break
   (even a tab), a `{{` in a text, or a letter with no text at all.
-- Texts are trimmed, and compared with their case. A plain blank prints a number as it was written.
+- A plain blank trims its text, and otherwise prints a text or a number as it was written.
 - Nothing is rounded. A number that's added, compared or shown as money may be in quotes, and has up
   to four decimal places and is under 922 trillion. With `money`, more than two places flag the row.
 - A value that's wider than its column isn't cut. A word that's wider than the page is. Each line of

@@ -95,6 +95,13 @@ comparison of a field, total or count with a number (`total items.amount >= 100`
 with `not`. A value that's missing flags its row, even in a condition, so ask about an optional one
 with `has`, as in `{{#if has flat}}Flat {{flat}}{{/if}}`.
 
+When `==` or `!=` compares texts, it treats the value and the quoted text alike. U+200B, U+2060,
+U+FEFF and U+00AD are ignored, U+00A0 and U+202F count as a plain space, and what's left is trimmed.
+The two are then equal just when Unicode calls them canonically equivalent, as the two ways to write
+é are. Texts can still look the same and differ: case, accents and the number of inner spaces
+matter, letters of different alphabets differ (Latin a and Cyrillic а), and no other invisible
+character is ignored.
+
 Where an `else`, an `else if` or a closing tag is on a line that has only section tags, what's
 printed after it starts a new line. If the letter's line so far is empty or only spaces, it's
 dropped, so that never makes a blank line. An opening tag starts no line, and nor does a tag that
@@ -118,6 +125,9 @@ These are proved, taking the store and the libraries on trust. Each says where i
 - **A letter is its template's wording, with each value in its blank's place.** A plain blank gets
   the text or number of its own field. What a total, a count or `money` prints is only tested, and
   so is the answer to a comparison of numbers.
+- **A comparison with a quoted text sees only a usable value's normal form,** so two values with the
+  same form get the same answer. That this form follows the rule above is only tested, and so is
+  putting the quoted text in it.
 - **Where a tag starts a new line, what follows it is at the start of one,** and the line before is
   dropped just if it has nothing visible. Which tags start a line is only tested.
 - **Wrapping and paging lose, add and reorder nothing but white space,** apart from adding the

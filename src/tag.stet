@@ -27,10 +27,28 @@ pub table Comparison | symbol: Str {
 pub type Question =
   | is_true(FieldPath)
   | is_given(FieldPath)
-  | is_text(FieldPath, Text)
+  | is_text(FieldPath, Text)  // The text is already `comparable`.
   | compares(Source, Comparison, Amount)
 
 pub data Condition { question: Question, is_negated: Bool = false }
+
+// The form in which a condition compares a value with a quoted text. It leaves out differences
+// that pasted data has, and that nobody can see.
+pub fn comparable(text: Str) -> Text {
+  if text.bytes.is_ascii() { return unicode.trim(text) }
+
+  var kept = ""
+  for c in text.chars {
+    match c {
+      '\u{200b}' | '\u{2060}' | '\u{feff}' | '\u{ad}' => {}
+      '\u{a0}' | '\u{202f}' => kept.push(' ')
+      else => kept.push_char(c)
+    }
+  }
+
+  // This comes last, since an ignored character may have been between a letter and its accent.
+  unicode.nfc(unicode.trim(kept))
+}
 
 pub type Tag =
   | blank(Blank)
@@ -128,7 +146,7 @@ fn parse_test(words: [Str]) -> Condition {
     [field] => Condition { question: :is_true(parse_path(field)) }
     ["has", field] => Condition { question: :is_given(parse_path(field)) }
     [field, "==" | "!=", quoted] if quoted.starts_with("\"") => Condition {
-      question: :is_text(parse_path(field), unicode.trim(quoted.trim_chars("\""))),
+      question: :is_text(parse_path(field), comparable(quoted.trim_chars("\""))),
       is_negated: words[1] == "!=",
     }
     [_, .., symbol, number] => {

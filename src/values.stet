@@ -309,7 +309,7 @@ pub fn Scope.meets(self, condition: Condition) -> Bool {
     }
     :is_given(path) => succeeds and result == (@find(path).is_given() != condition.is_negated)
     :is_text(path, wanted) => if @find(path).text() returns value {
-      succeeds and result == ((value == wanted) != condition.is_negated)
+      succeeds and result == ((tag.comparable(value) == wanted) != condition.is_negated)
     } else {
       fails
     }
@@ -322,11 +322,21 @@ pub fn Scope.meets(self, condition: Condition) -> Bool {
       place.value.as_bool() else fail place.flag(:not_true_or_false)
     }
     :is_given(path) => @find(path).is_given()
-    :is_text(path, wanted) => @find(path).text() == wanted
+    :is_text(path, wanted) => tag.comparable(@find(path).text()) == wanted
     :compares(source, comparison, limit) => holds(@amount(source), comparison, limit)
   }
 
   answer != condition.is_negated
+}
+
+// No comparison with a quoted text can tell apart two usable values that count as equal.
+pub proof fn equal_values_get_one_answer(a: Scope, b: Scope, condition: Condition) {
+  claim if condition.question is :is_text(path, _)
+      and a.find(path).text() returns first
+      and b.find(path).text() returns second
+      and tag.comparable(first) == tag.comparable(second) {
+    a.meets(condition) returns answer and b.meets(condition) returns other and answer == other
+  }
 }
 
 fn holds(amount: Amount, comparison: Comparison, limit: Amount) -> Bool {
