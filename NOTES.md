@@ -1,17 +1,6 @@
 # Notes
 
 ## Open questions
-- **May someone approve a run that they submitted?** The brief doesn't say. They may, if the admin
-  has made them both a clerk and a supervisor.
-- **Is there one sequence of numbers, or one for each kind of letter?** There's one, since a server
-  serves one office. A template can put its own prefix before the number.
-- **Does a flagged row hold up its run?** It doesn't. The other rows can be approved and numbered,
-  and the clerk sends the corrected rows as a new run.
-- **Should a row that's slow to merge be flagged?** It isn't. A total inside its own list's `#each`
-  is added up again for each item, so one row of some 20,000 items can get its whole run a 503.
-  Flagging it would take a limit that also refuses some rows that work today.
-- **Should more than `{{` count as a placeholder?** It doesn't. `{name}`, `name}}` and `N/A` in a
-  value are printed, and so is `{name}` in a template. A wider rule would flag some real texts.
 - **Does a tag on a line of its own start a new line if the letter leaves out its branch?** It
   doesn't. That's an `else` or `else if` that isn't chosen, or any tag inside a branch that isn't.
   It only matters if the letter goes on from a tag that's beside wording, which continues the line.
@@ -31,6 +20,10 @@
 
 ## Other rules
 - Templates and runs are never edited or removed, and a decision is final.
+- Someone who is both a clerk and a supervisor may approve their own run. An office that wants two
+  people keeps the roles apart.
+- A server has one sequence of numbers. A template can put its own prefix before the number.
+- A flagged row doesn't hold up its run. The clerk sends the corrected rows as a new run.
 - An `else` that isn't written is still a branch, and so is an empty list. Branches that only
   flagged rows use need no proof. Proofs show each branch, and not each combination of them.
 - Numbers go in order of approval, and then of rows. A run with no unflagged row can't be approved,
@@ -41,6 +34,8 @@
   including `false` and an empty list. Values in branches that a row doesn't reach aren't needed.
 - A row is also flagged for a value of the wrong kind, a control character other than a line break
   (even a tab), a `{{` in a text, or a letter with no text at all.
+- Only `{{` counts as a placeholder. `{name}`, `name}}` and `N/A` in a value are printed, and so is
+  `{name}` in a template.
 - A plain blank trims its text, and otherwise prints a text or a number as it was written.
 - Nothing is rounded. A number that's added, compared or shown as money may be in quotes, and has up
   to four decimal places and is under 922 trillion. With `money`, more than two places flag the row.
@@ -58,5 +53,7 @@
 - A run has up to 10,000 rows in 8 MB, and about 32 MB of letters and flags (413 past that). A row
   whose letter is over about 1 MB, before indents, footers and references are added, is flagged. A
   run that takes over 30 s to merge gets 503. A repeated key in any row gets the whole run a 400.
+- A row isn't flagged for being slow to merge. A total inside its own list's `#each` is added up
+  again for each item, so one row of some 20,000 items can get its whole run that 503.
 - The admin only manages the staff. They choose each first password and can add anyone in any role,
   so they have to be trusted. A forgotten password takes a new account.
