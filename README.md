@@ -128,7 +128,7 @@ These are proved, taking the store and the libraries on trust. Each says where i
 - **A comparison with a quoted text sees only a usable value's normal form,** so two values with the
   same form get the same answer. That this form follows the rule above is only tested, and so is
   putting the quoted text in it.
-- **Where a tag starts a new line, what follows it is at the start of one,** and the line before is
+- **Where a tag starts a new line, what follows it is at the start of one,** and the line so far is
   dropped just if it has nothing visible. Which tags start a line is only tested.
 - **Wrapping and paging lose, add and reorder nothing but white space,** apart from adding the
   footers and dropping pages with nothing visible. That leaves out a letter that has a byte order
