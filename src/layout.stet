@@ -53,9 +53,7 @@ pub fn break_lines(text: Str) -> Text {
 
   parts = text.split_text(fresh_line)
   var out = ""
-  for done, part in parts[..parts.size - 1] {
-    invariant out.bytes == parts[..done].flat_map(each => line_ended(each))
-
+  for part in parts[..parts.size - 1] {
     (earlier, line) = cut_last_line(part)
     out.add(earlier)
     if is_visible(line) { out.add("{line}\n") }

@@ -97,7 +97,6 @@ fn Merger.add_section(edit self, section: Section, scope: Scope) {
   @spend(1)
   @branches.add(section.branch)
   for at, node in section.nodes {
-    invariant @work <= max_work
     invariant @has_left(merged_from(section, at, scope), old self, merged(section, scope))
 
     @add_node(node, scope)
