@@ -1,9 +1,10 @@
 # Notes
 
 ## Open questions
-- **Does a tag on a line of its own start a new line if the letter leaves out its branch?** It
-  doesn't. That's an `else` or `else if` that isn't chosen, or any tag inside a branch that isn't.
-  It only matters if the letter goes on from a tag that's beside wording, which continues the line.
+- **Should a recipient stay outstanding once the row that named them is found to be wrong?** They
+  do. If a flagged row's key was mistyped and its run was approved, that spelling stays in
+  `outstanding` for good, since an approved run can't be rejected. And a row with no usable key is
+  never there, so an empty list doesn't show that every row got a letter.
 
 ## What must always hold
 1. Every template branch that a run's letters use appears in at least one of its proofs.
@@ -17,18 +18,31 @@
 8. A closing tag or an `else` on a line of its own never joins the text before it to the text after.
 9. Two usable values that are equal by README.md's rule for texts get the same answer from every
    comparison with a quoted text.
+10. No recipient is ever issued two letters in one mailing, whatever the order of submissions,
+    approvals and restarts.
+11. Each row is exactly one of ready, flagged and skipped. A skipped row's reference is that
+    recipient's own letter in that mailing.
 
 ## Other rules
-- Templates and runs are never edited or removed, and a decision is final.
+- Templates, mailings and runs are never edited or removed, and a decision is final.
 - Someone who is both a clerk and a supervisor may approve their own run. An office that wants two
   people keeps the roles apart.
 - A server has one sequence of numbers. A template can put its own prefix before the number.
 - A flagged row doesn't hold up its run. The clerk sends the corrected rows as a new run.
 - An `else` that isn't written is still a branch, and so is an empty list. Branches that only
   flagged rows use need no proof. Proofs show each branch, and not each combination of them.
-- Numbers go in order of approval, and then of rows. A run with no unflagged row can't be approved,
-  and nor can one that would pass 99999999.
-- The same rows sent twice are two runs. Nothing looks for a recipient who has had a letter.
+- Numbers go in order of approval, and then of rows. A run with no ready row can't be approved, and
+  nor can one that would pass 99999999. Those refusals, and `wrong_proofs`, come before
+  `already_issued`.
+- The same rows sent twice are two runs. Only a mailing looks for a recipient who has had a letter,
+  and only among its own letters. Two mailings may have the same name.
+- A mailing's key is a field's path alone, with no spaces or filters, and is read from the row.
+- A recipient is shown as its row's plain blank would print it, and the 200 bytes are counted in
+  that text. So 17 and 17.0 are two recipients.
+- Which rows are skipped is fixed as the run is saved, so it counts a letter that was issued while
+  the run was being merged. A skipped row isn't merged, and doesn't count toward a run's 32 MB.
+- A search's `recipient` is blank if it has nothing visible. Any other that no row could have, such
+  as one that's too long, finds no letters.
 - A report counts rows from 1. A flag's field is a JSON path, whose lists count from 0.
 - A value is `missing` if it's absent, null, or has nothing visible. `has` is true of anything else,
   including `false` and an empty list. Values in branches that a row doesn't reach aren't needed.
@@ -44,6 +58,8 @@
 - A line that has only section tags or a page break leaves no blank line. A wrapped line keeps its
   indent. Blank lines are dropped where they'd begin an overflow page, and so is a page with nothing
   visible.
+- A tag starts a line only if the letter goes through it. So an `else` or `else if` that isn't
+  chosen doesn't, and nor does any tag inside a branch that isn't.
 - A tag is still on a line of its own if a page break is beside it. The line of "only spaces" that
   such a tag drops is any with nothing visible, such as an indent of no-break spaces.
 - A field's name has letters and their marks in any alphabet, 0 to 9, `_` and `-`.
