@@ -2,15 +2,15 @@
 import error
 import ./state { Role, State }
 
-pub type Action = see_templates | add_template | see_runs | submit_run | decide_run
+pub type Action = see_templates | add_template | see_runs | add_mailing | submit_run | decide_run
 
-// Runs and letters hold recipients' data, which an author has no need to see.
+// Mailings, runs and letters hold recipients' data, which an author has no need to see.
 table may(role: Role, action: Action) -> Bool {
-  _           | :see_templates           => true
-  :author     | :add_template            => true
-  :clerk      | :see_runs or :submit_run => true
-  :supervisor | :see_runs or :decide_run => true
-  _           | _                        => false
+  _           | :see_templates                           => true
+  :author     | :add_template                            => true
+  :clerk      | :see_runs or :add_mailing or :submit_run => true
+  :supervisor | :see_runs or :decide_run                 => true
+  _           | _                                        => false
 }
 
 // This doesn't use `may`, or a mistake there would change the claims along with the code.
@@ -26,7 +26,9 @@ pub fn permit(state: State, user_id: Str, action: Action) {
     succeeds == (state.staff.row(user_id) is some(person) and person.roles.has(:supervisor))
   }
 
-  claim if succeeds and action is :submit_run { is_clerk_or_supervisor(state, user_id) }
+  claim if succeeds and action is :add_mailing | :submit_run {
+    is_clerk_or_supervisor(state, user_id)
+  }
 
   is_allowed = Role.all.any(role => may(role, action) and state.has_role(user_id, role))
   if not is_allowed {

@@ -13,6 +13,7 @@ import server/saved_state_disk
 import ./accounts
 import ./decisions
 import ./letters
+import ./mailings
 import ./privacy
 import ./runs
 import ./state { admin_role, database }
@@ -21,6 +22,7 @@ import ./templates
 fn add_routes(edit router: http.Router<Text>) {
   accounts.add_routes(edit router)
   templates.add_routes(edit router)
+  mailings.add_routes(edit router)
   runs.add_routes(edit router)
   decisions.add_routes(edit router)
   letters.add_routes(edit router)

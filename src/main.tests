@@ -458,6 +458,45 @@ test "each run is merged with its own template and page size" with scenarios {
   ])
 }
 
+// ## Mailings
+
+fn new_mailing(name: Str, key: Str) -> Text {
+  json.object().put("name", name).put("key", key).finish()
+}
+
+test "a clerk adds mailings, which are listed newest first" with scenarios {
+  with_server(() => {
+    office = open_office()
+    created = office.clerk.post("/mailings", new_mailing("Rents", "tenant.id"))
+    id = created.text_at("id")
+    expect created.status() == 201
+    expect created.body
+      == json.object().put("id", id).put("name", "Rents").put("key", "tenant.id").finish()
+    expect office.clerk.post("/mailings", new_mailing("x".repeat(200), "account")).status() == 201
+
+    first = office.supervisor.get("/mailings?limit=1")
+    expect first.int_at("mailings.size") == 1 and first.text_at("mailings.0.key") == "account"
+    expect office.clerk.get("/mailings?from={first.text_at("next")}").json_at("mailings")
+      == "[{created.body}]"
+  })
+}
+
+test "a mailing needs a clerk, a name, and a key that's a field" with scenarios {
+  with_server(() => {
+    office = open_office()
+    for key in ["first name", "a..b", "", " a", "a.", "a|money", "count a", "@reference"] {
+      expect office.clerk.post("/mailings", new_mailing("Rents", key)).status() == 400
+    }
+
+    for name in ["", " ", "x".repeat(201)] {
+      expect office.clerk.post("/mailings", new_mailing(name, "account")).status() == 400
+    }
+
+    expect office.supervisor.post("/mailings", new_mailing("Rents", "account")).status() == 403
+    expect office.clerk.get("/mailings").int_at("mailings.size") == 0
+  })
+}
+
 // ## Access
 
 test "someone whose roles are taken away is refused at once" with scenarios {
@@ -479,6 +518,7 @@ fn set_up_staff(name: Str) -> Customer {
   office = open_office(name)
   (approved, rejected) = (office.submit(), office.submit())
   _ = office.submit()
+  expect office.clerk.post("/mailings", new_mailing("{name} rents", "name")).status() == 201
   expect office.approve(approved).status() == 200 and office.reject(rejected).status() == 200
   expect office.clerk.get("/letters/1").status() == 200
   expect office.author.post("/templates/{office.template}/preview", `{"row":{}}`).status() == 200
@@ -497,8 +537,9 @@ fn set_up_staff(name: Str) -> Customer {
     staff_only: ["/staff/*"],
     refused: [
       (office.author, "/* except /templates/* {own_account}"),
-      (office.clerk, "POST /* except /runs /templates/:id/preview {own_account}"),
+      (office.clerk, "POST /* except /mailings /runs /templates/:id/preview {own_account}"),
       (office.supervisor, "POST /templates"),
+      (office.supervisor, "POST /mailings"),
       (office.supervisor, "POST /runs"),
       (admin, "/* except /staff/* {own_account}"),
       (leaver, "/* except {own_account}"),

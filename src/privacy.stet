@@ -5,6 +5,7 @@ import json { Tree }
 import ./access
 import ./accounts
 import ./letters
+import ./mailings
 import ./paging { Paging }
 import ./register { Number }
 import ./runs
@@ -17,14 +18,15 @@ pub type Read =
   | template_list(Paging)
   | template(id: Text)
   | preview(id: Text, row: Tree)
+  | mailing_list(Paging)
   | run_list(Paging)
   | report(id: Text)
   | proofs(id: Text)
   | letters(id: Text)
   | reprint(Number)
 
-// Whether there are any runs, drafts or letters, and what's in them, makes no difference to a reply
-// or a refusal, unless the user is a clerk or a supervisor.
+// Whether there are any mailings, runs, drafts or letters, and what's in them, makes no difference
+// to a reply or a refusal, unless the user is a clerk or a supervisor.
 pub fn runs_change_no_reply(
   state: State,
   other: State,
@@ -41,6 +43,8 @@ pub fn runs_change_no_reply(
     :template(id) => replies_agree(state, changed, it => templates.one_template(it, user_id, id))
     :preview(id, row) =>
       replies_agree(state, changed, it => templates.preview_of(it, user_id, id, row))
+    :mailing_list(paging) =>
+      replies_agree(state, changed, it => mailings.mailing_list(it, user_id, paging))
     :run_list(paging) => replies_agree(state, changed, it => runs.run_list(it, user_id, paging))
     :report(id) => replies_agree(state, changed, it => runs.report(it, user_id, id))
     :proofs(id) => replies_agree(state, changed, it => runs.proofs_of_run(it, user_id, id))

@@ -4,6 +4,7 @@ import server/store
 import ./batch { Batch }
 import ./layout { PageSize }
 import ./register { Number, Register }
+import ./tag { FieldPath }
 import ./template { Template }
 
 pub type Role = author | clerk | supervisor
@@ -30,6 +31,11 @@ pub fn SavedTemplate.parsed(self) -> Template {
   template.parse(@text) catch _ { panic("a template is only saved if it parses") }
 }
 
+pub type MailingName = TemplateName
+
+// `key` is the field of a row that says who its letter is for.
+pub data Mailing { name: MailingName, key: FieldPath }
+
 pub type Reason = Text where not it.is_blank() and it.size <= 4_000
 
 // The run's ready rows have the numbers from `first_number` on, in order.
@@ -54,6 +60,7 @@ fn Run.has_number(self, number: Int) -> Bool {
 pub type State {
   pub staff: store.Table<Text, Person> = store.Table(),  // by account id
   pub templates: store.Table<Text, SavedTemplate> = store.Table(),
+  pub mailings: store.Table<Text, Mailing> = store.Table(),
   pub runs: store.Table<Text, Run> = store.Table(),
   pub batches: store.Table<Text, Batch, store.OnDisk> = store.Table(),  // by run id
   pub register: Register = Register(),
@@ -118,7 +125,7 @@ pub State is saved_state.Stored {
   // This runs after every change, whichever route made it. If a rule is broken, nothing is saved.
   fn rules(before: State, after: State, edit tx: Tx) {
     // A new table won't compile until it's listed here.
-    State { staff, templates, runs, batches, register: _ } = after
+    State { staff, templates, mailings, runs, batches, register: _ } = after
 
     by_admin = staff.all_changes(before.staff, (_, _, _) => tx.role >= admin_role)
     kept_by_admin = tx.keeps_rule("only the admin gives out roles", by_admin)
@@ -130,6 +137,14 @@ pub State is saved_state.Stored {
 
     kept_by_author = tx.keeps_rule("an author adds a template, and it never changes", by_author)
     proved require kept_by_author
+
+    mailings_are_fixed = mailings.all_changes(before.mailings, (_, earlier, _) => {
+      earlier is none and before.has_role(tx.user_id, :clerk)
+    })
+
+    kept_mailings =
+      tx.keeps_rule("a clerk adds a mailing, and it never changes", mailings_are_fixed)
+    proved require kept_mailings
 
     by_clerk = runs.all_changes(before.runs, (id, earlier, run) => {
       earlier is not none

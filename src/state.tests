@@ -49,6 +49,17 @@ test "an author adds a template, and it never changes" {
   expect not is_allowed(office(), "author", state => state.templates.remove("t"))
 }
 
+fn mailing_by(key: Str) -> Mailing { Mailing { name: "Rents", key: [key] } }
+
+test "a clerk adds a mailing, and it never changes" {
+  var before = office()
+  before.mailings.put("m", mailing_by("name"))
+  expect is_allowed(before, "clerk", state => state.mailings.put("n", mailing_by("name")))
+  expect not is_allowed(before, "supervisor", state => state.mailings.put("n", mailing_by("name")))
+  expect not is_allowed(before, "clerk", state => state.mailings.put("m", mailing_by("town")))
+  expect not is_allowed(before, "clerk", state => state.mailings.remove("m"))
+}
+
 fn add_run(edit state: State, id: Str, rows: Str = `[{"name":"Di"},{},{"name":"Ed"}]`) {
   saved = template_of(`Dear {{name}}`)
   prepared = batch.prepare(saved.parsed(), saved.size, json.decode<List<json.Tree>>(rows)) catch _ {

@@ -160,7 +160,7 @@ fn parse_test(words: [Str]) -> Condition {
   }
 }
 
-fn parse_path(word: Str) -> FieldPath {
+pub fn parse_path(word: Str) -> FieldPath {
   names: List<Text> = word.split('.').map(name => copy name)
   if names.is_empty() or not names.all(name => is_name(name)) {
     fail BadTag { reason: "{word} isn't a tag or a field's name" }
