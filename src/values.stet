@@ -17,6 +17,7 @@ pub type Problem =
   | too_large
   | letter_too_long
   | letter_empty
+  | too_long
 
 // `field` is the place in the row, as in items[2].amount, or "" for the letter as a whole.
 pub data Flag is Json { field: Text, problem: Problem }
@@ -178,6 +179,9 @@ fn Place.text(self) -> Text {
 
   text
 }
+
+// What a plain blank prints for this field.
+pub fn Scope.plain_text(self, path: FieldPath) -> Text { @find(path).text() }
 
 // A number may be in quotes, as a spreadsheet's often are.
 fn Place.amount(self) -> Amount {

@@ -1,0 +1,16 @@
+// Who a row's letter is for, in a mailing.
+import json { Tree }
+import ./tag { FieldPath }
+import ./values { Flag, Scope }
+
+// Two recipients are the same just when they have the same `identity`.
+pub data Recipient { printed: Text, identity: Text }
+
+const max_bytes = 200
+
+pub fn of_row(key: FieldPath, row: Tree) -> Recipient {
+  printed = Scope.new(row).plain_text(key)
+  if printed.size > max_bytes { fail Flag { field: key.join("."), problem: :too_long } }
+
+  Recipient { identity: tag.comparable(printed), printed }
+}
