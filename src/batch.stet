@@ -4,13 +4,15 @@ import server/store
 import ./cover
 import ./layout { PageSize }
 import ./merge { Draft }
+import ./recipient { Recipient }
 import ./template { Template }
 import ./values { Flag }
 
 // A row's position in what the clerk sent, from 1.
 pub type RowNumber = Int
 
-pub data ReadyRow { row: RowNumber, draft: Draft }
+// Only a mailing's rows have recipients.
+pub data ReadyRow { row: RowNumber, draft: Draft, recipient: Recipient? = none }
 pub data FlaggedRow is Json { row: RowNumber, flags: List<Flag> }
 
 // Only `prepare` can make one, so its claims hold for every batch. They aren't on the type, where

@@ -6,7 +6,7 @@ import server/saved_state { Tx }
 import server/verbs { Verbs }
 import ./access
 import ./batch { RowNumber }
-import ./register { reference_of }
+import ./register { AlreadyIssued, reference_of }
 import ./runs
 import ./state { Approval, database, Reason, Rejection, Run, State }
 
@@ -22,20 +22,38 @@ pub fn add_routes(edit router: http.Router<Text>) {
 // The rows that the supervisor says they've proofread, which have to be the run's proofs.
 data Proofread is Json { proofs: List<RowNumber> }
 
+data Overtaken is Json {
+  error: Text = "already_issued",
+  message: Text = "these rows' recipients have since had a letter in this mailing",
+  rows: List<RowNumber>,
+}
+
 fn approve(caller: SignedIn<Text>, request: Request, id: Str, proofread: Proofread) -> Response {
   database.write(request, caller, (state, tx) => {
     run = pending_run(state, tx, id)
-    approved = Run {
-      ..run,
-      decision: :approved(issue_letters(edit state, tx, id, proofread.proofs)),
+    approval = issue_letters(
+      edit state,
+      tx,
+      id,
+      run.mailing_id,
+      proofread.proofs,
+    ) catch AlreadyIssued(found) {
+      return http.json(409, json.encode(Overtaken { rows: found.rows }))
     }
 
+    approved = Run { ..run, decision: :approved(approval) }
     state.runs.put(id, approved)
     http.json_of(200, runs.view_of(id, approved))
   })
 }
 
-fn issue_letters(edit state: State, tx: Tx, id: Str, proofread: [RowNumber]) -> Approval {
+fn issue_letters(
+  edit state: State,
+  tx: Tx,
+  id: Str,
+  mailing_id: Text?,
+  proofread: [RowNumber],
+) -> Approval {
   // What's issued is the saved drafts that the proofs were picked from, and all of them.
   claim if succeeds {
     (old state).batches.row(id) is some(saved)
@@ -66,7 +84,7 @@ fn issue_letters(edit state: State, tx: Tx, id: Str, proofread: [RowNumber]) -> 
     fail error.conflict("those aren't this run's proofs", code: "wrong_proofs")
   }
 
-  first_number = state.register.issue(id, prepared.ready)
+  first_number = state.register.issue(id, prepared.ready, mailing_id)
     else fail error.conflict("too few reference numbers are left", code: "out_of_numbers")
   Approval { supervisor: tx.user_id, at: tx.now, first_number }
 }

@@ -1,7 +1,8 @@
 // The office's issued letters, by number. Only `issue` can change them.
 import server/store
-import ./batch { ReadyRow }
+import ./batch { ReadyRow, RowNumber }
 import ./layout { Reference }
+import ./recipient { Recipient }
 
 // The most that fit in a reference.
 pub const max_number = 99_999_999
@@ -15,11 +16,20 @@ pub fn reference_of(number: Number) -> Reference {
   number.zero_pad(layout.reference_width)
 }
 
+// A recipient in a mailing, who may have one letter.
+pub data Addressee { mailing_id: Text, identity: Text }
+pub Addressee is Ordered
+
+pub fn addressee_of(mailing_id: Text?, recipient: Recipient?) -> Addressee? {
+  Addressee { mailing_id: try mailing_id, identity: (try recipient).identity }
+}
+
 // The text is kept whole, so that no later change to merging or layout can alter a reprint.
-pub data Letter { run_id: Text, text: Text }
+pub data Letter { run_id: Text, text: Text, addressee: Addressee? = none }
 
 pub type Register {
   pub readonly letters: store.Table<Int, Letter, store.OnDisk> = store.Table(),
+  pub readonly numbers: store.Table<Addressee, Number, store.OnDisk> = store.Table(),
   pub readonly last_number: Count = 0,
 }
 
@@ -67,6 +77,14 @@ pub fn Register.are_of_run(self, run_id: Str, first: Number, count: Size) -> Boo
   true
 }
 
+// Whether each letter that's new, and has an addressee, is the one that `numbers` has for them.
+pub fn Register.lists_new_letters(self, before: Register) -> Bool {
+  @letters.all_changes(before.letters, (number, _, letter) => {
+    addressee = letter?.addressee else return true
+    @numbers.get(addressee) is some(listed) and listed == number
+  })
+}
+
 // Whether the letters that have changed are just those that `last_number` has moved past.
 pub fn Register.follows(self, before: Register) -> Bool {
   @last_number >= before.last_number
@@ -77,19 +95,32 @@ pub fn Register.follows(self, before: Register) -> Bool {
     and every number in before.last_number + 1..@last_number + 1 { @letters.has(number) }
 }
 
+// The number of a recipient's letter in a mailing, if they have one.
+pub fn Register.number_of(self, mailing_id: Text?, recipient: Recipient?) -> Number? {
+  @numbers.get(try addressee_of(mailing_id, recipient))
+}
+
+pub data AlreadyIssued { rows: List<RowNumber> }
+
 // Gives the drafts the next numbers, in order, and returns the first. Returns none if there are no
-// drafts, or too few numbers left for them all.
-pub fn Register.issue(edit self, run_id: Str, ready: [ReadyRow]) -> Number? {
+// drafts, or too few numbers left for them all. Otherwise it fails, and issues nothing, if any is
+// for someone who has a letter in the mailing.
+pub fn Register.issue(
+  edit self,
+  run_id: Str,
+  ready: [ReadyRow],
+  mailing_id: Text? = none,
+) -> Number? {
   spec last = old @last_number
-  claim (result is none) == (ready.is_empty() or last + ready.size > max_number)
-  claim if result is some(first) {
+  claim (succeeds and result is none) == (ready.is_empty() or last + ready.size > max_number)
+  claim if succeeds and result is some(first) {
     first == last + 1 and @last_number == last + ready.size
   } else {
     identical(self, old self)
   }
 
   // Each letter is its draft, with its own number filled in.
-  claim if result is some(first) { @holds(run_id, first, ready) }
+  claim if succeeds and result is some(first) { @holds(run_id, first, ready) }
   claim every number in last + 1..@last_number + 1 {
     @letters.row(number) is some(letter)
       and letter.run_id == run_id
@@ -102,11 +133,21 @@ pub fn Register.issue(edit self, run_id: Str, ready: [ReadyRow]) -> Number? {
 
   if ready.is_empty() or ready.size > max_number - @last_number { return none }
 
+  var rows = List<RowNumber>()
+  for each in ready {
+    if @number_of(mailing_id, each.recipient) is not none { rows.push(each.row) }
+  }
+
+  if not rows.is_empty() { fail AlreadyIssued { rows } }
+
   first = @last_number + 1
   for offset, each in ready {
     number = first + offset
+    addressee = addressee_of(mailing_id, each.recipient)
+    if addressee is some(key) { @numbers.insert(key, number) }
     @letters.insert(number, Letter {
       run_id,
+      addressee,
       text: each.draft.pages.with_reference(reference_of(number)),
     })
   }

@@ -42,3 +42,44 @@ test "a register doesn't follow another if it skips a number, or reuses or overs
 
   expect not after.follows(before)
 }
+
+fn recipient_named(name: Str) -> Recipient { Recipient { printed: name, identity: name } }
+
+fn drafts_to(names: [Str]) -> List<ReadyRow> {
+  var ready = drafts(names.size)
+  for at, name in names { ready[at].recipient = recipient_named(name) }
+
+  ready
+}
+
+test "a run is refused whole if any of its recipients has a letter in that mailing" {
+  var register = Register {}
+  expect register.issue("a", drafts_to(["Di", "Ed"]), "m") == 1
+  expect register.issue("b", drafts_to(["Ed", "Flo", "Di"]), "m") fails AlreadyIssued {
+    rows: [1, 3],
+  }
+
+  expect register.number_of("m", recipient_named("Flo")) is none
+
+  expect register.issue("c", drafts_to(["Ed"]), "n") == 3
+  expect register.number_of("m", recipient_named("Ed")) == 2
+  expect register.number_of("n", recipient_named("Ed")) == 3
+}
+
+test "running out of numbers comes before a recipient who has a letter" {
+  var register = Register { last_number: max_number - 1 }
+  expect register.issue("a", drafts_to(["Di"]), "m") == max_number
+  expect register.issue("b", drafts_to(["Di"]), "m") is none
+}
+
+test "a second letter to a recipient can't be listed beside their first" {
+  var before = Register {}
+  _ = before.issue("a", drafts_to(["Di"]), "m")
+  var after = copy before
+  _ = after.issue("b", drafts_to(["Ed"]), "m")
+  expect after.lists_new_letters(before)
+
+  addressee = addressee_of("m", recipient_named(each("Di", "Ed", "Flo")))
+  after.letters.put(3, Letter { run_id: "b", text: "Hello", addressee })
+  expect not after.lists_new_letters(before)
+}

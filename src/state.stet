@@ -50,6 +50,7 @@ pub data Run {
   ready_count: Size,
   flagged_count: Size,
   decision: Decision = :pending,
+  mailing_id: Text? = none,
 }
 
 fn Run.has_number(self, number: Int) -> Bool {
@@ -217,6 +218,10 @@ pub State is saved_state.Stored {
     })
 
     tx.guard_rule("a letter has one of its run's numbers", is_in_its_run)
+
+    is_only_letter = after.register.numbers.all_old_rows(before.register.numbers, _ => false)
+      and after.register.lists_new_letters(before.register)
+    tx.guard_rule("a recipient has one letter in a mailing", is_only_letter)
 
     is_consecutive = after.register.follows(before.register)
     kept_consecutive = tx.keeps_rule("new letters take just the next numbers", is_consecutive)
