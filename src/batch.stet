@@ -1,25 +1,31 @@
 // Merges all of a run's rows, and picks its proofs.
-import json { Json, Tree }
+import json { Tree }
 import server/store
 import ./cover
 import ./layout { PageSize }
 import ./merge { Draft }
 import ./recipient { Recipient }
+import ./register { Number }
+import ./screening { Screening }
 import ./template { Template }
-import ./values { Flag }
+import ./values { Flag, Problem }
 
 // A row's position in what the clerk sent, from 1.
 pub type RowNumber = Int
 
 // Only a mailing's rows have recipients.
 pub data ReadyRow { row: RowNumber, draft: Draft, recipient: Recipient? = none }
-pub data FlaggedRow is Json { row: RowNumber, flags: List<Flag> }
+pub data FlaggedRow { row: RowNumber, flags: List<Flag>, recipient: Recipient? = none }
+
+// `number` is that of the letter that the recipient already has.
+pub data SkippedRow { row: RowNumber, recipient: Recipient, number: Number }
 
 // Only `prepare` can make one, so its claims hold for every batch. They aren't on the type, where
 // they'd be tested again at each read from the disk.
 pub type Batch {
   pub readonly ready: List<ReadyRow>,
   pub readonly flagged: List<FlaggedRow>,
+  pub readonly skipped: List<SkippedRow> = [],
   pub readonly proofs: List<Size>,  // positions in `ready`
 }
 
@@ -30,7 +36,16 @@ pub const max_bytes = 32_000_000
 
 pub data TooLarge {}
 
-pub fn prepare(template: Template, size: PageSize, rows: [Tree], limit: Int = max_bytes) -> Batch {
+// Only a mailing's run has `screened`.
+pub fn prepare(
+  template: Template,
+  size: PageSize,
+  rows: [Tree],
+  screened: Screening? = none,
+  limit: Int = max_bytes,
+) -> Batch {
+  require if screened is some(given) { given.standings.size == rows.size }
+
   // Every branch that a letter uses appears in a proof.
   claim if succeeds {
     every letter in result.ready {
@@ -51,58 +66,126 @@ pub fn prepare(template: Template, size: PageSize, rows: [Tree], limit: Int = ma
 
   // No row is lost, and the letters keep the rows' order.
   claim if succeeds {
-    result.ready.size + result.flagged.size == rows.size
+    result.ready.size + result.flagged.size + result.skipped.size == rows.size
       and every at in 1..result.ready.size { result.ready[at - 1].row < result.ready[at].row }
   }
 
-  // Each letter is the merge of its own row, and so is each flagged row's list of flags.
+  // Each letter is the merge of its own row, and so is each flagged row's list of flags, after any
+  // on its key. A row is skipped just if its recipient has a letter.
   claim if succeeds {
-    every letter in result.ready { letter.is_from(template, size, rows) }
+    every letter in result.ready { letter.is_from(template, size, rows, screened) }
   }
 
   claim if succeeds {
-    every each in result.flagged { each.is_from(template, size, rows) }
+    every each in result.flagged { each.is_from(template, size, rows, screened) }
   }
 
-  // Each row is one or the other, and no row is flagged twice.
   claim if succeeds {
-    every row in 1..rows.size + 1 { is_listed(row, result.ready, result.flagged) }
+    every each in result.skipped { each.is_from(screened) }
+  }
+
+  // Each row is one of the three, and no row is flagged or skipped twice.
+  claim if succeeds {
+    every row in 1..rows.size + 1 { is_listed(row, result.ready, result.flagged, result.skipped) }
       and every at in 1..result.flagged.size { result.flagged[at - 1].row < result.flagged[at].row }
+      and every at in 1..result.skipped.size { result.skipped[at - 1].row < result.skipped[at].row }
   }
 
   // The proofs are in the rows' order, which an approval relies on.
   claim if succeeds { result.proof_rows().is_sorted() }
 
-  var ready = List<ReadyRow>(), flagged = List<FlaggedRow>(), bytes = 0
+  var ready = List<ReadyRow>(), flagged = List<FlaggedRow>(), skipped = List<SkippedRow>()
+  var bytes = 0
   for index, row in rows {
-    outcome = merge.merge(template, size, row)
+    standing = screened.map(given => given.standings[index])
+    if standing is some(:served(whom, number)) {
+      skipped.push(SkippedRow { row: index + 1, recipient: whom, number })
+      continue
+    }
+
+    outcome = with_key_flag(screened?.key_flag(index), merge.merge(template, size, row))
     bytes += bytes_of(outcome)
     if bytes > limit { fail TooLarge {} }
 
+    whom = standing?.recipient()
     match take outcome {
-      :ready(draft) => ready.push(ReadyRow { row: index + 1, draft })
-      :flagged(flags) => flagged.push(FlaggedRow { row: index + 1, flags })
+      :ready(draft) => ready.push(ReadyRow { row: index + 1, draft, recipient: whom })
+      :flagged(flags) => flagged.push(FlaggedRow { row: index + 1, flags, recipient: whom })
     }
   }
 
   proofs = cover.pick(ready.map(letter => letter.draft.branches))
-  Batch { ready, flagged, proofs }
+  Batch { ready, flagged, skipped, proofs }
 }
 
-spec fn ReadyRow.is_from(self, template: Template, size: PageSize, rows: [Tree]) -> Bool {
+// A flag on the key comes first, and isn't repeated if the template prints the key too.
+fn with_key_flag(key_flag: Flag?, take outcome: merge.Outcome) -> merge.Outcome {
+  first = key_flag else return outcome
+  var flags: List<Flag> = [first]
+  if outcome is :flagged(others) { flags.append(others.filter(flag => flag != first)) }
+
+  :flagged(flags)
+}
+
+spec fn ReadyRow.is_from(
+  self,
+  template: Template,
+  size: PageSize,
+  rows: [Tree],
+  screened: Screening?,
+) -> Bool {
   rows.get(@row - 1) is some(row)
     and merge.merge(template, size, row) is :ready(draft)
     and identical(draft, @draft)
+    and match screened {
+      none => @recipient is none
+      some(given) => given.standings.get(@row - 1) is some(:due(whom)) and @recipient == whom
+    }
 }
 
-spec fn FlaggedRow.is_from(self, template: Template, size: PageSize, rows: [Tree]) -> Bool {
-  rows.get(@row - 1) is some(row)
-    and merge.merge(template, size, row) is :flagged(flags)
-    and flags == @flags
+spec fn FlaggedRow.is_from(
+  self,
+  template: Template,
+  size: PageSize,
+  rows: [Tree],
+  screened: Screening?,
+) -> Bool {
+  row = rows.get(@row - 1) else return false
+  outcome = merge.merge(template, size, row)
+  given = screened else return @recipient is none and outcome is :flagged(flags) and flags == @flags
+  match given.standings.get(@row - 1) {
+    some(:unusable(problem)) => @recipient is none and @adds(given, problem, outcome)
+    some(:duplicate(whom)) => @recipient == whom and @adds(given, :duplicate, outcome)
+    some(:due(whom)) => @recipient == whom and outcome is :flagged(flags) and flags == @flags
+    some(:served(_, _)) | none => false
+  }
 }
 
-spec fn is_listed(row: Int, ready: [ReadyRow], flagged: [FlaggedRow]) -> Bool {
-  (any letter in ready { letter.row == row }) or (any each in flagged { each.row == row })
+// Whether its flags are this problem with the key, and then the merge's other flags.
+spec fn FlaggedRow.adds(self, given: Screening, problem: Problem, outcome: merge.Outcome) -> Bool {
+  first = @flags.first() else return false
+  first.field.bytes == given.key.join(".").bytes and first.problem == problem and match outcome {
+    :ready(_) => @flags.size == 1
+    :flagged(others) => @flags[1..] == others.filter(flag => flag != first)
+  }
+}
+
+spec fn SkippedRow.is_from(self, screened: Screening?) -> Bool {
+  screened is some(given)
+    and given.standings.get(@row - 1) is some(:served(whom, number))
+    and whom == @recipient
+    and number == @number
+}
+
+spec fn is_listed(
+  row: Int,
+  ready: [ReadyRow],
+  flagged: [FlaggedRow],
+  skipped: [SkippedRow],
+) -> Bool {
+  (any letter in ready { letter.row == row })
+    or (any each in flagged { each.row == row })
+    or (any each in skipped { each.row == row })
 }
 
 // Roughly what it takes to hold.

@@ -1,7 +1,7 @@
 fn batch_of(source: Str, rows: Str, limit: Int = max_bytes) -> Batch {
   parsed = template.parse(source) catch _ { panic("that's a template") }
   trees = json.decode<List<Tree>>(rows) catch _ { panic("those are rows") }
-  prepare(parsed, PageSize {}, trees, limit)
+  prepare(parsed, PageSize {}, trees, limit: limit)
 }
 
 const notice = `Dear {{name}}{{#if late}}, you're late{{/if}}.`
@@ -25,4 +25,60 @@ test "letters and flags both count toward the limit" {
   row = each(`{"name":"A","late":true}`, `{}`)
   _ = batch_of(notice, "[{row}]", limit: 250)
   expect batch_of(notice, "[{row},{row}]", limit: 250) fails TooLarge {}
+}
+
+// ## In a mailing
+
+// The key is `id`, and "A1" has letter 1.
+fn mailed(rows: Str, source: Str = notice, limit: Int = max_bytes) -> Batch {
+  parsed = template.parse(source) catch _ { panic("that's a template") }
+  trees = json.decode<List<Tree>>(rows) catch _ { panic("those are rows") }
+  var issued = register.Register(), earlier = batch_of("Hello", `[{}]`).ready
+  earlier[0].recipient = Recipient { printed: "A1", identity: "A1" }
+  _ = issued.issue("r", earlier, "m") catch _ { panic("it's their first") }
+  prepare(parsed, PageSize {}, trees, screening.screen(issued, "m", ["id"], trees), limit)
+}
+
+fn flags_of(batch: Batch) -> List<Text> {
+  batch.flagged.map(each => {
+    "{each.row}: " + each.flags.map(flag => "{flag.field} {flag.problem.name}").join(", ")
+  })
+}
+
+test "a recipient who has a letter is skipped, whatever their rows hold" {
+  batch = mailed(
+    `[{"id":"A1","name":"A","late":true},{"id":" A1\u200b"},{"id":"B","name":"B","late":false}]`
+  )
+  expect batch.skipped.map(each => (each.row, each.recipient.printed, each.number))
+    == [(1, "A1", 1), (2, "A1\u{200b}", 1)]
+  expect batch.flagged.is_empty() and batch.proof_rows() == [3]
+  expect mailed(`[{"id":"A1","name":"A","late":true}]`, limit: 0).skipped.size == 1
+}
+
+test "each row that shares its recipient is flagged, before its other flags" {
+  batch = mailed(
+    `[{"id":17,"name":"A"},{"id":"017","name":"B"},{"id":"17"},{"id":"17 ","name":"C"}]`,
+    `{{name}}`,
+  )
+  expect flags_of(batch) == ["1: id duplicate", "3: id duplicate, name missing", "4: id duplicate"]
+  expect batch.ready.map(letter => letter.recipient?.printed) == [some("017")]
+}
+
+test "an unusable key's flag comes first, just once, and such rows aren't duplicates" {
+  long = json.object().put("id", "x".repeat(201)).put("name", "A").finish()
+  batch = mailed("[\{},\{},{long},{long}]", `{{name}} {{id}}`)
+  expect flags_of(batch) == [
+    "1: id missing, name missing",
+    "2: id missing, name missing",
+    "3: id too_long",
+    "4: id too_long",
+  ]
+  expect batch.flagged.all(each => each.recipient is none)
+}
+
+expect flags_of(mailed(`[{}]`, `{{#if has name}}Hello{{/if}}`)) == ["1: id missing,  letter_empty"]
+
+test "a key's flags count toward the limit" {
+  _ = mailed(`[{}]`, "Hello", limit: 100)
+  expect mailed(`[{},{}]`, "Hello", limit: 100) fails TooLarge {}
 }

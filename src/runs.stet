@@ -6,11 +6,12 @@ import json { Json, Tree }
 import server/http { Created, Later, Reply, Request, Response, SignedIn }
 import server/verbs { Verbs }
 import ./access
-import ./batch { Batch, FlaggedRow, RowNumber }
+import ./batch { Batch, RowNumber }
 import ./paging { Paging }
 import ./register
 import ./state { database, Run, State }
 import ./template { Branch }
+import ./values { Flag }
 
 pub fn add_routes(edit router: http.Router<Text>) {
   router.read("GET /runs", list)
@@ -141,13 +142,14 @@ pub data BranchView is Json {
   proofs: List<RowNumber>,
 }
 
+pub data FlaggedView is Json { row: RowNumber, flags: List<Flag> }
 pub data LetterView is Json { row: RowNumber, pages: Int, reference: Text? }
 
 pub data Report is Json {
   run: format.Flat<RunView>,
   proofs: List<RowNumber>,
   branches: List<BranchView>,
-  flagged: List<FlaggedRow>,
+  flagged: List<FlaggedView>,
   letters: List<LetterView>,
 }
 
@@ -182,7 +184,7 @@ pub fn report(state: State, user_id: Str, id: Str) -> Report {
     run: format.Flat(view_of(id, run)),
     proofs: prepared.proof_rows(),
     branches: branch_views(saved.parsed().branches, prepared),
-    flagged: prepared.flagged,
+    flagged: prepared.flagged.map(each => FlaggedView { row: each.row, flags: each.flags }),
     letters: List.filled_by(prepared.ready.size, at => {
       letter = prepared.ready[at]
       LetterView {

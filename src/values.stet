@@ -18,6 +18,7 @@ pub type Problem =
   | letter_too_long
   | letter_empty
   | too_long
+  | duplicate
 
 // `field` is the place in the row, as in items[2].amount, or "" for the letter as a whole.
 pub data Flag is Json { field: Text, problem: Problem }
