@@ -77,6 +77,10 @@ fn issue_letters(
 
   prepared = state.batch_of(id)
   if prepared.ready.is_empty() {
+    if not prepared.skipped.is_empty() {
+      fail error.conflict("every row is flagged or skipped", code: "no_letters")
+    }
+
     fail error.conflict("every row is flagged", code: "no_letters")
   }
 

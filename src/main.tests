@@ -5,7 +5,8 @@ import server/access_test { Customer }
 import server/request_search
 import server/two_worlds
 import server/scenarios {
-  Reply, TestClient, anonymous, as_user, checkpoint, day, kill, power_loss, start, wait,
+  Reply, TestClient, anonymous, as_user, checkpoint, day, kill, power_loss, set_disk_fault, start,
+  wait,
 }
 
 fn with_server(scene: fn()) {
@@ -36,7 +37,13 @@ fn new_template(name: Str, text: Str) -> Text {
   json.object().put("name", name).put("text", text).put("width", 40).put("height", 10).finish()
 }
 
-data Office { author: TestClient, clerk: TestClient, supervisor: TestClient, template: Text }
+data Office {
+  author: TestClient,
+  clerk: TestClient,
+  supervisor: TestClient,
+  template: Text,
+  mailing: Text? = none,
+}
 
 fn open_office(name: Str = "main") -> Office {
   author = hire("{name}-author", "author")
@@ -53,7 +60,8 @@ const four_rows =
   `[{"name":"Di","late":true},{"late":true},{"name":"Ed","late":true},{"name":"Flo","late":false}]`
 
 fn Office.new_run(self, rows: Str = four_rows) -> Text {
-  "\{\"template\":\"{@template}\",\"rows\":{rows}}"
+  mailing = if @mailing is some(id) { "\"mailing\":\"{id}\"," } else { "" }
+  "\{\"template\":\"{@template}\",{mailing}\"rows\":{rows}}"
 }
 
 // Returns the run's path.
@@ -494,6 +502,136 @@ test "a mailing needs a clerk, a name, and a key that's a field" with scenarios 
 
     expect office.supervisor.post("/mailings", new_mailing("Rents", "account")).status() == 403
     expect office.clerk.get("/mailings").int_at("mailings.size") == 0
+  })
+}
+
+// The same office, whose runs go in a new mailing.
+fn Office.with_mailing(self, key: Str = "account") -> Office {
+  Office { ..self, mailing: @clerk.post("/mailings", new_mailing("Rents", key)).text_at("id") }
+}
+
+fn Office.approve_as_read(self, run: Str) -> Reply {
+  @approve(run, @supervisor.get(run).json_at("proofs"))
+}
+
+// Rows that are ready, for these accounts.
+fn rows_for(accounts: [Str]) -> Text {
+  rows = accounts.map(account => {
+    json.object().put("account", account).put("name", "Di").put("late", true).finish()
+  })
+
+  "[" + rows.join(",") + "]"
+}
+
+test "a corrected file only makes letters for those who lack one, in any template" with scenarios {
+  with_server(() => {
+    office = open_office().with_mailing()
+    first = office.submit(`[{"account":1,"name":"Di","late":true},{"account":2,"late":true}]`)
+    expect office.approve(first, "[1]").int_at("skipped_count") == 0
+
+    note = office.author.post("/templates", new_template("Note", `To {{name}}`)).text_at("id")
+    again = Office { ..office, template: note }.submit(
+      `[{"account":"1"},{"account":2,"name":"Ed"},{"account":3},{"name":"Flo"}]`
+    )
+    report = office.clerk.get(again)
+    expect report.text_at("mailing") == office.mailing and report.int_at("skipped_count") == 1
+    expect report.json_at("skipped") == `[{"row":1,"recipient":"1","reference":"00000001"}]`
+    expect report.json_at("letters") == `[{"row":2,"recipient":"2","pages":1}]`
+    expect report.json_at("flagged.0")
+      == `{"row":3,"recipient":"3","flags":[{"field":"name","problem":"missing"}]}`
+    expect report.json_at("flagged.1")
+      == `{"row":4,"flags":[{"field":"account","problem":"missing"}]}`
+    expect office.clerk.get("/runs").int_at("runs.0.skipped_count") == 1
+  })
+}
+
+test "a run with no mailing says nothing of one, and a mailing has to exist" with scenarios {
+  with_server(() => {
+    office = open_office()
+    run = office.submit()
+    for reply in [office.clerk.get("/runs"), office.clerk.get(run), office.approve(run)] {
+      expect not ["mailing", "skipped", "recipient"].any(word => reply.body.contains(word))
+    }
+
+    for mailing in ["other", ""] {
+      expect office.clerk.post("/runs", Office { ..office, mailing }.new_run()).status() == 404
+    }
+  })
+}
+
+test "a run that's been overtaken gets the usual refusals first, and can be rejected"
+    with scenarios {
+  with_server(() => {
+    office = open_office().with_mailing()
+    run = office.submit(rows_for(["C", "B", "A"]))
+    expect office.approve_as_read(office.submit(rows_for(["A", "C"]))).status() == 200
+
+    expect office.approve(run, "[2]").text_at("error") == "wrong_proofs"
+    expect office.approve(run, "[1]").json_at("rows") == "[1,3]"
+    expect office.clerk.get(run).int_at("skipped_count") == 0
+    expect office.reject(run).status() == 200
+    expect office.approve(run, "[1]").text_at("error") == "already_decided"
+  })
+}
+
+test "a run skips someone whose letter was still being saved when its rows were read"
+    with scenarios {
+  with_server(() => {
+    office = open_office().with_mailing()
+    first = office.submit(rows_for(["A"]))
+    clerk = office.clerk.with_header("idempotency-key", "january")
+    body = office.new_run(rows_for(["A", "B"]))
+    set_disk_fault(:slow(2s))
+    (approval, submitted) = tasks.all(
+      () => office.approve(first, "[1]"),
+      () => {
+        wait(1s)
+        clerk.post("/runs", body)
+      },
+    )
+
+    expect approval.status() == 200 and submitted.int_at("skipped_count") == 1
+    expect clerk.post("/runs", body).body == submitted.body
+    expect office.clerk.get("/runs").int_at("runs.size") == 2
+  })
+}
+
+test "a run that's sent during an approval either skips its recipients, or is refused"
+    with scenarios {
+  with_server(() => {
+    office = open_office().with_mailing()
+    first = office.submit(rows_for(["A"]))
+    body = office.new_run(rows_for(["A", "B"]))
+    (approval, submitted) = simulate(only: [], () => {
+      tasks.all(() => office.approve(first, "[1]"), () => office.clerk.post("/runs", body))
+    })
+
+    expect approval.status() == 200 and submitted.status() == 201
+    is_skipped = submitted.int_at("skipped_count") == 1
+    expect office.approve_as_read("/runs/" + submitted.text_at("id")).status()
+      == if is_skipped { 200 } else { 409 }
+  })
+}
+
+test "whatever fails, runs that share a recipient issue them one letter" with scenarios {
+  set_time_limit(5m)
+  with_server(() => {
+    office = open_office().with_mailing()
+    runs = [office.submit(rows_for(["A", "B"])), office.submit(rows_for(["C", "A"]))]
+    replies = simulate(() => tasks.map(runs, run => office.approve(run, "[1]")))
+
+    for run in runs { _ = office.approve(run, "[1]") }
+    statuses = runs.map(run => office.clerk.get(run).text_at("status"))
+    expect statuses.sorted() == ["approved", "pending"]
+    for at, reply in replies {
+      if reply.end is :status(200) { expect statuses[at] == "approved" }
+    }
+
+    expect office.clerk.get("/letters/3").status() == 404
+    report = office.clerk.get(office.submit(rows_for(["A", "B", "C"])))
+    expect report.int_at("skipped_count") == 2
+    expect report.text_at("skipped.0.reference")
+      == if statuses[0] == "approved" { "00000001" } else { "00000002" }
   })
 }
 

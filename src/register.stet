@@ -1,6 +1,6 @@
 // The office's issued letters, by number. Only `issue` can change them.
 import server/store
-import ./batch { ReadyRow, RowNumber }
+import ./batch { Batch, ReadyRow, RowNumber }
 import ./layout { Reference }
 import ./recipient { Recipient }
 
@@ -98,6 +98,23 @@ pub fn Register.follows(self, before: Register) -> Bool {
 // The number of a recipient's letter in a mailing, if they have one.
 pub fn Register.number_of(self, mailing_id: Text?, recipient: Recipient?) -> Number? {
   @numbers.get(try addressee_of(mailing_id, recipient))
+}
+
+// Whether a batch skips just the recipients who have a letter, each with that letter's number.
+pub fn Register.is_heeded_by(self, mailing_id: Text?, prepared: Batch) -> Bool {
+  for each in prepared.ready {
+    if @number_of(mailing_id, each.recipient) is not none { return false }
+  }
+
+  for each in prepared.flagged {
+    if @number_of(mailing_id, each.recipient) is not none { return false }
+  }
+
+  for each in prepared.skipped {
+    if @number_of(mailing_id, each.recipient) != each.number { return false }
+  }
+
+  true
 }
 
 pub data AlreadyIssued { rows: List<RowNumber> }

@@ -9,6 +9,7 @@ import ./access
 import ./batch { Batch, RowNumber }
 import ./paging { Paging }
 import ./register
+import ./screening { Screening }
 import ./state { database, Run, State }
 import ./template { Branch }
 import ./values { Flag }
@@ -30,10 +31,12 @@ pub type Status = pending | approved | rejected
 pub data RunView is Json {
   id: Text,
   template: Text,
+  mailing: Text?,
   clerk: Text,
   submitted_at: Moment,
   ready_count: Int,
   flagged_count: Int,
+  skipped_count: Int?,
   status: Status = :pending,
   supervisor: Text? = none,
   decided_at: Moment? = none,
@@ -53,10 +56,12 @@ pub fn view_of(id: Str, run: Run) -> RunView {
   view = RunView {
     id,
     template: run.template_id,
+    mailing: run.mailing_id,
     clerk: run.clerk,
     submitted_at: run.submitted_at,
     ready_count: run.ready_count,
     flagged_count: run.flagged_count,
+    skipped_count: if run.mailing_id is none { none } else { run.skipped_count },
   }
 
   match run.decision {
@@ -88,7 +93,7 @@ fn reference_at(run: Run, position: Int) -> Text? {
 // ## Submitting
 
 type Rows = List<Tree> where 1 <= it.size <= 10_000, "must have 1 to 10,000 rows"
-data NewRun is Json { template: Text, rows: Rows }
+data NewRun is Json { template: Text, mailing: Text?, rows: Rows }
 
 fn submit(caller: SignedIn<Text>, request: Request, body: Later<NewRun>) -> Response {
   // Ask first, so that only a clerk can make the server read and merge a large body.
@@ -97,19 +102,52 @@ fn submit(caller: SignedIn<Text>, request: Request, body: Later<NewRun>) -> Resp
 
   // A template never changes, so it's safe to merge before the change, while others write.
   saved = error.found(database.state().templates.get(new.template))
-  prepared = request.compute(() => {
-    Frozen.of(batch.prepare(saved.parsed(), saved.size, new.rows) catch _ { fail too_large() })
-  })
+  loop {
+    screened = screen(request, new)
+    prepared = request.compute(() => {
+      Frozen.of(batch.prepare(saved.parsed(), saved.size, new.rows, screened) catch _ {
+        fail too_large()
+      })
+    })
 
+    // If one of these recipients has been issued a letter meanwhile, start again, so as to skip
+    // them. Letters are never taken back, so each try has fewer recipients left to lose.
+    return save(caller, request, new, prepared) catch error.Error { code: "out_of_date", .. } {
+      continue
+    }
+  }
+}
+
+fn screen(request: Request, new: NewRun) -> Screening? {
+  id = try new.mailing
+  database.read(request, state => {
+    screening.screen(state.register, id, error.found(state.mailings.get(id)).key, new.rows)
+  })
+}
+
+// If the batch is out of date, this saves nothing, and the request may call it again.
+fn save(
+  caller: SignedIn<Text>,
+  request: Request,
+  new: NewRun,
+  prepared: Frozen<Batch>,
+) -> Response {
   database.write(request, caller, (state, tx) => {
     access.permit(state, tx.user_id, :submit_run)
+    if not state.register.is_heeded_by(new.mailing, prepared) {
+      tx.rollback()
+      fail error.conflict(code: "out_of_date")
+    }
+
     id = tx.new_id()
     run = Run {
       template_id: new.template,
+      mailing_id: new.mailing,
       clerk: tx.user_id,
       submitted_at: tx.now,
       ready_count: prepared.ready.size,
       flagged_count: prepared.flagged.size,
+      skipped_count: prepared.skipped.size,
     }
 
     state.runs.insert(id, run)
@@ -142,14 +180,16 @@ pub data BranchView is Json {
   proofs: List<RowNumber>,
 }
 
-pub data FlaggedView is Json { row: RowNumber, flags: List<Flag> }
-pub data LetterView is Json { row: RowNumber, pages: Int, reference: Text? }
+pub data FlaggedView is Json { row: RowNumber, recipient: Text?, flags: List<Flag> }
+pub data SkippedView is Json { row: RowNumber, recipient: Text, reference: Text }
+pub data LetterView is Json { row: RowNumber, recipient: Text?, pages: Int, reference: Text? }
 
 pub data Report is Json {
   run: format.Flat<RunView>,
   proofs: List<RowNumber>,
   branches: List<BranchView>,
   flagged: List<FlaggedView>,
+  skipped: List<SkippedView>?,  // only in a mailing
   letters: List<LetterView>,
 }
 
@@ -184,16 +224,30 @@ pub fn report(state: State, user_id: Str, id: Str) -> Report {
     run: format.Flat(view_of(id, run)),
     proofs: prepared.proof_rows(),
     branches: branch_views(saved.parsed().branches, prepared),
-    flagged: prepared.flagged.map(each => FlaggedView { row: each.row, flags: each.flags }),
+    flagged: prepared.flagged.map(each => FlaggedView {
+      row: each.row,
+      recipient: each.recipient?.printed,
+      flags: each.flags,
+    }),
+    skipped: if run.mailing_id is none { none } else { skipped_views(prepared) },
     letters: List.filled_by(prepared.ready.size, at => {
       letter = prepared.ready[at]
       LetterView {
         row: letter.row,
+        recipient: letter.recipient?.printed,
         pages: letter.draft.pages.count,
         reference: reference_at(run, at),
       }
     }),
   }
+}
+
+fn skipped_views(prepared: Batch) -> List<SkippedView> {
+  prepared.skipped.map(each => SkippedView {
+    row: each.row,
+    recipient: each.recipient.printed,
+    reference: register.reference_of(each.number),
+  })
 }
 
 // Tells the supervisor how many letters use each wording, and which proofs to find it in.

@@ -51,6 +51,7 @@ pub data Run {
   flagged_count: Size,
   decision: Decision = :pending,
   mailing_id: Text? = none,
+  skipped_count: Size = 0,
 }
 
 fn Run.has_number(self, number: Int) -> Bool {
@@ -83,8 +84,19 @@ pub fn State.batch_of(self, run_id: Str) -> Batch {
 fn State.describes_batch(self, id: Str, run: Run) -> Bool {
   @batches.read(
     id,
-    saved => saved.ready.size == run.ready_count and saved.flagged.size == run.flagged_count,
+    saved => saved.ready.size == run.ready_count
+      and saved.flagged.size == run.flagged_count
+      and saved.skipped.size == run.skipped_count,
   ) == true
+}
+
+// A run's letters have recipients just if it's in a mailing, so none escapes the register's list.
+fn State.fits_mailing(self, id: Str, run: Run) -> Bool {
+  @batches.read(id, saved => match run.mailing_id {
+    none => saved.ready.all(letter => letter.recipient is none)
+    some(mailing_id) =>
+      @mailings.has(mailing_id) and saved.ready.all(letter => letter.recipient is not none)
+  }) == true
 }
 
 // A new state is valid, and the rules below prove that every change keeps it so.
@@ -161,6 +173,21 @@ pub State is saved_state.Stored {
 
     kept_matches_batch = tx.keeps_rule("a run's counts are those of its batch", matches_batch)
     proved require kept_matches_batch
+
+    has_recipients = runs.all_changes(before.runs, (id, earlier, later) => {
+      earlier is not none or (later is some(run) and after.fits_mailing(id, run))
+    })
+
+    tx.guard_rule("just a mailing's letters have recipients", has_recipients)
+
+    skips_the_served = runs.all_changes(before.runs, (id, earlier, later) => {
+      earlier is not none
+        or (later is some(run)
+          and batches.read(id, saved => before.register.is_heeded_by(run.mailing_id, saved))
+            == true)
+    })
+
+    tx.guard_rule("a run skips just those who have a letter in its mailing", skips_the_served)
 
     drafts_are_fixed = batches.all_old_rows(before.batches, _ => false)
     kept_drafts = tx.keeps_rule("a run's drafts and proofs never change", drafts_are_fixed)

@@ -2,6 +2,7 @@
 // would notice if a rule were weakened or removed.
 
 import json
+import ./screening
 
 fn is_allowed(before: State, user_id: Str, make_edit: fn(edit State), role: Int = 0) -> Bool {
   first_broken(before, user_id, make_edit, role) is none
@@ -60,9 +61,17 @@ test "a clerk adds a mailing, and it never changes" {
   expect not is_allowed(before, "clerk", state => state.mailings.remove("m"))
 }
 
-fn add_run(edit state: State, id: Str, rows: Str = `[{"name":"Di"},{},{"name":"Ed"}]`) {
+// A mailing's key is `name`.
+fn add_run(
+  edit state: State,
+  id: Str,
+  rows: Str = `[{"name":"Di"},{},{"name":"Ed"}]`,
+  mailing_id: Text? = none,
+) {
   saved = template_of(`Dear {{name}}`)
-  prepared = batch.prepare(saved.parsed(), saved.size, json.decode<List<json.Tree>>(rows)) catch _ {
+  trees = json.decode<List<json.Tree>>(rows)
+  screened = mailing_id.map(mailing => screening.screen(state.register, mailing, ["name"], trees))
+  prepared = batch.prepare(saved.parsed(), saved.size, trees, screened) catch _ {
     panic("those rows make a batch")
   }
 
@@ -72,6 +81,8 @@ fn add_run(edit state: State, id: Str, rows: Str = `[{"name":"Di"},{},{"name":"E
     submitted_at: Moment.epoch(),
     ready_count: prepared.ready.size,
     flagged_count: prepared.flagged.size,
+    skipped_count: prepared.skipped.size,
+    mailing_id,
   }
 
   state.runs.put(id, run)
@@ -95,10 +106,12 @@ test "a clerk submits a run, with its batch" {
 }
 
 test "a run's counts are those of its batch" {
-  (ready_count, flagged_count) = each((1, 1), (3, 1), (2, 0))
+  (ready_count, flagged_count, skipped_count) = each((1, 1, 0), (3, 1, 0), (2, 0, 0), (2, 1, 1))
   expect first_broken(office(), "clerk", state => {
     add_run(edit state, "r")
-    expect state.runs.update("r", run => { run = Run { ..run, ready_count, flagged_count } })
+    expect state.runs.update("r", run => {
+      run = Run { ..run, ready_count, flagged_count, skipped_count }
+    })
   }) == "a run's counts are those of its batch"
 }
 
@@ -205,3 +218,34 @@ test "the register can't be started again" {
     state.register = Register.new()
   }) == "an issued letter never changes"
 }
+
+// Di and Ed have letters 1 and 2 in the mailing "m", and nobody has one in "n".
+fn office_with_mailings() -> State {
+  var state = office()
+  for id in ["m", "n"] { state.mailings.put(id, mailing_by("name")) }
+
+  add_run(edit state, "r", mailing_id: "m")
+  _ = state.register.issue("r", state.batch_of("r").ready, "m")
+  decide(edit state, approval())
+  state
+}
+
+// Adds a run whose rows were screened for one mailing, and saves it under another.
+fn first_broken_by_moving(rows: Str, screened_for: Text?, saved_in: Text?) -> Text? {
+  first_broken(office_with_mailings(), "clerk", state => {
+    add_run(edit state, "s", rows, screened_for)
+    expect state.runs.update("s", run => { run.mailing_id = saved_in })
+  })
+}
+
+test first_broken_by_moving {
+  `[{"name":"Di"}]`, "m", "m"               => none
+  `[{"name":"Flo"}]`, none, "m"             => "just a mailing's letters have recipients"
+  `[{"name":"Flo"}]`, "m", none             => "just a mailing's letters have recipients"
+  `[{"name":"Flo"}]`, "m", "other"          => "just a mailing's letters have recipients"
+  `[{"name":"Di"}]`, "m", "n"               => skips_rule
+  `[{"name":"Di"}]`, "n", "m"               => skips_rule
+  `[{"name":"Di"},{"name":"Di"}]`, "n", "m" => skips_rule
+}
+
+const skips_rule = "a run skips just those who have a letter in its mailing"
