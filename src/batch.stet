@@ -196,4 +196,23 @@ fn bytes_of(outcome: merge.Outcome) -> Int {
   }
 }
 
+pub data WaitingRow { row: RowNumber, recipient: Recipient, is_flagged: Bool }
+
+// The rows whose recipients had no letter when the run was submitted, in order.
+pub fn Batch.waiting_rows(self) -> List<WaitingRow> {
+  ready = @ready.filter_map(each => WaitingRow {
+    row: each.row,
+    recipient: try each.recipient,
+    is_flagged: false,
+  })
+
+  flagged = @flagged.filter_map(each => WaitingRow {
+    row: each.row,
+    recipient: try each.recipient,
+    is_flagged: true,
+  })
+
+  (ready + flagged).sorted_by(each => each.row)
+}
+
 pub fn Batch.proof_rows(self) -> List<RowNumber> { @proofs.map(at => @ready[at].row) }

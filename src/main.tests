@@ -635,6 +635,42 @@ test "whatever fails, runs that share a recipient issue them one letter" with sc
   })
 }
 
+// Each is written as its recipient, its run's path, its row and its status.
+fn Office.outstanding(self) -> List<Text> {
+  shown = @supervisor.get("/mailings/{@mailing else ""}")
+  List.filled_by(shown.int_at("outstanding.size"), at => {
+    each = "outstanding.{at}"
+    (whom, run) = (shown.text_at("{each}.recipient"), shown.text_at("{each}.run"))
+    "{whom} /runs/{run} {shown.int_at("{each}.row")} {shown.text_at("{each}.status")}"
+  })
+}
+
+test "a recipient is outstanding in their latest run that isn't rejected, as it spells them"
+    with scenarios {
+  with_server(() => {
+    office = open_office().with_mailing()
+    first = office.submit(rows_for(["C", "B", "A"]))
+    second = office.submit(rows_for(["D", "B\u{200b}", "B"]))
+    expect office.approve_as_read(office.with_mailing().submit(rows_for(["A"]))).status() == 200
+    expect office.outstanding() == [
+      "C {first} 1 pending",
+      "A {first} 3 pending",
+      "D {second} 1 pending",
+      "B\u{200b} {second} 2 flagged",
+    ]
+
+    expect office.reject(second).status() == 200
+    expect office.outstanding()
+      == ["C {first} 1 pending", "B {first} 2 pending", "A {first} 3 pending"]
+
+    shown = office.clerk.get("/mailings/{office.mailing else ""}")
+    expect shown.text_at("key") == "account" and shown.int_at("issued_count") == 0
+    expect shown.json_at("runs")
+      == json.encode([first, second].map(run => run.trim_prefix("/runs/")))
+    expect office.clerk.get("/mailings/other").status() == 404
+  })
+}
+
 // ## Access
 
 test "someone whose roles are taken away is refused at once" with scenarios {
@@ -656,7 +692,9 @@ fn set_up_staff(name: Str) -> Customer {
   office = open_office(name)
   (approved, rejected) = (office.submit(), office.submit())
   _ = office.submit()
-  expect office.clerk.post("/mailings", new_mailing("{name} rents", "name")).status() == 201
+  mailed = office.with_mailing("name")
+  expect mailed.approve(mailed.submit()).status() == 200
+  _ = mailed.submit(other_rows)
   expect office.approve(approved).status() == 200 and office.reject(rejected).status() == 200
   expect office.clerk.get("/letters/1").status() == 200
   expect office.author.post("/templates/{office.template}/preview", `{"row":{}}`).status() == 200

@@ -19,6 +19,7 @@ pub type Read =
   | template(id: Text)
   | preview(id: Text, row: Tree)
   | mailing_list(Paging)
+  | mailing(id: Text)
   | run_list(Paging)
   | report(id: Text)
   | proofs(id: Text)
@@ -45,6 +46,7 @@ pub fn runs_change_no_reply(
       replies_agree(state, changed, it => templates.preview_of(it, user_id, id, row))
     :mailing_list(paging) =>
       replies_agree(state, changed, it => mailings.mailing_list(it, user_id, paging))
+    :mailing(id) => replies_agree(state, changed, it => mailings.progress(it, user_id, id))
     :run_list(paging) => replies_agree(state, changed, it => runs.run_list(it, user_id, paging))
     :report(id) => replies_agree(state, changed, it => runs.report(it, user_id, id))
     :proofs(id) => replies_agree(state, changed, it => runs.proofs_of_run(it, user_id, id))

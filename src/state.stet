@@ -59,11 +59,19 @@ fn Run.has_number(self, number: Int) -> Bool {
     and approval.first_number <= number < approval.first_number + @ready_count
 }
 
+pub data RunIndexes { mailing: store.Index<Text> }
+
+pub RunIndexes is store.Indexes<Text, Run> {
+  fn add_keys(edit self, _id: Text, run: Run) {
+    if run.mailing_id is some(id) { @mailing.add(id) }
+  }
+}
+
 pub type State {
   pub staff: store.Table<Text, Person> = store.Table(),  // by account id
   pub templates: store.Table<Text, SavedTemplate> = store.Table(),
   pub mailings: store.Table<Text, Mailing> = store.Table(),
-  pub runs: store.Table<Text, Run> = store.Table(),
+  pub runs: store.Table<Text, Run, store.InMemory, RunIndexes> = store.Table(),
   pub batches: store.Table<Text, Batch, store.OnDisk> = store.Table(),  // by run id
   pub register: Register = Register(),
 }
