@@ -1,14 +1,40 @@
-// Downloads of issued letters. The first print and every reprint read the same saved text.
+// Finds and downloads issued letters. The first print and every reprint read the same saved text.
 import error
+import json { Json }
 import server/http { Request, Response, SignedIn }
 import server/verbs { Verbs }
 import ./access
+import ./paging { Paging }
+import ./recipient
 import ./register { Number }
 import ./state { database, State }
 
 pub fn add_routes(edit router: http.Router<Text>) {
+  router.read("GET /letters", find)
   router.read("GET /letters/:number", download_one)
   router.read("GET /runs/:id/letters", download_run)
+}
+
+data Search is http.Query { recipient: Text = "" }
+pub data FoundLetter is Json { reference: Text, mailing: Text, run: Text }
+pub data LetterList is Json { letters: List<FoundLetter>, next: Text? }
+
+fn find(caller: SignedIn<Text>, request: Request, search: Search, paging: Paging) -> LetterList {
+  database.read(request, state => letters_to(state, caller.id, search.recipient, paging))
+}
+
+pub fn letters_to(state: State, user_id: Str, sought: Str, paging: Paging) -> LetterList {
+  access.permit(state, user_id, :see_runs)
+  identity = error.check_field("recipient", recipient.identity_sought(sought), "can't be blank")
+  newest_first = state.register.numbers.all_by(it => it.recipient).under(identity).reversed()
+  page = newest_first.page(paging.from, paging.limit, (addressee, number) => FoundLetter {
+    reference: register.reference_of(number),
+    mailing: addressee.mailing_id,
+    run: state.register.letters.read(number, letter => letter.run_id)
+      else panic("a number is listed with its letter"),
+  })
+
+  LetterList { letters: page.items, next: page.next }
 }
 
 fn download_one(caller: SignedIn<Text>, request: Request, number: Number) -> Response {

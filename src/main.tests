@@ -671,6 +671,48 @@ test "a recipient is outstanding in their latest run that isn't rejected, as it 
   })
 }
 
+fn Office.search(self, sought: Str, paging: Str = "") -> Reply {
+  @clerk.get("/letters?recipient={sought.percent_encode()}{paging}")
+}
+
+fn references_in(found: Reply) -> List<Text> {
+  List.filled_by(found.int_at("letters.size"), at => found.text_at("letters.{at}.reference"))
+}
+
+test "a recipient's letters are found by any spelling, in pages, highest number first"
+    with scenarios {
+  with_server(() => {
+    office = open_office()
+    mailings = List.filled_by(3, _ => office.with_mailing())
+    for at in [1, 2, 0] {
+      run = mailings[at].submit(rows_for(["Zo\u{eb}", "Zo\u{eb}1", "1 High St\nLeeds"]))
+      expect office.approve(run, "[1]").status() == 200
+    }
+
+    first = office.search(" Zoe\u{308}\u{200b}", "&limit=2")
+    expect references_in(first) == ["00000007", "00000004"]
+    expect first.text_at("letters.0.mailing") == mailings[0].mailing
+    rest = office.search("Zo\u{eb}", "&limit=2&from={first.text_at("next")}")
+    expect references_in(rest) == ["00000001"] and not rest.body.contains("next")
+    expect office.search("1 High St\r\nLeeds").int_at("letters.size") == 3
+  })
+}
+
+test "a search needs a recipient, and finds nothing for one that no row could have" with scenarios {
+  with_server(() => {
+    office = open_office().with_mailing()
+    expect office.approve_as_read(office.submit(rows_for(["A"]))).status() == 200
+    expect office.clerk.get("/letters").status() == 400
+    for blank in ["", " ", "\u{a0}\u{200b}"] { expect office.search(blank).status() == 400 }
+
+    for odd in ["A\u{0}", `{{A}}`, "A".repeat(201), "A".repeat(30_000)] {
+      expect office.search(odd).body == `{"letters":[]}`
+    }
+
+    expect office.author.get("/letters").status() == 403
+  })
+}
+
 // ## Access
 
 test "someone whose roles are taken away is refused at once" with scenarios {
@@ -695,6 +737,7 @@ fn set_up_staff(name: Str) -> Customer {
   mailed = office.with_mailing("name")
   expect mailed.approve(mailed.submit()).status() == 200
   _ = mailed.submit(other_rows)
+  expect office.search("Di", "&limit=1&from=start").status() == 200
   expect office.approve(approved).status() == 200 and office.reject(rejected).status() == 200
   expect office.clerk.get("/letters/1").status() == 200
   expect office.author.post("/templates/{office.template}/preview", `{"row":{}}`).status() == 200
@@ -760,9 +803,9 @@ fn outsiders_of(office: Office) -> List<TestClient> {
 
 test "nobody but a clerk or a supervisor can tell what a run holds" with scenarios {
   set_time_limit(5m)
-  status = each(runs.Status.all)
+  (status, is_mailed) = (each(runs.Status.all), each(false, true))
   two_worlds.run(with_server, worlds => {
-    office = open_office()
+    office = if is_mailed { open_office().with_mailing("name") } else { open_office() }
     _ = worlds.secretly_either(
       owner: office.clerk,
       outsiders: outsiders_of(office),
@@ -771,6 +814,7 @@ test "nobody but a clerk or a supervisor can tell what a run holds" with scenari
     )
 
     worlds.also_get(["/letters/1", "/letters/3", "/runs?limit=1", "/templates?limit=1"])
+    worlds.also_get(["/letters?recipient=Di", "/mailings/{office.mailing else "other"}"])
   })
 }
 
@@ -803,5 +847,25 @@ test "a recipient's data stays out of the log, even from a request that's refuse
     wait(1m)
     expect since.places_reached("Zebedee") == []
     expect since.was_logged("/runs")
+  })
+}
+
+test "a recipient stays out of the log when they're skipped, refused or searched for"
+    with scenarios {
+  with_server(() => {
+    (office, since) = (open_office().with_mailing(), checkpoint())
+    rows = rows_for(["Zebedee"])
+    (first, second) = (office.submit(rows), office.submit(rows))
+    expect office.outstanding().size == 1
+    expect office.approve(first, "[1]").status() == 200
+    expect office.approve(second, "[1]").status() == 409
+    expect office.clerk.get(office.submit(rows)).contains("Zebedee")
+    expect office.search("Zebedee").status() == 200
+    expect office.search("Zebedee", "&limit=0").status() == 400
+    expect office.author.get("/letters?recipient=Zebedee").status() == 403
+
+    wait(1m)
+    expect since.places_reached("Zebedee") == []
+    expect since.was_logged("/runs/:id/approve")
   })
 }

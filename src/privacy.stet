@@ -24,6 +24,7 @@ pub type Read =
   | report(id: Text)
   | proofs(id: Text)
   | letters(id: Text)
+  | letters_to(recipient: Text, paging: Paging)
   | reprint(Number)
 
 // Whether there are any mailings, runs, drafts or letters, and what's in them, makes no difference
@@ -51,6 +52,8 @@ pub fn runs_change_no_reply(
     :report(id) => replies_agree(state, changed, it => runs.report(it, user_id, id))
     :proofs(id) => replies_agree(state, changed, it => runs.proofs_of_run(it, user_id, id))
     :letters(id) => replies_agree(state, changed, it => letters.letters_of_run(it, user_id, id))
+    :letters_to(sought, paging) =>
+      replies_agree(state, changed, it => letters.letters_to(it, user_id, sought, paging))
     :reprint(number) => replies_agree(state, changed, it => letters.reprint(it, user_id, number))
   }
 

@@ -1,5 +1,6 @@
 // Who a row's letter is for, in a mailing.
 import json { Tree }
+import ./layout
 import ./tag { FieldPath }
 import ./values { Flag, Scope }
 
@@ -13,4 +14,10 @@ pub fn of_row(key: FieldPath, row: Tree) -> Recipient {
   if printed.size > max_bytes { fail Flag { field: key.join("."), problem: :too_long } }
 
   Recipient { identity: tag.comparable(printed), printed }
+}
+
+// The identity that a search asks for, or none if it's blank. Its line breaks count as a row's do.
+pub fn identity_sought(text: Str) -> Text? {
+  if not layout.is_visible(text) { return none }
+  tag.comparable(text.replace("\r\n", "\n"))
 }

@@ -27,9 +27,17 @@ pub fn addressee_of(mailing_id: Text?, recipient: Recipient?) -> Addressee? {
 // The text is kept whole, so that no later change to merging or layout can alter a reprint.
 pub data Letter { run_id: Text, text: Text, addressee: Addressee? = none }
 
+pub data NumberIndexes { recipient: store.Index<(Text, Int)> }
+
+pub NumberIndexes is store.Indexes<Addressee, Number> {
+  fn add_keys(edit self, addressee: Addressee, number: Number) {
+    @recipient.add((addressee.identity, number))
+  }
+}
+
 pub type Register {
   pub readonly letters: store.Table<Int, Letter, store.OnDisk> = store.Table(),
-  pub readonly numbers: store.Table<Addressee, Number, store.OnDisk> = store.Table(),
+  pub readonly numbers: store.Table<Addressee, Number, store.OnDisk, NumberIndexes> = store.Table(),
   pub readonly last_number: Count = 0,
 }
 
