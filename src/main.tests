@@ -713,6 +713,171 @@ test "a search needs a recipient, and finds nothing for one that no row could ha
   })
 }
 
+// ## The mailings ticket's cases
+// Each goes on from the one before.
+
+// An account is JSON, and "-" leaves a field out.
+fn case_rows(rows: [(Str, Str, Bool)]) -> Text {
+  objects = rows.map(((account, name, is_late)) => {
+    var fields: List<Text> = ["\"late\":{is_late}"]
+    if account != "-" { fields.push("\"account\":{account}") }
+    if name != "-" { fields.push("\"name\":\"{name}\"") }
+
+    `{` + fields.join(",") + `}`
+  })
+
+  "[" + objects.join(",") + "]"
+}
+
+fn counts_of(report: Reply) -> List<Int> {
+  ["ready", "flagged", "skipped"].map(kind => report.int_at("{kind}_count"))
+}
+
+fn Office.issued_count(self) -> Int {
+  @clerk.get("/mailings/{@mailing else ""}").int_at("issued_count")
+}
+
+// Returns R1.
+fn a_flagged_row_is_outstanding(m: Office) -> Text {
+  r1 = m.submit(case_rows([(`"A1"`, "Di", true), (`"A2"`, "-", true), (`"A3"`, "Flo", false)]))
+  report = m.clerk.get(r1)
+  expect counts_of(report) == [2, 1, 0] and report.json_at("proofs") == "[1,3]"
+  expect report.json_at("skipped") == "[]"
+  expect m.outstanding() == ["A1 {r1} 1 pending", "A2 {r1} 2 flagged", "A3 {r1} 3 pending"]
+
+  approved = m.approve(r1, "[1,3]")
+  expect approved.text_at("first_reference") == "00000001"
+  expect approved.text_at("last_reference") == "00000002"
+  expect m.issued_count() == 2 and m.outstanding() == ["A2 {r1} 2 flagged"]
+  r1
+}
+
+fn the_file_is_sent_again(m: Office) {
+  rows = case_rows([(`"A1"`, "-", true), (`"A2"`, "Ed", true), (`" A3\u200b"`, "Flo", false)])
+  r2 = m.submit(rows)
+  report = m.clerk.get(r2)
+  expect counts_of(report) == [1, 0, 2] and report.json_at("proofs") == "[2]"
+  expect report.json_at("skipped.0") == `{"row":1,"recipient":"A1","reference":"00000001"}`
+  expect report.int_at("skipped.1.row") == 3 and report.text_at("skipped.1.reference") == "00000002"
+
+  expect m.approve(r2, "[2]").text_at("last_reference") == "00000003"
+  expect m.clerk.get("{r2}/letters").body
+    == "Dear Ed. Pay now." + "\n".repeat(9) + "Ref. 00000003                Page 1 of 1\n\u{c}"
+  expect m.outstanding().is_empty()
+
+  r3 = m.submit(rows)
+  expect counts_of(m.clerk.get(r3)) == [0, 0, 3]
+  refusal = m.approve(r3, "[]")
+  expect refusal.status() == 409 and refusal.text_at("error") == "no_letters"
+}
+
+fn keys_are_repeated_or_missing(m: Office) {
+  r4 = m.submit(case_rows([
+    ("17", "Gus", true),
+    (`"17"`, "-", true),
+    (`"017"`, "Hal", true),
+    ("-", "-", true),
+    (`"A1"`, "Di", true),
+    (`"A1"`, "Di", true),
+  ]))
+
+  report = m.clerk.get(r4)
+  duplicate = `{"field":"account","problem":"duplicate"}`
+  no_account = `{"field":"account","problem":"missing"}`
+  no_name = `{"field":"name","problem":"missing"}`
+  expect counts_of(report) == [1, 3, 2]
+  expect report.json_at("flagged.0") == `{"row":1,"recipient":"17","flags":[` + duplicate + `]}`
+  expect report.json_at("flagged.1")
+    == `{"row":2,"recipient":"17","flags":[` + "{duplicate},{no_name}" + `]}`
+  expect report.json_at("flagged.2") == `{"row":4,"flags":[` + "{no_account},{no_name}" + `]}`
+  expect report.json_at("letters") == `[{"row":3,"recipient":"017","pages":1}]`
+  expect report.json_at("skipped.0") == `{"row":5,"recipient":"A1","reference":"00000001"}`
+  expect report.json_at("skipped.1") == `{"row":6,"recipient":"A1","reference":"00000001"}`
+
+  expect m.outstanding() == ["17 {r4} 1 flagged", "017 {r4} 3 pending"]
+  expect m.reject(r4).status() == 200 and m.outstanding().is_empty()
+}
+
+fn a_pending_run_reserves_nobody(m: Office) {
+  rows = case_rows([(`"B1"`, "Ivy", true), (`"B2"`, "Jo", true)])
+  (r5, r6) = (m.submit(rows), m.submit(case_rows([(`"B2"`, "Jo", false)])))
+  expect counts_of(m.clerk.get(r5)) == [2, 0, 0] and counts_of(m.clerk.get(r6)) == [1, 0, 0]
+  expect m.outstanding() == ["B1 {r5} 1 pending", "B2 {r6} 1 pending"]
+  expect m.approve_as_read(r6).text_at("last_reference") == "00000004"
+
+  kill()
+  start([])
+  refusal = m.approve_as_read(r5)
+  expect refusal.status() == 409 and refusal.text_at("error") == "already_issued"
+  expect refusal.json_at("rows") == "[2]"
+  expect m.clerk.get(r5).text_at("status") == "pending"
+  expect m.clerk.get("/letters/00000005").status() == 404
+
+  r7 = m.submit(rows)
+  expect m.approve_as_read(r7).status() == 200
+  report = m.clerk.get(r7)
+  expect report.json_at("skipped") == `[{"row":2,"recipient":"B2","reference":"00000004"}]`
+  expect report.json_at("letters")
+    == `[{"row":1,"recipient":"B1","pages":1,"reference":"00000005"}]`
+}
+
+fn mailings_are_kept_apart(m: Office, r1: Str) {
+  (n, no_mailing) = (m.with_mailing(), Office { ..m, mailing: none })
+  di: (Str, Str, Bool) = (`"A1"`, "Di", true)
+  expect n.approve_as_read(n.submit(case_rows([di]))).text_at("last_reference") == "00000006"
+  twice = m.approve_as_read(no_mailing.submit(case_rows([di, di])))
+  expect twice.text_at("first_reference") == "00000007"
+  expect twice.text_at("last_reference") == "00000008"
+
+  found = m.search("A1")
+  expect references_in(found) == ["00000006", "00000001"]
+  expect found.text_at("letters.0.mailing") == n.mailing
+  expect found.text_at("letters.1.mailing") == m.mailing
+  expect "/runs/" + found.text_at("letters.1.run") == r1
+  expect m.search("a1").status() == 200 and m.search("a1").json_at("letters") == "[]"
+}
+
+fn two_runs_are_approved_at_once(m: Office) {
+  runs = List.filled_by(2, _ => m.submit(case_rows([(`"C1"`, "Kit", true)])))
+  replies = simulate(only: [], () => tasks.map(runs, run => m.approve(run, "[1]")))
+    .sorted_by(reply => reply.status())
+  expect replies[0].status() == 200 and replies[0].text_at("last_reference") == "00000009"
+  expect replies[1].status() == 409 and replies[1].text_at("error") == "already_issued"
+  expect replies[1].json_at("rows") == "[1]"
+}
+
+// The rest of this case is in "a mailing needs a clerk, a name, and a key that's a field".
+fn outsiders_and_long_keys_are_refused(m: Office) {
+  for outsider in [m.author, log_in("admin")] {
+    for path in ["/mailings", "/mailings/{m.mailing else ""}", "/letters?recipient=A1"] {
+      expect outsider.get(path).status() == 403
+    }
+  }
+
+  report = m.clerk.get(m.submit(rows_for(["x".repeat(201), "x".repeat(200)])))
+  expect report.json_at("flagged")
+    == `[{"row":1,"flags":[{"field":"account","problem":"too_long"}]}]`
+  expect report.int_at("letters.0.row") == 2
+}
+
+test "the seven cases of the mailings ticket" with scenarios {
+  set_time_limit(5m)
+  with_server(() => {
+    office = open_office()
+    text = `Dear {{name}}. {{#if late}}Pay now.{{else}}Thank you.{{/if}}`
+    template = office.author.post("/templates", new_template("Notice", text)).text_at("id")
+    m = Office { ..office, template }.with_mailing()
+
+    r1 = a_flagged_row_is_outstanding(m)
+    the_file_is_sent_again(m)
+    keys_are_repeated_or_missing(m)
+    a_pending_run_reserves_nobody(m)
+    mailings_are_kept_apart(m, r1)
+    two_runs_are_approved_at_once(m)
+    outsiders_and_long_keys_are_refused(m)
+  })
+}
+
 // ## Access
 
 test "someone whose roles are taken away is refused at once" with scenarios {
