@@ -1,4 +1,5 @@
-// Takes the largest run through the built server, and reprints it after a kill.
+// Takes the largest run through the built server, and reprints it after a kill. Then sends one
+// in a mailing that has issued 100,000 letters.
 //
 // It starts in an empty folder, with the program's path in PROGRAM, a free port in PORT, and that
 // port's address in URL.
@@ -13,11 +14,15 @@ data NewPerson is Json { name: Text, password: Text, roles: List<Text> }
 data Session is Json { token: Text }
 data NewTemplate is Json { name: Text, text: Text }
 data Item is Json { name: Text, amount: Int }
-data Row is Json { name: Text?, items: List<Item> }
-data NewRun is Json { template: Text, rows: List<Row> }
+data NewMailing is Json { name: Text, key: Text }
+data Row is Json { account: Text? = none, name: Text?, items: List<Item> }
+data NewRun is Json { template: Text, mailing: Text? = none, rows: List<Row> }
 data Saved is Json { id: Text }
 data Proofs is Json { proofs: List<Int> }
 data Approved is Json { last_reference: Text }
+data Counts is Json { id: Text, ready_count: Int, skipped_count: Int }
+data Outstanding is Json { recipient: Text }
+data Progress is Json { issued_count: Int, outstanding: List<Outstanding> }
 
 const password = "a long password"
 const row_count = 10_000
@@ -80,6 +85,43 @@ fn check_a_larger_run_is_refused(api: web.Client, rows: List<Row>) {
   if sent.status() != 413 { panic("that run is too large") }
 }
 
+// The longest that a recipient may be.
+fn account(number: Int) -> Text { "{number}".pad_end(200, 'x') }
+
+fn send_to(api: web.Client, template: Str, mailing: Str, first: Int) -> Counts {
+  rows = List.filled_by(row_count, at => {
+    Row {
+      account: account(first + at),
+      name: "Di",
+      items: List.filled(15, Item { name: "Rent", amount: at }),
+    }
+  })
+
+  body = json.encode(NewRun { template, mailing, rows })
+  began = Clock.monotonic()
+  run = api.post_json<Counts>("/runs", body)
+  proofs = api.get_json<Proofs>("/runs/{run.id}")
+  _ = api.post_json<Approved>("/runs/{run.id}/approve", json.encode(proofs))
+  if Clock.monotonic() - began > 20s { panic("submitting and approving should take seconds") }
+  run
+}
+
+fn check_a_large_mailing(api: web.Client, largest: Str) {
+  mailing =
+    api.post_json<Saved>("/mailings", json.encode(NewMailing { name: "Rents", key: "account" })).id
+  note =
+    api.post_json<Saved>("/templates", json.encode(NewTemplate { name: "Note", text: "Hello" })).id
+  for at in 0..10 { _ = send_to(api, note, mailing, at * row_count) }
+
+  last = send_to(api, largest, mailing, 99_900)
+  if last.skipped_count != 100 or last.ready_count != 9_900 { panic("100 of those have a letter") }
+
+  progress = api.get_json<Progress>("/mailings/{mailing}")
+  if progress.issued_count != 109_900 or not progress.outstanding.is_empty() {
+    panic("everyone has one letter")
+  }
+}
+
 fn main() {
   var server = start()
   person = NewPerson { name: "ann", password, roles: ["author", "clerk", "supervisor"] }
@@ -106,6 +148,8 @@ fn main() {
   _ = exec.stop(server, :kill, 0s)
   server = start()
   if download(api, run) != original { panic("the reprint differs") }
+
+  check_a_large_mailing(api, template.id)
 
   // On Windows, :term is a kill.
   stopped = exec.stop(server, :term, 10s)
