@@ -68,11 +68,16 @@ fn issue_letters(
       }
   }
 
-  // It's only refused if there are no letters, the wrong proofs are named, or the numbers run out.
+  // It's only refused if there are no letters, the wrong proofs are named, the numbers run out, or
+  // a recipient has a letter in the mailing.
   claim if (old state).batches.row(id) is some(saved)
       and saved.proof_rows() returns rows
       and proofread.sorted() == rows {
-    succeeds == (1 <= saved.ready.size <= 99_999_999 - (old state).register.last_number)
+    succeeds
+      == (1 <= saved.ready.size <= 99_999_999 - (old state).register.last_number
+        and every each in saved.ready {
+          (old state).register.listed(mailing_id, each.recipient) is none
+        })
   }
 
   prepared = state.batch_of(id)

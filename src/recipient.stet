@@ -10,6 +10,12 @@ pub data Recipient { printed: Text, identity: Text }
 const max_bytes = 200
 
 pub fn of_row(key: FieldPath, row: Tree) -> Recipient {
+  claim if Scope.new(row).plain_text(key) returns text and text.size <= 200 {
+    succeeds and result.printed == text and result.identity == tag.comparable(text)
+  } else {
+    fails
+  }
+
   printed = Scope.new(row).plain_text(key)
   if printed.size > max_bytes { fail Flag { field: key.join("."), problem: :too_long } }
 

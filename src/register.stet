@@ -61,6 +61,31 @@ pub spec fn Register.holds(self, run_id: Str, first: Int, ready: [ReadyRow]) -> 
   }
 }
 
+// Whether `numbers` has just the letters that have an addressee, each under its own.
+pub spec fn Register.lists_its_letters(self) -> Bool {
+  (every number: Int {
+    if @letters.row(number)?.addressee is some(addressee) {
+      @numbers.row(addressee) is some(listed) and listed == number
+    }
+  })
+    and every addressee: Addressee {
+      if @numbers.row(addressee) is some(number) { @letters.row(number)?.addressee == addressee }
+    }
+}
+
+// The claims' version of `number_of`.
+pub spec fn Register.listed(self, mailing_id: Text?, recipient: Recipient?) -> Number? {
+  @numbers.row(Addressee { mailing_id: try mailing_id, identity: (try recipient).identity })
+}
+
+// Whether the letters from `first` on are addressed to the drafts' recipients, in this mailing.
+pub spec fn Register.addresses(self, mailing_id: Text?, first: Int, ready: [ReadyRow]) -> Bool {
+  every number in first..first + ready.size {
+    @letters.row(number) is some(letter)
+      and letter.addressee == addressee_of(mailing_id, ready[number - first].recipient)
+  }
+}
+
 // This doesn't call `with_reference` or `reference_of`, so that it would notice a mistake in them.
 spec fn numbered(ready: ReadyRow, number: Int) -> [u8] {
   ready.draft.pages.parts.join(zero_padded(number, 8))
@@ -85,8 +110,10 @@ pub fn Register.are_of_run(self, run_id: Str, first: Number, count: Size) -> Boo
   true
 }
 
-// Whether each letter that's new, and has an addressee, is the one that `numbers` has for them.
+// Whether `numbers` lists each new letter under its addressee, and has kept what it listed before.
 pub fn Register.lists_new_letters(self, before: Register) -> Bool {
+  if not @numbers.all_old_rows(before.numbers, _ => false) { return false }
+
   @letters.all_changes(before.letters, (number, _, letter) => {
     addressee = letter?.addressee else return true
     @numbers.get(addressee) is some(listed) and listed == number
@@ -105,11 +132,18 @@ pub fn Register.follows(self, before: Register) -> Bool {
 
 // The number of a recipient's letter in a mailing, if they have one.
 pub fn Register.number_of(self, mailing_id: Text?, recipient: Recipient?) -> Number? {
+  claim result == @listed(mailing_id, recipient)
+
   @numbers.get(try addressee_of(mailing_id, recipient))
 }
 
 // Whether a batch skips just the recipients who have a letter, each with that letter's number.
 pub fn Register.is_heeded_by(self, mailing_id: Text?, prepared: Batch) -> Bool {
+  claim result
+    == ((every each in prepared.ready { @listed(mailing_id, each.recipient) is none })
+      and (every each in prepared.flagged { @listed(mailing_id, each.recipient) is none })
+      and every each in prepared.skipped { @listed(mailing_id, each.recipient) == each.number })
+
   for each in prepared.ready {
     if @number_of(mailing_id, each.recipient) is not none { return false }
   }
@@ -154,6 +188,25 @@ pub fn Register.issue(
 
   claim every number: Int {
     if not (last < number <= @last_number) { @letters.row(number) == (old @letters).row(number) }
+  }
+
+  // It's refused just if a recipient has a letter, and then it names just their rows.
+  claim if not ready.is_empty() and last + ready.size <= max_number {
+    fails == any each in ready { (old self).listed(mailing_id, each.recipient) is not none }
+  }
+
+  claim if fails AlreadyIssued(found) {
+    found.rows
+      == ready
+        .filter(each => (old self).listed(mailing_id, each.recipient) is not none)
+        .map(each => each.row)
+  }
+
+  // Each new letter is listed under its recipient, and no earlier one's entry changes.
+  claim if succeeds and result is some(first) { @addresses(mailing_id, first, ready) }
+  claim if (old self).lists_its_letters() { @lists_its_letters() }
+  claim every addressee: Addressee {
+    if (old @numbers).row(addressee) is some(number) { @numbers.row(addressee) == number }
   }
 
   if ready.is_empty() or ready.size > max_number - @last_number { return none }

@@ -72,14 +72,15 @@ test "running out of numbers comes before a recipient who has a letter" {
   expect register.issue("b", drafts_to(["Di"]), "m") is none
 }
 
-test "a second letter to a recipient can't be listed beside their first" {
+test "a second letter to a recipient can't be listed beside their first, or in its place" {
   var before = Register {}
   _ = before.issue("a", drafts_to(["Di"]), "m")
   var after = copy before
   _ = after.issue("b", drafts_to(["Ed"]), "m")
   expect after.lists_new_letters(before)
 
-  addressee = addressee_of("m", recipient_named(each("Di", "Ed", "Flo")))
+  addressee = Addressee { mailing_id: "m", identity: each("Di", "Ed") }
+  if each(false, true) { after.numbers.put(addressee, 3) }
   after.letters.put(3, Letter { run_id: "b", text: "Hello", addressee })
   expect not after.lists_new_letters(before)
 }

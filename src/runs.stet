@@ -139,6 +139,11 @@ fn save(
       fail error.conflict(code: "out_of_date")
     }
 
+    // The proof of `State.is_valid` needs this, and can't see how the batch was made.
+    if new.mailing is not none and prepared.ready.any(letter => letter.recipient is none) {
+      panic("a row with no recipient is flagged")
+    }
+
     id = tx.new_id()
     run = Run {
       template_id: new.template,
@@ -213,6 +218,20 @@ pub fn report(state: State, user_id: Str, id: Str) -> Report {
           } else {
             state.runs.row(id)?.decision is not some(:approved(_))
           }
+      }
+  }
+
+  // The reference beside a skipped row is that of its recipient's letter in this run's mailing.
+  claim if succeeds and state.is_valid() and state.runs.row(id)?.mailing_id is some(mailing_id) {
+    state.batches.row(id) is some(saved)
+      and result.skipped is some(skipped)
+      and skipped.size == saved.skipped.size
+      and every at, listed in skipped {
+        listed.row == saved.skipped[at].row
+          and listed.reference.to_int() is some(number)
+          and state.register.letters.row(number)?.addressee is some(addressee)
+          and addressee.mailing_id == mailing_id
+          and addressee.identity == saved.skipped[at].recipient.identity
       }
   }
 

@@ -98,18 +98,25 @@ fn State.describes_batch(self, id: Str, run: Run) -> Bool {
   ) == true
 }
 
-// A run's letters have recipients just if it's in a mailing, so none escapes the register's list.
-fn State.fits_mailing(self, id: Str, run: Run) -> Bool {
-  @batches.read(id, saved => match run.mailing_id {
-    none => saved.ready.all(letter => letter.recipient is none)
-    some(mailing_id) =>
-      @mailings.has(mailing_id) and saved.ready.all(letter => letter.recipient is not none)
-  }) == true
+// A letter with no recipient would escape the register's list.
+fn State.has_recipients(self, id: Str, run: Run) -> Bool {
+  mailing_id = run.mailing_id else return true
+  @mailings.has(mailing_id)
+    and @batches.read(id, saved => saved.ready.all(letter => letter.recipient is not none)) == true
+}
+
+fn State.skips_the_served(self, id: Str, run: Run) -> Bool {
+  if run.mailing_id is none { return run.skipped_count == 0 }
+  @batches.read(id, saved => @register.is_heeded_by(run.mailing_id, saved)) == true
 }
 
 // A new state is valid, and the rules below prove that every change keeps it so.
 pub spec fn State.is_valid(self) -> Bool {
-  @register.has_no_gaps() and @runs_have_their_letters() and @letters_have_their_runs()
+  @register.has_no_gaps()
+    and @runs_have_their_letters()
+    and @letters_have_their_runs()
+    and @register.lists_its_letters()
+    and @runs_have_their_recipients()
 }
 
 // Every run has its batch, and once it's approved, the letters from its `first_number` on are that
@@ -134,6 +141,22 @@ spec fn State.letters_have_their_runs(self) -> Bool {
       @runs.row(letter.run_id) is some(run)
         and run.decision is :approved(approval)
         and approval.first_number <= number < approval.first_number + run.ready_count
+    }
+  }
+}
+
+// Each of a mailing's drafts has a recipient, to whom its letter is addressed once it's approved,
+// and each skipped row has the number that's listed for its recipient.
+spec fn State.runs_have_their_recipients(self) -> Bool {
+  every id: Text {
+    if @runs.row(id) is some(run) and @batches.row(id) is some(saved) {
+      (every each in saved.ready { run.mailing_id is none or each.recipient is not none })
+        and (every each in saved.skipped {
+          @register.listed(run.mailing_id, each.recipient) == each.number
+        })
+        and if run.decision is :approved(approval) {
+          @register.addresses(run.mailing_id, approval.first_number, saved.ready)
+        }
     }
   }
 }
@@ -183,16 +206,16 @@ pub State is saved_state.Stored {
     proved require kept_matches_batch
 
     has_recipients = runs.all_changes(before.runs, (id, earlier, later) => {
-      earlier is not none or (later is some(run) and after.fits_mailing(id, run))
+      earlier is not none or (later is some(run) and after.has_recipients(id, run))
     })
 
-    tx.guard_rule("just a mailing's letters have recipients", has_recipients)
+    tx.guard_rule(
+      "a mailing's run has that mailing, and a recipient for each letter",
+      has_recipients,
+    )
 
     skips_the_served = runs.all_changes(before.runs, (id, earlier, later) => {
-      earlier is not none
-        or (later is some(run)
-          and batches.read(id, saved => before.register.is_heeded_by(run.mailing_id, saved))
-            == true)
+      earlier is not none or (later is some(run) and after.skips_the_served(id, run))
     })
 
     tx.guard_rule("a run skips just those who have a letter in its mailing", skips_the_served)
@@ -254,8 +277,7 @@ pub State is saved_state.Stored {
 
     tx.guard_rule("a letter has one of its run's numbers", is_in_its_run)
 
-    is_only_letter = after.register.numbers.all_old_rows(before.register.numbers, _ => false)
-      and after.register.lists_new_letters(before.register)
+    is_only_letter = after.register.lists_new_letters(before.register)
     tx.guard_rule("a recipient has one letter in a mailing", is_only_letter)
 
     is_consecutive = after.register.follows(before.register)
@@ -266,9 +288,27 @@ pub State is saved_state.Stored {
       proved require if before.register.has_no_gaps() { after.register.has_no_gaps() }
       proved require if before.is_valid() { after.runs_have_their_letters() }
       proved require if before.is_valid() { after.letters_have_their_runs() }
-      proved require if before.is_valid() { has_its_letters and is_in_its_run }
+      proved require if before.is_valid() { after.register.lists_its_letters() }
+      proved require if before.is_valid() { after.runs_have_their_recipients() }
+      proved require if before.is_valid() { has_its_letters and is_in_its_run and is_only_letter }
     }
   }
 }
 
 pub proof fn a_new_state_is_valid() { claim State {}.is_valid() }
+
+// If two issued drafts in one mailing are for the same recipient, they're the same draft.
+pub proof fn nobody_has_two_letters(state: State, a: Text, a_at: Size, b: Text, b_at: Size) {
+  claim if state.is_valid()
+      and state.runs.row(a) is some(one)
+      and one.decision is :approved(_)
+      and state.runs.row(b) is some(other)
+      and other.decision is :approved(_)
+      and one.mailing_id is not none
+      and one.mailing_id == other.mailing_id
+      and state.batches.row(a)?.ready.get(a_at) is some(first)
+      and state.batches.row(b)?.ready.get(b_at) is some(second)
+      and first.recipient?.identity == second.recipient?.identity {
+    a == b and a_at == b_at
+  }
+}

@@ -238,14 +238,15 @@ fn first_broken_by_moving(rows: Str, screened_for: Text?, saved_in: Text?) -> Te
   })
 }
 
+const recipients_rule = "a mailing's run has that mailing, and a recipient for each letter"
+const skips_rule = "a run skips just those who have a letter in its mailing"
+
 test first_broken_by_moving {
   `[{"name":"Di"}]`, "m", "m"               => none
-  `[{"name":"Flo"}]`, none, "m"             => "just a mailing's letters have recipients"
-  `[{"name":"Flo"}]`, "m", none             => "just a mailing's letters have recipients"
-  `[{"name":"Flo"}]`, "m", "other"          => "just a mailing's letters have recipients"
+  `[{"name":"Flo"}]`, none, "m"             => recipients_rule
+  `[{"name":"Flo"}]`, "m", "other"          => recipients_rule
+  `[{"name":"Di"}]`, "m", none              => skips_rule
   `[{"name":"Di"}]`, "m", "n"               => skips_rule
   `[{"name":"Di"}]`, "n", "m"               => skips_rule
   `[{"name":"Di"},{"name":"Di"}]`, "n", "m" => skips_rule
 }
-
-const skips_rule = "a run skips just those who have a letter in its mailing"
