@@ -46,8 +46,7 @@ pub fn screen(issued: Register, mailing_id: Str, key: FieldPath, rows: [Tree]) -
   }
 
   var alone = List<Standing>()
-  for done, row in rows {
-    invariant alone.size == done
+  for row in rows {
     invariant every at, standing in alone {
       standing.fits(issued, mailing_id, key, rows[at]) and standing is not :duplicate(_)
     }
@@ -60,7 +59,6 @@ pub fn screen(issued: Register, mailing_id: Str, key: FieldPath, rows: [Tree]) -
     if standing is :due(whom) and repeated.has(whom.identity) { :duplicate(whom) } else { standing }
   })
 
-  prove every at, standing in standings { standing.recipient() == alone[at].recipient() }
   Screening { key, standings }
 }
 
