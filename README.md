@@ -3,7 +3,8 @@
 An HTTP service that merges a template with recipients' rows into paginated plain-text letters. It
 flags the rows that lack a value, and picks a few proofs that together show every wording in the
 run. When a supervisor approves those, the letters get consecutive reference numbers and can be
-downloaded. One server serves one office.
+downloaded. The runs of a mailing give each recipient one letter, however often their row is sent.
+One server serves one office.
 
 ## Running it
 
@@ -55,6 +56,53 @@ api /runs/$run/letters                    # 00000001 to 00000003
 api /letters/00000002                     # a reprint of Ed's
 ```
 
+## Mailings
+
+A mailing's `key` is the field that identifies a recipient, such as `account` or `tenant.id`. Send
+each run with the mailing's id, and you can correct a file and send all of it again:
+
+```sh
+mailing=$(api /mailings --json '{"name": "January", "key": "account"}' | jq -r .id)
+send() {
+  jq --arg template $template --arg mailing $mailing '{$template, $mailing, rows: .}' rows.json |
+    api /runs --json @- | jq -r .id
+}
+
+echo '[{"account": "A1", "name": "Di", "late": true, "items": []},
+  {"account": "A2", "late": true, "items": []}]' > rows.json
+run=$(send)
+api /runs/$run/approve --json '{"proofs": [1]}'   # Di gets 00000004.
+api /mailings/$mailing | jq .outstanding          # A2 is flagged, with no name.
+
+echo '[{"account": "A1", "name": "Di", "late": true, "items": []},
+  {"account": "A2", "name": "Ed", "late": true, "items": []}]' > rows.json
+run=$(send)
+api /runs/$run | jq .skipped                      # Row 1 already has 00000004.
+api /runs/$run/approve --json '{"proofs": [2]}'   # Only Ed gets one, 00000005.
+api /mailings/$mailing | jq .outstanding          # nobody
+api '/letters?recipient=A2'
+```
+
+A row's recipient is its key's value, as a plain blank would print it. Two are the same just when
+they're equal by the rule for texts under Templates, so 17 and "17" are, and "017" differs. Each row
+gets the first of these that applies:
+
+1. Its key is unusable. It's flagged as that blank would be, or `too_long` past 200 bytes.
+2. Its recipient has a letter in this mailing. It's skipped, whatever else it holds.
+3. Another row of the run has the same recipient. Each of them is flagged `duplicate`.
+4. It's merged as in any run.
+
+A flag on the key comes before the row's other flags. A mailing's run shows `mailing` and
+`skipped_count`, and its report lists `skipped` and gives each row's `recipient`.
+
+A pending run reserves nobody. If any of its drafts is for someone who has since had a letter in the
+mailing, approval gets 409 `already_issued` with those `rows`, and issues nothing. Reject that run,
+and send its rows again.
+
+`outstanding` lists those who have no letter and are in a run that isn't rejected. Each has their
+latest such `run`, their first `row` in it, and a `status` of `flagged` or `pending`. A row with no
+usable key names nobody, so it's only in its run's report.
+
 ## Routes
 
 | Route | Who | What |
@@ -66,17 +114,20 @@ api /letters/00000002                     # a reprint of Ed's
 | `POST /templates` | author | `name`, `text`, and optionally `width` (72) and `height` (60) |
 | `GET /templates`, `GET /templates/:id` | any role | The second has its text and branches |
 | `POST /templates/:id/preview` | any role | `row`, for its letter or its flags. Nothing is saved |
-| `POST /runs` | clerk | `template` and `rows` |
+| `POST /mailings` | clerk | `name` and `key` |
+| `GET /mailings`, `GET /mailings/:id` | clerk, supervisor | The second has its `runs`, `issued_count` and who is `outstanding` |
+| `POST /runs` | clerk | `template`, `rows`, and optionally `mailing` |
 | `GET /runs`, `GET /runs/:id` | clerk, supervisor | The second has the flags, the proofs' rows, which proofs show each branch, and each row's reference |
 | `GET /runs/:id/proofs` | clerk, supervisor | Plain text, with `UNISSUED` for the reference |
 | `POST /runs/:id/approve` | supervisor | `proofs`, the rows that they've read |
 | `POST /runs/:id/reject` | supervisor | `reason` |
 | `GET /runs/:id/letters`, `GET /letters/:number` | clerk, supervisor | Plain text |
+| `GET /letters?recipient=A1` | clerk, supervisor | The `reference`, `mailing` and `run` of their letters in every mailing |
 | `GET /healthz` | anyone | Whether it's up |
 
-Templates and runs are listed newest first. Pass `?limit=`, and `?from=` with the last reply's
-`next`. An error has `error` and `message`. Send an `Idempotency-Key` header with `POST /runs`, and
-a retry won't make a second run.
+Templates, mailings, runs and a recipient's letters are listed newest first. Pass `?limit=`, and
+`?from=` with the last reply's `next`. An error has `error` and `message`. Send an `Idempotency-Key`
+header with `POST /runs`, and a retry won't make a second run.
 
 ## Templates
 
@@ -117,11 +168,18 @@ These are proved, taking the store and the libraries on trust. Each says where i
 - **Every branch that a run's letters go through is in one of its proofs,** and each proof has a
   branch that no other does. No two sections of a parsed template count as one branch. It may not be
   the smallest such set. That parsing finds the sections that the author wrote is only tested.
-- **Each row makes its own letter or gets its own flags,** and none is lost. A row makes a letter
-  just when it has a usable value for each blank, condition and list that it reaches, unless the
-  letter would be too long or have nothing to show. A value that's absent, null or all spaces is never
-  usable. The finer rules on what is, the field that a flag names and the limit on a whole run's
-  size are only tested.
+- **Each row makes its own letter, gets its own flags or is skipped,** and does just one of those.
+  Unless its mailing skips it or flags its key, a row makes a letter just when it has a usable value
+  for each blank, condition and list that it reaches, and the letter is neither too long nor without
+  anything to show. A value that's absent, null or all spaces is never usable. The finer rules on
+  what is, the field that a flag names and the limit on a whole run's size are only tested.
+- **A mailing's rows follow the four rules above,** with a key's flag first. Recipients are compared
+  by their normal form, and that this follows the rule for texts is only tested. So is which problem
+  an unusable key is flagged with.
+- **No recipient is issued two letters in one mailing, whichever route runs.** That each of a
+  mailing's drafts has a recipient is checked as its run is saved.
+- **The reference beside a skipped row is that recipient's own letter in that mailing.** Who is
+  `outstanding`, `issued_count` and the search for a recipient's letters are only tested.
 - **A letter is its template's wording, with each value in its blank's place.** A plain blank gets
   the text or number of its own field. What a total, a count or `money` prints is only tested, and
   so is the answer to a comparison of numbers.
@@ -141,24 +199,29 @@ These are proved, taking the store and the libraries on trust. Each says where i
   letters.
 - **A letter is only issued as a supervisor approves its run,** whichever route runs. The approval
   route also requires that they name each of the proofs, and it gives the next numbers. If they name
-  just those, it only refuses a pending run that has no letters or that the numbers can't cover.
-- **Templates, drafts, decisions and issued letters never change,** whichever route runs. A
-  template, a run and a decision each name the person who made them.
+  just those, it only refuses a pending run that has no letters, that the numbers can't cover, or
+  that has a draft for someone with a letter in its mailing. In that last
+  case it names just those drafts' rows.
+- **Templates, mailings, drafts, skipped rows, decisions and issued letters never change,**
+  whichever route runs. A template, a run and a decision each name the person who made them.
 - **A reprint is the letter's saved text, and a run's download is all of its letters, in order.**
   The reference beside a row in a report is that of the row's own letter, and the proofs that are
   sent are the saved drafts. Any clerk or supervisor gets them. The rest of a report is only tested.
-- **What anyone but a clerk or a supervisor reads doesn't depend on any run, draft or letter,** even
-  if it's a refusal. That covers the reads that src/privacy.stet lists, which are all of today's,
-  and says nothing of timing. That their writes, and the log, give nothing away is only tested.
+- **What anyone but a clerk or a supervisor reads doesn't depend on any mailing, run, draft or
+  letter,** even if it's a refusal. That covers the reads that src/privacy.stet lists, which are all
+  of today's, and says nothing of timing. That their writes, and the log, give nothing away is only
+  tested.
 - **Only the admin gives out roles.** Signing in and passwords are only tested.
 
 The proofs stop at the handlers. It's only tested that each one calls its proved function with the
 real caller and the request's inputs, and sends what that returned. So it's only tested that a run
-is merged from the rows, template and page size that were asked for.
+is merged from the rows, template, mailing and page size that were asked for.
 
-The rules about saved data are also checked at every change, except that a letter's text is its
-draft, which is only proved. The proofs about numbers follow the data from an empty store, and
-nothing checks the rows that an older version saved.
+The rules about saved data are also checked at every change, except that a letter's text and
+recipient are its draft's, which is only proved. The proofs about numbers and recipients follow the
+data from an empty store, and nothing checks the rows that an older version saved.
 
 Simultaneous approvals, crashes and disk faults are only tested. So is the largest run, which takes
-about a second and 350 MB. Nothing is proved about time or memory.
+about a second and 350 MB, and little more in a mailing that has issued 100,000 letters. Showing a
+mailing reads all of its runs that aren't rejected, at about 0.1 s for each of the largest. Nothing
+is proved about time or memory.
