@@ -1,10 +1,10 @@
 # Notes
 
 ## Open questions
-- **Should a recipient stay outstanding once the row that named them is found to be wrong?** They
-  do. If a flagged row's key was mistyped and its run was approved, that spelling stays in
-  `outstanding` for good, since an approved run can't be rejected. And a row with no usable key is
-  never there, so an empty list doesn't show that every row got a letter.
+- **Which proofs should a run have once one of them is withdrawn?** The ticket takes the row out of
+  every list, and rule 1 still needs each remaining wording to be shown. So the run keeps its other
+  proofs, gains any that it now needs, and drops any that those make spare. An approval that names
+  the old ones gets `wrong_proofs`. Withdrawing any other row leaves the proofs as they are.
 
 ## What must always hold
 1. Every template branch that a run's letters use appears in at least one of its proofs.
@@ -20,11 +20,15 @@
    comparison with a quoted text.
 10. No recipient is ever issued two letters in one mailing, whatever the order of submissions,
     approvals and restarts.
-11. Each row is exactly one of ready, flagged and skipped. A skipped row's reference is that
-    recipient's own letter in that mailing.
+11. Each row is exactly one of ready, flagged, skipped and withdrawn. A skipped row's reference is
+    that recipient's own letter in that mailing.
+12. A withdrawn row's letter is never issued.
 
 ## Other rules
-- Templates, mailings and runs are never edited or removed, and a decision is final.
+- Templates and mailings are never edited, and a run only loses the rows that are withdrawn while
+  it's pending. None of them is ever removed, and a decision or a withdrawal is final.
+- Any clerk may withdraw a row, whoever submitted its run. A run whose ready rows have all been
+  withdrawn stays pending, with no proofs, until it's rejected.
 - Someone who is both a clerk and a supervisor may approve their own run. An office that wants two
   people keeps the roles apart.
 - A server has one sequence of numbers. A template can put its own prefix before the number.
@@ -41,6 +45,10 @@
   that text. So 17 and 17.0 are two recipients.
 - Which rows are skipped is fixed as the run is saved, so it counts a letter that was issued while
   the run was being merged. A skipped row isn't merged, and doesn't count toward a run's 32 MB.
+- A flagged row that's left in an approved run keeps its recipient outstanding until they get a
+  letter, even if its key was mistyped. A row with no usable key is never listed there.
+- Withdrawing a row affects no other run. If its recipient is in another that isn't rejected, they
+  stay outstanding there, and approving that run gives them a letter.
 - A search's `recipient` is blank if it has nothing visible. Any other that no row could have, such
   as one that's too long, finds no letters.
 - A report counts rows from 1. A flag's field is a JSON path, whose lists count from 0.
