@@ -15,8 +15,9 @@ pub spec fn is_needed(at: Size, letters: [Set<BranchId>], picked: [Size]) -> Boo
   }
 }
 
-// The smallest such set is too slow to find in general. This one has no letter to spare.
-pub fn pick(letters: [Set<BranchId>]) -> List<Size> {
+// The smallest such set is too slow to find in general. This one has no letter to spare. It
+// starts from the `earlier` picks, and only drops those that turn out to be spares.
+pub fn pick(letters: [Set<BranchId>], earlier: [Size] = []) -> List<Size> {
   claim every letter in letters {
     every branch in letter { is_shown(branch, letters, result) }
   }
@@ -24,16 +25,22 @@ pub fn pick(letters: [Set<BranchId>]) -> List<Size> {
   claim every at in result { is_needed(at, letters, result) }
   claim result.is_sorted()
 
-  without_spares(letters, pick_greedily(letters).sorted())
+  without_spares(letters, pick_greedily(letters, earlier).sorted())
 }
 
-fn pick_greedily(letters: [Set<BranchId>]) -> List<Size> {
+fn pick_greedily(letters: [Set<BranchId>], earlier: [Size]) -> List<Size> {
   claim every at in result { at < letters.size }
   claim every letter in letters {
     every branch in letter { is_shown(branch, letters, result) }
   }
 
   var picked = List<Size>(), shown = Set<BranchId>(), gains = Gains.new(letters)
+  for at in earlier {
+    gains.count_as_shown(letters[at])
+    picked.push(at)
+    shown.add_all(letters[at])
+  }
+
   for done, letter in letters {
     while not shown.has_all(letter) {
       invariant every at in picked { at < letters.size }
@@ -97,10 +104,13 @@ fn Gains.new(letters: [Set<BranchId>]) -> Gains {
 // Returns the earliest of the letters that add the most.
 fn Gains.take_best(edit self, letters: [Set<BranchId>]) -> Size {
   best = @counts.find_min_by(count => -count) else panic("there's a letter to show")
-  for branch in letters[best] {
+  @count_as_shown(letters[best])
+  best
+}
+
+fn Gains.count_as_shown(edit self, letter: Set<BranchId>) {
+  for branch in letter {
     users = @users_of_unshown.swap_remove(branch) else continue
     for at in users { @counts[at] -= 1 }
   }
-
-  best
 }

@@ -1,4 +1,6 @@
-fn picked_from(letters: [List<BranchId>]) -> List<Size> { pick(letters.map(each => Set.of(each))) }
+fn picked_from(letters: [List<BranchId>], earlier: [Size] = []) -> List<Size> {
+  pick(letters.map(each => Set.of(each)), earlier)
+}
 
 expect picked_from([]) == []
 expect picked_from([[0, 1], [0, 1], [0, 1]]) == [0]
@@ -6,6 +8,15 @@ expect picked_from([[1], [2], [3], [1, 2, 3]]) == [3]
 
 test "the letter with the most branches is dropped if the others show them all" {
   expect picked_from([[1, 2, 3, 4], [1, 2, 5], [3, 4, 6]]) == [1, 2]
+}
+
+test "earlier picks are kept, and only what they lack is added" {
+  expect picked_from([[1, 2], [1], [2]], earlier: [1, 2]) == [1, 2]
+  expect picked_from([[1, 2, 3], [4, 5], [1, 2, 4], [1, 2, 3]], earlier: [3]) == [1, 3]
+}
+
+test "an earlier pick is dropped if a new one shows all of its branches" {
+  expect picked_from([[1], [1, 2]], earlier: [0]) == [1]
 }
 
 test "every combination of ten conditions takes two proofs" {
