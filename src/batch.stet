@@ -1,4 +1,4 @@
-// Merges all of a run's rows, and picks its proofs.
+// Merges all of a run's rows, picks its proofs, and takes out the rows that are withdrawn.
 import json { Tree }
 import server/store
 import ./cover
@@ -20,12 +20,16 @@ pub data FlaggedRow { row: RowNumber, flags: List<Flag>, recipient: Recipient? =
 // `number` is that of the letter that the recipient already has.
 pub data SkippedRow { row: RowNumber, recipient: Recipient, number: Number }
 
-// Only `prepare` can make one, so its claims hold for every batch. They aren't on the type, where
-// they'd be tested again at each read from the disk.
+// Its draft or its flags are gone. `clerk` is the account id of whoever withdrew it.
+pub data WithdrawnRow { row: RowNumber, clerk: Text, recipient: Recipient? }
+
+// Only `prepare` can make one and only `withdraw` can change it, so their claims cover every batch.
+// They aren't on the type, where they'd be tested again at each read from the disk.
 pub type Batch {
   pub readonly ready: List<ReadyRow>,
   pub readonly flagged: List<FlaggedRow>,
   pub readonly skipped: List<SkippedRow> = [],
+  pub readonly withdrawn: List<WithdrawnRow> = [],
   pub readonly proofs: List<Size>,  // positions in `ready`
 }
 
@@ -194,6 +198,32 @@ fn bytes_of(outcome: merge.Outcome) -> Int {
     :ready(draft) => draft.pages.bytes() + 16 * draft.branches.size
     :flagged(flags) => flags.sum(flag => flag.field.size + 64)
   }
+}
+
+pub data CantWithdraw {}
+
+// Fails if the row is skipped or isn't in the batch. Returns false if it's already withdrawn.
+pub fn Batch.withdraw(edit self, row: RowNumber, clerk: Str) -> Bool {
+  if @withdrawn.any(each => each.row == row) { return false }
+
+  whom = if @ready.first_where(each => each.row == row) is some(letter) {
+    letter.recipient
+  } else {
+    (@flagged.first_where(each => each.row == row) else fail CantWithdraw {}).recipient
+  }
+
+  place = @withdrawn.count(each => each.row < row)
+  @withdrawn.insert(place, WithdrawnRow { row, clerk, recipient: whom })
+
+  earlier = @proof_rows()
+  @ready.retain(each => each.row != row)
+  @flagged.retain(each => each.row != row)
+
+  // A supervisor may have read the other proofs, so start from those. If this row was one, others
+  // have to show the wordings that it did.
+  kept: List<Size> = earlier.filter_map(shown => @ready.find_where(each => each.row == shown))
+  @proofs = cover.pick(@ready.map(letter => letter.draft.branches), kept)
+  true
 }
 
 pub data WaitingRow { row: RowNumber, recipient: Recipient, is_flagged: Bool }

@@ -82,3 +82,78 @@ test "a key's flags count toward the limit" {
   _ = mailed(`[{}]`, "Hello", limit: 100)
   expect mailed(`[{},{}]`, "Hello", limit: 100) fails TooLarge {}
 }
+
+// ## Withdrawing
+
+fn without(take batch: Batch, rows: [RowNumber]) -> Batch {
+  for row in rows {
+    _ = batch.withdraw(row, "cy") catch _ { panic("that row can be withdrawn") }
+  }
+
+  batch
+}
+
+// Each row has these of the fields a, b and c.
+fn lettered(rows: [Str]) -> Batch {
+  objects = rows.map(row => json.encode(Map.of(row.char_list(), field => ("{field}", 1))))
+  source = `Hello {{#if has a}}a{{/if}}{{#if has b}}b{{/if}}{{#if has c}}c{{/if}}`
+  batch_of(source, "[" + objects.join(",") + "]")
+}
+
+fn proofs_after(rows: [Str], withdrawn: [RowNumber]) -> List<RowNumber> {
+  without(lettered(rows), withdrawn).proof_rows()
+}
+
+test proofs_after {
+  ["a", "a", "", ""], []             => [1, 3]
+  ["a", "a", "", ""], [2, 4]         => [1, 3]
+  ["a", "a", "", ""], [1]            => [2, 3]
+  ["a", "a", "", ""], [3, 4]         => [1]
+  ["a", "a", "", ""], [1, 2, 3, 4]   => []
+  ["abc", "", "ab", "c", "bc"], []   => [1, 2]
+  ["abc", "", "ab", "c", "bc"], [1]  => [3, 4]
+  ["abc", "", "a", "b", "c"], [1]    => [3, 4, 5]
+  ["abc", "", "ab", "c", "abc"], [1] => [2, 5]
+}
+
+test "withdrawn rows are listed in order, with their recipients, and the others keep their flags" {
+  batch = without(
+    mailed(`[{"id":"B","name":"B"},{"id":"C","name":"C"},{"id":"C","name":"C"},{}]`, `{{name}}`),
+    [4, 1, 2],
+  )
+  expect batch.withdrawn.map(each => (each.row, each.recipient?.printed))
+    == [(1, some("B")), (2, some("C")), (4, none)]
+  expect batch.ready.is_empty() and flags_of(batch) == ["3: id duplicate"]
+}
+
+test "a row can't be withdrawn twice, or if it's skipped or isn't there" {
+  before = without(mailed(`[{"id":"A1"},{"id":"B"}]`, "Hello"), [2])
+  var batch = copy before
+  expect not batch.withdraw(2, "another clerk")
+  expect batch.withdraw(each(-1, 0, 1, 3), "cy") fails CantWithdraw {}
+  expect batch == before
+}
+
+type FewLetters = List<(Bool, Bool, Bool)> where 1 <= it.size <= 8
+type WhichRow = Size where it < 8
+
+test "after each withdrawal the proofs show each wording, and only change if the row was one" (
+  letters: FewLetters,
+  picks: List<WhichRow>,
+) {
+  rows = letters.map(((a, b, c)) => "a".repeat(Int(a)) + "b".repeat(Int(b)) + "c".repeat(Int(c)))
+  var batch = lettered(rows.map(row => row[..]))
+  for pick in picks {
+    (row, earlier) = (1 + pick % rows.size, batch.proof_rows())
+    _ = batch.withdraw(row, "cy")
+
+    proofs = batch.proof_rows()
+    expect not proofs.has(row) and (earlier.has(row) or proofs == earlier)
+    for letter in batch.ready {
+      for field in "abc".bytes {
+        is_used = rows[letter.row - 1].has(field)
+        expect proofs.any(shown => rows[shown - 1].has(field) == is_used)
+      }
+    }
+  }
+}
