@@ -226,6 +226,18 @@ pub fn Batch.withdraw(edit self, row: RowNumber, clerk: Str) -> Bool {
   true
 }
 
+// Whether this is `earlier` with more rows withdrawn, by this clerk, and its other rows unchanged.
+pub fn Batch.follows(self, earlier: Batch, clerk: Str) -> Bool {
+  gone_before = Set.of(earlier.withdrawn.map(each => each.row))
+  added = @withdrawn.filter(each => not gone_before.has(each.row))
+  not added.is_empty()
+    and added.all(each => each.clerk == clerk)
+    and @withdrawn.filter(each => gone_before.has(each.row)) == earlier.withdrawn
+    and @ready == earlier.ready.filter(each => added.all(gone => gone.row != each.row))
+    and @flagged == earlier.flagged.filter(each => added.all(gone => gone.row != each.row))
+    and @skipped == earlier.skipped
+}
+
 pub data WaitingRow { row: RowNumber, recipient: Recipient, is_flagged: Bool }
 
 // The rows whose recipients had no letter when the run was submitted, in order.

@@ -52,6 +52,24 @@ pub data Run {
   decision: Decision = :pending,
   mailing_id: Text? = none,
   skipped_count: Size = 0,
+  withdrawn_count: Size = 0,
+}
+
+fn Run.has_counts_of(self, saved: Batch) -> Bool {
+  saved.ready.size == @ready_count
+    and saved.flagged.size == @flagged_count
+    and saved.skipped.size == @skipped_count
+    and saved.withdrawn.size == @withdrawn_count
+}
+
+// The run once more of its batch's rows have been withdrawn.
+pub fn Run.recounted(self, saved: Batch) -> Run {
+  Run {
+    ..self,
+    ready_count: saved.ready.size,
+    flagged_count: saved.flagged.size,
+    withdrawn_count: saved.withdrawn.size,
+  }
 }
 
 fn Run.has_number(self, number: Int) -> Bool {
@@ -90,12 +108,7 @@ pub fn State.batch_of(self, run_id: Str) -> Batch {
 }
 
 fn State.describes_batch(self, id: Str, run: Run) -> Bool {
-  @batches.read(
-    id,
-    saved => saved.ready.size == run.ready_count
-      and saved.flagged.size == run.flagged_count
-      and saved.skipped.size == run.skipped_count,
-  ) == true
+  @batches.read(id, saved => run.has_counts_of(saved)) == true
 }
 
 // A letter with no recipient would escape the register's list.
@@ -220,12 +233,28 @@ pub State is saved_state.Stored {
 
     tx.guard_rule("a run skips just those who have a letter in its mailing", skips_the_served)
 
-    drafts_are_fixed = batches.all_old_rows(before.batches, _ => false)
-    kept_drafts = tx.keeps_rule("a run's drafts and proofs never change", drafts_are_fixed)
+    // The first test saves reading a new run's batch.
+    only_withdraws = batches.all_old_rows(before.batches, _ => false)
+      or batches.all_changes(before.batches, (id, earlier, later) => {
+        was = earlier else return true
+        saved = later else return false
+        run = before.runs.get(id) else return false
+        run.decision is :pending
+          and before.has_role(tx.user_id, :clerk)
+          and saved.follows(was, tx.user_id)
+          and runs.get(id) == run.recounted(saved)
+      })
+
+    kept_drafts =
+      tx.keeps_rule("a batch only changes as a clerk withdraws a pending row", only_withdraws)
     proved require kept_drafts
 
-    decided_once = runs.all_changes(before.runs, (_, earlier, later) => {
+    decided_once = runs.all_changes(before.runs, (id, earlier, later) => {
       was = earlier else return true
+      if later?.decision == :pending and was.decision is :pending {
+        return batches.read(id, saved => later == was.recounted(saved)) == true
+      }
+
       was.decision is :pending
         and before.has_role(tx.user_id, :supervisor)
         and later is some(run)

@@ -115,7 +115,7 @@ test "a run's counts are those of its batch" {
   }) == "a run's counts are those of its batch"
 }
 
-test "a run's drafts and proofs never change" {
+test "a run's drafts and proofs can't be replaced" {
   other_names = `[{"name":"Flo"},{},{"name":"Ed"}]`
   expect not is_allowed(office_with_run(), "clerk", state => add_run(edit state, "r", other_names))
   expect not is_allowed(office_with_run(), "clerk", state => state.batches.remove("r"))
@@ -150,6 +150,59 @@ test "a supervisor decides a run, and only once" {
     add_run(edit state, "r")
     decide(edit state, approval())
   }) == "a clerk submits a run, with its batch"
+}
+
+fn withdraw(edit state: State, row: Int, clerk: Str = "clerk") {
+  var saved = state.batch_of("r")
+  expect saved.withdraw(row, clerk) catch _ { false }
+  expect state.runs.update("r", run => { run = run.recounted(saved) })
+  state.batches.put("r", saved)
+}
+
+const withdrawal_rule = "a batch only changes as a clerk withdraws a pending row"
+
+test "only a clerk withdraws a row, in their own name, from a run that's pending" {
+  row = each(1, 2)
+  expect is_allowed(office_with_run(), "clerk", state => withdraw(edit state, row))
+  expect first_broken(office_with_run(), "clerk", state => withdraw(edit state, row, "eve"))
+    == withdrawal_rule
+  expect first_broken(office_with_letters(), "clerk", state => withdraw(edit state, row))
+    == withdrawal_rule
+  expect first_broken(office_with_run(), "supervisor", state => {
+    withdraw(edit state, row, "supervisor")
+  }) == withdrawal_rule
+}
+
+test "a withdrawal can't be undone or exchanged, or bring other rows with it" {
+  var before = office_with_run()
+  withdraw(edit before, 1)
+  (rows, withdrawn) = each(
+    (`[{"name":"Di"},{},{"name":"Ed"}]`, List<Int>()),
+    (`[{"name":"Di"},{},{"name":"Ed"}]`, [2, 3]),
+    (`[{"name":"Di"},{},{"name":"Flo"}]`, [1, 2]),
+    (`[{"name":"Di"},{"name":[]},{"name":"Ed"}]`, [1, 3]),
+  )
+
+  expect first_broken(before, "clerk", state => {
+    add_run(edit state, "r", rows)
+    for row in withdrawn { withdraw(edit state, row) }
+  }) == withdrawal_rule
+}
+
+test "a pending run's counts move with its batch, and nothing else about it does" {
+  before = office_with_run()
+  expect first_broken(before, "clerk", state => {
+    withdraw(edit state, 1)
+    state.runs.put("r", before.runs.get("r") else panic("that's its run"))
+  }) == withdrawal_rule
+
+  expect not is_allowed(before, each("clerk", "supervisor"), state => {
+    expect state.runs.update("r", run => match each(0..3) {
+      0 => run.ready_count = 1
+      1 => run.withdrawn_count = 1
+      else => run.template_id = "u"
+    })
+  })
 }
 
 test "nobody's work is recorded under another's name" {
