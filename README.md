@@ -119,6 +119,7 @@ usable key names nobody, so it's only in its run's report.
 | `POST /runs` | clerk | `template`, `rows`, and optionally `mailing` |
 | `GET /runs`, `GET /runs/:id` | clerk, supervisor | The second has the flags, the proofs' rows, which proofs show each branch, and each row's reference |
 | `GET /runs/:id/proofs` | clerk, supervisor | Plain text, with `UNISSUED` for the reference |
+| `POST /runs/:id/withdraw` | clerk | `row`, a ready or flagged row of a pending run |
 | `POST /runs/:id/approve` | supervisor | `proofs`, the rows that they've read |
 | `POST /runs/:id/reject` | supervisor | `reason` |
 | `GET /runs/:id/letters`, `GET /letters/:number` | clerk, supervisor | Plain text |

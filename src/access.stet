@@ -2,13 +2,21 @@
 import error
 import ./state { Role, State }
 
-pub type Action = see_templates | add_template | see_runs | add_mailing | submit_run | decide_run
+pub type Action =
+  | see_templates
+  | add_template
+  | see_runs
+  | add_mailing
+  | submit_run
+  | withdraw_row
+  | decide_run
 
 // Mailings, runs and letters hold recipients' data, which an author has no need to see.
 table may(role: Role, action: Action) -> Bool {
   _           | :see_templates                           => true
   :author     | :add_template                            => true
   :clerk      | :see_runs or :add_mailing or :submit_run => true
+  :clerk      | :withdraw_row                            => true
   :supervisor | :see_runs or :decide_run                 => true
   _           | _                                        => false
 }

@@ -222,7 +222,12 @@ pub fn Batch.withdraw(edit self, row: RowNumber, clerk: Str) -> Bool {
   // A supervisor may have read the other proofs, so start from those. If this row was one, others
   // have to show the wordings that it did.
   kept: List<Size> = earlier.filter_map(shown => @ready.find_where(each => each.row == shown))
-  @proofs = cover.pick(@ready.map(letter => letter.draft.branches), kept)
+  @proofs = if earlier.has(row) {
+    cover.pick(@ready.map(letter => letter.draft.branches), kept)
+  } else {
+    kept
+  }
+
   true
 }
 

@@ -30,7 +30,7 @@ data Overtaken is Json {
 
 fn approve(caller: SignedIn<Text>, request: Request, id: Str, proofread: Proofread) -> Response {
   database.write(request, caller, (state, tx) => {
-    run = pending_run(state, tx, id)
+    run = pending_run(state, tx, id, :decide_run)
     approval = issue_letters(
       edit state,
       tx,
@@ -82,6 +82,10 @@ fn issue_letters(
 
   prepared = state.batch_of(id)
   if prepared.ready.is_empty() {
+    if not prepared.withdrawn.is_empty() {
+      fail error.conflict("every row is flagged, skipped or withdrawn", code: "no_letters")
+    }
+
     if not prepared.skipped.is_empty() {
       fail error.conflict("every row is flagged or skipped", code: "no_letters")
     }
@@ -103,14 +107,14 @@ data Objection is Json { reason: Reason }
 fn reject(caller: SignedIn<Text>, request: Request, id: Str, objection: Objection) -> Response {
   database.write(request, caller, (state, tx) => {
     rejection = Rejection { supervisor: tx.user_id, at: tx.now, reason: objection.reason }
-    rejected = Run { ..pending_run(state, tx, id), decision: :rejected(rejection) }
+    rejected = Run { ..pending_run(state, tx, id, :decide_run), decision: :rejected(rejection) }
     state.runs.put(id, rejected)
     http.json_of(200, runs.view_of(id, rejected))
   })
 }
 
-fn pending_run(state: State, tx: Tx, id: Str) -> Run {
-  access.permit(state, tx.user_id, :decide_run)
+pub fn pending_run(state: State, tx: Tx, id: Str, action: access.Action) -> Run {
+  access.permit(state, tx.user_id, action)
   run = error.found(state.runs.get(id))
   if run.decision is not :pending {
     fail error.conflict("this run has already been decided", code: "already_decided")

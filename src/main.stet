@@ -18,12 +18,14 @@ import ./privacy
 import ./runs
 import ./state { admin_role, database }
 import ./templates
+import ./withdrawals
 
 fn add_routes(edit router: http.Router<Text>) {
   accounts.add_routes(edit router)
   templates.add_routes(edit router)
   mailings.add_routes(edit router)
   runs.add_routes(edit router)
+  withdrawals.add_routes(edit router)
   decisions.add_routes(edit router)
   letters.add_routes(edit router)
   router.health("/healthz", () => true)

@@ -77,6 +77,10 @@ fn Office.reject(self, run: Str) -> Reply {
   @supervisor.post("{run}/reject", `{"reason":"Too curt"}`)
 }
 
+fn Office.withdraw(self, run: Str, row: Int) -> Reply {
+  @clerk.post("{run}/withdraw", "\{\"row\":{row}}")
+}
+
 // A whole letter from `reminder`.
 fn letter(name: Str, is_late: Bool, reference: Str) -> Text {
   wording = if is_late { "Your payment is late." } else { "Thank you for paying." }
@@ -344,6 +348,71 @@ test "whatever fails, a run that's sent again with its key is saved once" with s
     if first.end is :status(201) { expect first.text_at("id") == id }
     expect office.clerk.get("/runs").int_at("runs.size") == 1
     expect office.approve("/runs/{id}").status() == 200
+  })
+}
+
+// ## Withdrawals
+
+test "a withdrawn proof gives way to another, which the supervisor has to name" with scenarios {
+  with_server(() => {
+    office = open_office()
+    run = office.submit()
+    reply = office.withdraw(run, 1)
+    expect reply.status() == 200 and reply.body == office.clerk.get("/runs").json_at("runs.0")
+
+    report = office.supervisor.get(run)
+    expect report.json_at("proofs") == "[3,4]"
+    expect report.json_at("branches.1")
+      == `{"line":2,"label":"#if late","letter_count":1,"proofs":[3]}`
+    expect office.supervisor.get("{run}/proofs").body
+      == letter("Ed", true, "UNISSUED") + letter("Flo", false, "UNISSUED")
+
+    for proofs in ["[1,4]", "[4]"] {
+      expect office.approve(run, proofs).text_at("error") == "wrong_proofs"
+    }
+
+    expect office.approve(run, "[3,4]").int_at("withdrawn_count") == 1
+    expect office.clerk.get("{run}/letters").body
+      == letter("Ed", true, "00000001") + letter("Flo", false, "00000002")
+  })
+}
+
+test "a wording that's withdrawn needs no proof, and a run with no letters left can be rejected"
+    with scenarios {
+  with_server(() => {
+    office = open_office()
+    run = office.submit()
+    expect office.withdraw(run, 4).status() == 200
+    report = office.clerk.get(run)
+    expect report.json_at("proofs") == "[1]" and report.int_at("branches.2.letter_count") == 0
+
+    for row in [1, 3] { expect office.withdraw(run, row).status() == 200 }
+    expect office.clerk.get(run).json_at("proofs") == "[]"
+    expect office.clerk.get("{run}/proofs").body == ""
+    expect office.approve(run, "[]").text_at("error") == "no_letters"
+    expect office.reject(run).int_at("withdrawn_count") == 3
+  })
+}
+
+test "a withdrawal is refused for its caller, then its run, and then its row" with scenarios {
+  with_server(() => {
+    office = open_office()
+    (pending, decided) = (office.submit(), office.submit())
+    expect office.withdraw(decided, 3).status() == 200 and office.approve(decided).status() == 200
+    expect office.withdraw(decided, 3).text_at("error") == "already_decided"
+
+    report = office.clerk.get(pending).body
+    for body in [`{"row":5}`, `{"row":-1}`, `{"row":"1"}`, `{"row":1.5}`, `{"row":null}`, "", "["] {
+      for run in ["/runs/other", decided, pending] {
+        expect office.supervisor.post("{run}/withdraw", body).status() == 403
+      }
+
+      expect office.clerk.post("/runs/other/withdraw", body).status() == 404
+      expect office.clerk.post("{decided}/withdraw", body).text_at("error") == "already_decided"
+      expect office.clerk.post("{pending}/withdraw", body).status() == 400
+    }
+
+    expect office.clerk.get(pending).body == report
   })
 }
 
@@ -1084,7 +1153,7 @@ test "someone whose roles are taken away is refused at once" with scenarios {
 fn set_up_staff(name: Str) -> Customer {
   office = open_office(name)
   (approved, rejected) = (office.submit(), office.submit())
-  _ = office.submit()
+  expect office.withdraw(office.submit(), 3).status() == 200
   mailed = office.with_mailing("name")
   expect mailed.approve(mailed.submit()).status() == 200
   _ = mailed.submit(other_rows)
@@ -1101,16 +1170,18 @@ fn set_up_staff(name: Str) -> Customer {
     .finish()
   leaver = as_user("{name}-leaver").with_login(log_in("{name}-leaver").post("/password", change))
   own_account = "/login /logout /password /healthz"
+  clerks_writes = "/mailings /runs /runs/:id/withdraw /templates/:id/preview"
   Customer {
     people: [office.supervisor, office.clerk, office.author, leaver],
     staff: [admin],
     staff_only: ["/staff/*"],
     refused: [
       (office.author, "/* except /templates/* {own_account}"),
-      (office.clerk, "POST /* except /mailings /runs /templates/:id/preview {own_account}"),
+      (office.clerk, "POST /* except {clerks_writes} {own_account}"),
       (office.supervisor, "POST /templates"),
       (office.supervisor, "POST /mailings"),
       (office.supervisor, "POST /runs"),
+      (office.supervisor, "POST /runs/:id/withdraw"),
       (admin, "/* except /staff/* {own_account}"),
       (leaver, "/* except {own_account}"),
     ],
@@ -1152,18 +1223,25 @@ fn outsiders_of(office: Office) -> List<TestClient> {
   [office.author, admin, log_in("leaver"), anonymous()]
 }
 
+// Only `other_rows` has a fifth row.
+fn try_withdrawals(outsiders: [TestClient], run_id: Str) {
+  for outsider in outsiders { _ = outsider.post("/runs/{run_id}/withdraw", `{"row":5}`) }
+}
+
 test "nobody but a clerk or a supervisor can tell what a run holds" with scenarios {
   set_time_limit(5m)
   (status, is_mailed) = (each(runs.Status.all), each(false, true))
   two_worlds.run(with_server, worlds => {
     office = if is_mailed { open_office().with_mailing("name") } else { open_office() }
-    _ = worlds.secretly_either(
+    outsiders = outsiders_of(office)
+    submitted = worlds.secretly_either(
       owner: office.clerk,
-      outsiders: outsiders_of(office),
+      outsiders: outsiders,
       () => office.take_to(status, four_rows),
       () => office.take_to(status, other_rows),
     )
 
+    try_withdrawals(outsiders, submitted.text_at("id"))
     worlds.also_get(["/letters/1", "/letters/3", "/runs?limit=1", "/templates?limit=1"])
     worlds.also_get(["/letters?recipient=Di", "/mailings/{office.mailing else "other"}"])
   })
@@ -1173,11 +1251,14 @@ test "nobody but a clerk or a supervisor can tell that there's a run" with scena
   set_time_limit(5m)
   two_worlds.run(with_server, worlds => {
     office = open_office()
-    _ = worlds.secretly(
+    outsiders = outsiders_of(office)
+    submitted = worlds.secretly(
       owner: office.clerk,
-      outsiders: outsiders_of(office),
+      outsiders: outsiders,
       () => office.take_to(:approved, four_rows),
     )
+
+    try_withdrawals(outsiders, submitted.text_at("id"))
     worlds.also_get(["/letters/1"])
   })
 }

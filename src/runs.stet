@@ -1,5 +1,5 @@
-// The routes for runs. A run's letters and proofs are fixed when it's submitted, so corrected rows
-// go in a new run.
+// The routes for runs. A run's letters are merged when it's submitted, so corrected rows go in a
+// new run.
 import error
 import format
 import json { Json, Tree }
@@ -37,6 +37,7 @@ pub data RunView is Json {
   ready_count: Int,
   flagged_count: Int,
   skipped_count: Int?,
+  withdrawn_count: Int?,
   status: Status = :pending,
   supervisor: Text? = none,
   decided_at: Moment? = none,
@@ -62,6 +63,7 @@ pub fn view_of(id: Str, run: Run) -> RunView {
     ready_count: run.ready_count,
     flagged_count: run.flagged_count,
     skipped_count: if run.mailing_id is none { none } else { run.skipped_count },
+    withdrawn_count: if run.withdrawn_count == 0 { none } else { run.withdrawn_count },
   }
 
   match run.decision {
@@ -187,6 +189,7 @@ pub data BranchView is Json {
 
 pub data FlaggedView is Json { row: RowNumber, recipient: Text?, flags: List<Flag> }
 pub data SkippedView is Json { row: RowNumber, recipient: Text, reference: Text }
+pub data WithdrawnView is Json { row: RowNumber, clerk: Text, recipient: Text? }
 pub data LetterView is Json { row: RowNumber, recipient: Text?, pages: Int, reference: Text? }
 
 pub data Report is Json {
@@ -194,7 +197,8 @@ pub data Report is Json {
   proofs: List<RowNumber>,
   branches: List<BranchView>,
   flagged: List<FlaggedView>,
-  skipped: List<SkippedView>?,  // only in a mailing
+  skipped: List<SkippedView>?,      // only in a mailing
+  withdrawn: List<WithdrawnView>?,  // only if there are some
   letters: List<LetterView>,
 }
 
@@ -249,6 +253,7 @@ pub fn report(state: State, user_id: Str, id: Str) -> Report {
       flags: each.flags,
     }),
     skipped: if run.mailing_id is none { none } else { skipped_views(prepared) },
+    withdrawn: if prepared.withdrawn.is_empty() { none } else { withdrawn_views(prepared) },
     letters: List.filled_by(prepared.ready.size, at => {
       letter = prepared.ready[at]
       LetterView {
@@ -266,6 +271,14 @@ fn skipped_views(prepared: Batch) -> List<SkippedView> {
     row: each.row,
     recipient: each.recipient.printed,
     reference: register.reference_of(each.number),
+  })
+}
+
+fn withdrawn_views(prepared: Batch) -> List<WithdrawnView> {
+  prepared.withdrawn.map(each => WithdrawnView {
+    row: each.row,
+    clerk: each.clerk,
+    recipient: each.recipient?.printed,
   })
 }
 
