@@ -353,6 +353,10 @@ test "whatever fails, a run that's sent again with its key is saved once" with s
 
 // ## Withdrawals
 
+fn rows_in(report: Reply, list: Str) -> List<Int> {
+  List.filled_by(report.int_at("{list}.size"), at => report.int_at("{list}.{at}.row"))
+}
+
 test "a withdrawn proof gives way to another, which the supervisor has to name" with scenarios {
   with_server(() => {
     office = open_office()
@@ -413,6 +417,41 @@ test "a withdrawal is refused for its caller, then its run, and then its row" wi
     }
 
     expect office.clerk.get(pending).body == report
+  })
+}
+
+test "when clerks withdraw rows at once, none is lost or counted twice" with scenarios {
+  with_server(() => {
+    office = open_office()
+    run = office.submit()
+    replies = simulate(only: [], () => tasks.map([1, 4, 1], row => office.withdraw(run, row)))
+    expect replies.all(reply => reply.status() == 200)
+
+    report = office.clerk.get(run)
+    expect rows_in(report, "withdrawn") == [1, 4] and report.int_at("withdrawn_count") == 2
+    expect report.json_at("proofs") == "[3]"
+  })
+}
+
+test "whatever fails, a proof is either withdrawn or issued, and never both" with scenarios {
+  set_time_limit(5m)
+  with_server(() => {
+    office = open_office()
+    run = office.submit()
+    (withdrawal, approval) =
+      simulate(() => tasks.all(() => office.withdraw(run, 1), () => office.approve(run)))
+
+    is_withdrawn = office.clerk.get(run).body.contains("withdrawn")
+    if withdrawal.end is :status(200) { expect is_withdrawn }
+    if approval.end is :status(200) { expect not is_withdrawn }
+
+    _ = office.approve_as_read(run)
+    expect office.clerk.get("{run}/letters").body
+      == if is_withdrawn {
+        letter("Ed", true, "00000001") + letter("Flo", false, "00000002")
+      } else {
+        three_letters(1)
+      }
   })
 }
 
@@ -1130,6 +1169,145 @@ test "the seven cases of the mailings ticket" with scenarios {
     mailings_are_kept_apart(m, r1)
     two_runs_are_approved_at_once(m)
     outsiders_and_long_keys_are_refused(m)
+  })
+}
+
+// ## The withdrawals ticket's cases
+// Each goes on from the one before.
+
+fn late_notice(name: Str, reference: Str) -> Text { notice("Dear {name}. Pay now.", reference) }
+
+fn notice(line: Str, reference: Str) -> Text {
+  line + "\n".repeat(9) + "Ref. {reference}                Page 1 of 1\n\u{c}"
+}
+
+// Returns R1.
+fn a_ready_row_is_withdrawn(office: Office) -> Text {
+  r1 = office.submit(case_rows([
+    (`"A1"`, "Di", true),
+    (`"A2"`, "Ed", true),
+    (`"A3"`, "Flo", false),
+    (`"A4"`, "-", true),
+    (`"A5"`, "Gus", true),
+  ]))
+
+  for path in [r1, "/runs"] { expect not office.clerk.get(path).body.contains("withdrawn") }
+
+  reply = office.withdraw(r1, 2)
+  expect reply.status() == 200
+  expect ["ready", "flagged", "withdrawn"].map(kind => reply.int_at("{kind}_count")) == [3, 1, 1]
+
+  report = office.clerk.get(r1)
+  expect rows_in(report, "letters") == [1, 3, 5]
+  expect report.text_at("branches.1.label") == "#if late"
+  expect report.int_at("branches.1.letter_count") == 2
+  expect report.json_at("withdrawn") == `[{"row":2,"clerk":` + report.json_at("clerk") + `}]`
+
+  expect Office { ..office, clerk: hire("cy", "clerk") }.withdraw(r1, 2).status() == 200
+  expect office.clerk.get(r1).body == report.body
+  r1
+}
+
+fn the_rest_are_issued(office: Office, r1: Str) {
+  expect office.withdraw(r1, 4).int_at("flagged_count") == 0
+  report = office.clerk.get(r1)
+  expect report.json_at("flagged") == "[]" and rows_in(report, "withdrawn") == [2, 4]
+
+  kill()
+  start([])
+  expect office.approve_as_read(r1).text_at("last_reference") == "00000003"
+  expect office.clerk.get("{r1}/letters").body
+    == late_notice("Di", "00000001")
+      + notice("Dear Flo. Thank you.", "00000002")
+      + late_notice("Gus", "00000003")
+
+  refusal = office.withdraw(r1, 5)
+  expect refusal.status() == 409 and refusal.text_at("error") == "already_decided"
+}
+
+fn an_overtaken_row_is_withdrawn(m: Office) {
+  r2 = m.submit(case_rows([(`"B1"`, "Hal", true), (`"B2"`, "Ivy", true), (`"B3"`, "Jo", true)]))
+  r3 = m.submit(case_rows([(`"B3"`, "Jo", true)]))
+  expect m.approve_as_read(r3).text_at("last_reference") == "00000004"
+  refusal = m.approve_as_read(r2)
+  expect refusal.status() == 409 and refusal.text_at("error") == "already_issued"
+  expect refusal.json_at("rows") == "[3]"
+
+  for row in [3, 2] { expect m.withdraw(r2, row).status() == 200 }
+  report = m.clerk.get(r2)
+  expect rows_in(report, "withdrawn") == [2, 3]
+  expect [0, 1].map(at => report.text_at("withdrawn.{at}.recipient")) == ["B2", "B3"]
+  expect m.outstanding() == ["B1 {r2} 1 pending"]
+
+  expect m.approve_as_read(r2).status() == 200
+  expect m.clerk.get("{r2}/letters").body == late_notice("Hal", "00000005")
+  expect m.issued_count() == 2 and m.outstanding().is_empty()
+  expect m.search("B2").json_at("letters") == "[]"
+}
+
+// Returns R4.
+fn a_duplicate_stays_flagged(m: Office) -> Text {
+  r4 = m.submit(case_rows([
+    (`"B1"`, "Hal", true),
+    (`"B2"`, "Ivy", true),
+    (`"C1"`, "Kit", true),
+    (`"C1"`, "Kit", false),
+  ]))
+
+  report = m.clerk.get(r4)
+  expect rows_in(report, "skipped") == [1] and rows_in(report, "letters") == [2]
+  expect rows_in(report, "flagged") == [3, 4]
+  expect report.text_at("flagged.0.flags.0.problem") == "duplicate"
+
+  expect m.withdraw(r4, 3).status() == 200
+  expect m.clerk.get(r4).json_at("flagged")
+    == `[{"row":4,"recipient":"C1","flags":[{"field":"account","problem":"duplicate"}]}]`
+  expect m.outstanding() == ["B2 {r4} 2 pending", "C1 {r4} 4 flagged"]
+  r4
+}
+
+fn withdrawals_are_refused(m: Office, r4: Str) {
+  for row in [0, 1, 5] { expect m.withdraw(r4, row).status() == 400 }
+  expect m.clerk.post("{r4}/withdraw", `{}`).status() == 400
+  for other in [m.author, log_in("admin"), m.supervisor] {
+    expect other.post("{r4}/withdraw", `{"row":4}`).status() == 403
+  }
+
+  expect m.reject(r4).status() == 200
+  refusal = m.withdraw(r4, 4)
+  expect refusal.status() == 409 and refusal.text_at("error") == "already_decided"
+}
+
+fn a_row_is_withdrawn_as_its_run_is_approved(office: Office) {
+  r5 = office.submit(case_rows([(`"D1"`, "Lee", true), (`"D2"`, "Mo", true)]))
+  (withdrawal, approval) = simulate(only: [], () => {
+    tasks.all(() => office.withdraw(r5, 2), () => office.approve(r5, "[1]"))
+  })
+
+  expect approval.status() == 200
+  issued = office.clerk.get("{r5}/letters").body
+  if withdrawal.status() == 200 {
+    expect issued == late_notice("Lee", "00000006")
+      and office.clerk.get("/letters/7").status() == 404
+  } else {
+    expect withdrawal.status() == 409 and withdrawal.text_at("error") == "already_decided"
+    expect issued == late_notice("Lee", "00000006") + late_notice("Mo", "00000007")
+  }
+}
+
+test "the six cases of the withdrawals ticket" with scenarios {
+  set_time_limit(5m)
+  with_server(() => {
+    main_office = open_office()
+    text = `Dear {{name}}. {{#if late}}Pay now.{{else}}Thank you.{{/if}}`
+    template = main_office.author.post("/templates", new_template("Notice", text)).text_at("id")
+    office = Office { ..main_office, template }
+    m = office.with_mailing()
+
+    the_rest_are_issued(office, a_ready_row_is_withdrawn(office))
+    an_overtaken_row_is_withdrawn(m)
+    withdrawals_are_refused(m, a_duplicate_stays_flagged(m))
+    a_row_is_withdrawn_as_its_run_is_approved(office)
   })
 }
 
