@@ -836,10 +836,18 @@ table Account | sent: Str    | printed: Str | person: Int? {
 data SentRow { account: Account, has_name: Bool }
 type SentRows = List<SentRow> where 1 <= it.size <= 4
 type WhichMailing = Size where it < 2
-type MailingStep = send(WhichMailing, SentRows) | approve(WhichRun) | reject(WhichRun) | crash
+type WhichRow = Size where it <= 4
+
+type MailingStep =
+  | send(WhichMailing, SentRows)
+  | withdraw(WhichRun, WhichRow)
+  | approve(WhichRun)
+  | reject(WhichRun)
+  | crash
+
 type MailingSteps = List<MailingStep> where it.size <= 10
 
-type Fate = ready | flagged(List<Text>) | skipped(number: Int)
+type Fate = ready | flagged(List<Text>) | skipped(number: Int) | withdrawn
 
 data MailedRun {
   path: Text,
@@ -880,6 +888,18 @@ fn MailingModel.send(edit self, office: Office, mailing: WhichMailing, rows: [Se
   })
 }
 
+fn MailedRun.withdraw(edit self, office: Office, row: Int) {
+  reply = office.withdraw(@path, row)
+  if @status is not :pending {
+    expect reply.text_at("error") == "already_decided"
+  } else if @rows.get(row - 1) is none | some((_, :skipped(_))) {
+    expect reply.status() == 400
+  } else {
+    @rows[row - 1].1 = :withdrawn
+    expect reply.int_at("withdrawn_count") == @rows.count(each => each.1 is :withdrawn)
+  }
+}
+
 fn MailingModel.approve(edit self, office: Office, which: Size) {
   run = @runs[which]
   reply = office.approve_as_read(run.path)
@@ -904,16 +924,18 @@ fn MailingModel.approve(edit self, office: Office, which: Size) {
   }
 }
 
+fn names(rows: [(Account, Fate)], account: Account) -> Bool {
+  rows.any(row => row.0.person == account.person and row.1 is not :withdrawn)
+}
+
 fn MailingModel.outstanding(self, mailing: Int) -> List<Text> {
   live = @runs.filter(run => run.mailing == mailing and run.status is not :rejected)
   var lines = List<Text>()
   for index, run in live {
     for at, (account, fate) in run.rows {
       if account.person is none or @number_of(mailing, account) is not none { continue }
-      if run.rows[..at].any(row => row.0.person == account.person) { continue }
-      if live[index + 1..].any(later => later.rows.any(row => row.0.person == account.person)) {
-        continue
-      }
+      if fate is :withdrawn or names(run.rows[..at], account) { continue }
+      if live[index + 1..].any(later => names(later.rows, account)) { continue }
 
       status = if fate is :flagged(_) { "flagged" } else { "pending" }
       lines.push("{account.printed} {run.path} {at + 1} {status}")
@@ -924,7 +946,7 @@ fn MailingModel.outstanding(self, mailing: Int) -> List<Text> {
 }
 
 fn MailedRun.check_report(self, report: Reply) {
-  var ready = 0, flagged = 0, skipped = 0
+  var ready = 0, flagged = 0, skipped = 0, withdrawn = 0
   for at, (account, fate) in @rows {
     var entry = ""
     match fate {
@@ -946,6 +968,10 @@ fn MailedRun.check_report(self, report: Reply) {
         skipped += 1
         expect report.text_at("{entry}.reference") == number.zero_pad(8)
       }
+      :withdrawn => {
+        entry = "withdrawn.{withdrawn}"
+        withdrawn += 1
+      }
     }
 
     expect report.int_at("{entry}.row") == at + 1
@@ -957,6 +983,12 @@ fn MailedRun.check_report(self, report: Reply) {
   }
 
   expect counts_of(report) == [ready, flagged, skipped] and report.text_at("status") == @status.name
+  expect [rows_in(report, "letters").size, rows_in(report, "flagged").size] == [ready, flagged]
+  if withdrawn == 0 {
+    expect not report.body.contains("withdrawn")
+  } else {
+    expect report.int_at("withdrawn.size") == withdrawn
+  }
 }
 
 fn MailingModel.check_search(self, office: Office, account: Account) {
@@ -970,9 +1002,7 @@ fn MailingModel.check_search(self, office: Office, account: Account) {
   }
 }
 
-test "the server agrees with a plain list of each mailing's letters" (steps: MailingSteps)
-    with scenarios {
-  set_time_limit(5m)
+fn check_against_mailing_model(steps: [MailingStep]) {
   with_server(() => {
     office = open_office()
     mailings = [office.with_mailing(), office.with_mailing()]
@@ -980,6 +1010,9 @@ test "the server agrees with a plain list of each mailing's letters" (steps: Mai
     for step in steps {
       match step {
         :send(mailing, rows) => model.send(mailings[mailing], mailing, rows)
+        :withdraw(which, row) => if not model.runs.is_empty() {
+          model.runs[which % model.runs.size].withdraw(office, row)
+        }
         :approve(which) => if not model.runs.is_empty() {
           model.approve(office, which % model.runs.size)
         }
@@ -1005,6 +1038,30 @@ test "the server agrees with a plain list of each mailing's letters" (steps: Mai
       model.check_search(office, account)
     }
   })
+}
+
+test "the server agrees with a plain list of each mailing's letters" (
+  first: SentRows,
+  steps: MailingSteps,
+) with scenarios {
+  set_time_limit(5m)
+  check_against_mailing_model([MailingStep.send(0, first)] + steps)
+}
+
+test "a recipient who's withdrawn from one run is still outstanding in another" with scenarios {
+  rows: SentRows = [
+    SentRow { account: :number, has_name: true },
+    SentRow { account: :other, has_name: false },
+  ]
+
+  check_against_mailing_model([
+    :send(0, rows),
+    :send(0, rows),
+    :withdraw(1, 1),
+    :withdraw(1, 2),
+    :approve(0),
+    :approve(1),
+  ])
 }
 
 // ## The mailings ticket's cases
