@@ -68,6 +68,7 @@ fn without_spares(letters: [Set<BranchId>], picked: [Size]) -> List<Size> {
   claim every at in result { is_needed(at, letters, result) }
   claim if picked.is_sorted() { result.is_sorted() }
 
+  uses = count_uses(letters, picked)
   var kept = copy picked
   for done, candidate in picked {
     invariant if picked.is_sorted() { kept.is_sorted() }
@@ -83,10 +84,34 @@ fn without_spares(letters: [Set<BranchId>], picked: [Size]) -> List<Size> {
     }
 
     others = kept.filter(at => at != candidate)
-    if letters[candidate].all(branch => others.any(at => letters[at].has(branch))) { kept = others }
+    if is_spare(letters[candidate], letters, others, uses) { kept = others }
   }
 
   kept
+}
+
+fn is_spare(
+  letter: Set<BranchId>,
+  letters: [Set<BranchId>],
+  others: [Size],
+  uses: Map<BranchId, Int>,
+) -> Bool {
+  proved require every at in others { at < letters.size }
+  claim result == every branch in letter { is_shown(branch, letters, others) }
+
+  // Most picks are needed for their rarest branch, which saves searching for each of the rest.
+  rarest = letter.keys().min_by(branch => uses[branch]) else return true
+  others.any(at => letters[at].has(rarest))
+    and letter.all(branch => others.any(at => letters[at].has(branch)))
+}
+
+fn count_uses(letters: [Set<BranchId>], picked: [Size]) -> Map<BranchId, Int> {
+  var uses = Map<BranchId, Int>()
+  for at in picked {
+    for branch in letters[at] { uses.increment(branch) }
+  }
+
+  uses
 }
 
 // How many branches each letter would add to those that are shown. These only guide the choice.

@@ -35,3 +35,13 @@ test "the proofs show every branch, and each shows one that no other does" (
   expect letters.all(letter => letter.all(branch => shown.has(branch)))
   expect picked.all(at => letters[at].any(branch => shown.count(each => each == branch) == 1))
 }
+
+// Each of the later half shares 1,000 branches that none of the earlier half has. Searching
+// for each of those would outlast the test's time limit.
+test "it's quick to find that each of many large letters is needed" {
+  letters = List.filled_by(2_000, at => {
+    Set.of(List.filled_by(1_000, i => Size(2 * i + at / 1_000)) + [Size(2_000 + at)])
+  })
+
+  expect pick(letters).size == 2_000
+}
