@@ -1,5 +1,5 @@
 // Takes the largest run through the built server, and reprints it after a kill. Then sends one
-// in a mailing that has issued 100,000 letters.
+// in a mailing that has issued 100,000 letters, and withdraws proofs from the largest runs.
 //
 // It starts in an empty folder, with the program's path in PROGRAM, a free port in PORT, and that
 // port's address in URL.
@@ -20,7 +20,8 @@ data NewRun is Json { template: Text, mailing: Text? = none, rows: List<Row> }
 data Saved is Json { id: Text }
 data Proofs is Json { proofs: List<Int> }
 data Approved is Json { last_reference: Text }
-data Counts is Json { id: Text, ready_count: Int, skipped_count: Int }
+data Counts is Json { id: Text, ready_count: Int, skipped_count: Int? }
+data Withdrawal is Json { row: Int }
 data Outstanding is Json { recipient: Text }
 data Progress is Json { issued_count: Int, outstanding: List<Outstanding> }
 
@@ -122,6 +123,26 @@ fn check_a_large_mailing(api: web.Client, largest: Str) {
   }
 }
 
+fn check_a_proof_is_withdrawn(api: web.Client, template: Str, rows: List<Row>) {
+  run = api.post_json<Counts>("/runs", json.encode(NewRun { template, rows }))
+  first = api.get_json<Proofs>("/runs/{run.id}").proofs[0]
+  left = api.post_json<Counts>("/runs/{run.id}/withdraw", json.encode(Withdrawal { row: first }))
+  if left.ready_count != run.ready_count - 1 { panic("one letter is withdrawn") }
+
+  proofs = api.get_json<Proofs>("/runs/{run.id}")
+  if proofs.proofs.has(first) { panic("a withdrawn row is no proof") }
+  _ = api.post_json<Approved>("/runs/{run.id}/approve", json.encode(proofs))
+}
+
+// For its size, a batch takes the most memory if it's all branches, or all references.
+fn check_dense_runs(api: web.Client) {
+  rows = List.filled(row_count, Row { name: "Di", items: [] })
+  for text in ["Hello" + `{{#if has name}}{{/if}}`.repeat(185), `{{@reference}}a`.repeat(330)] {
+    template = api.post_json<Saved>("/templates", json.encode(NewTemplate { name: "Dense", text }))
+    check_a_proof_is_withdrawn(api, template.id, rows)
+  }
+}
+
 fn main() {
   var server = start()
   person = NewPerson { name: "ann", password, roles: ["author", "clerk", "supervisor"] }
@@ -150,6 +171,8 @@ fn main() {
   if download(api, run) != original { panic("the reprint differs") }
 
   check_a_large_mailing(api, template.id)
+  check_a_proof_is_withdrawn(api, template.id, rows)
+  check_dense_runs(api)
 
   // On Windows, :term is a kill.
   stopped = exec.stop(server, :term, 10s)
