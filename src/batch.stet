@@ -98,6 +98,12 @@ pub fn prepare(
   // The proofs are in the rows' order, which an approval relies on.
   claim if succeeds { result.proof_rows().is_sorted() }
 
+  // A withdrawal starts from these.
+  claim if succeeds { result.withdrawn.is_empty() and result.has_its_proofs() }
+  claim if succeeds {
+    every row: Int { result.times_listed(row) == Int(1 <= row <= rows.size) }
+  }
+
   var ready = List<ReadyRow>(), flagged = List<FlaggedRow>(), skipped = List<SkippedRow>()
   var bytes = 0
   for index, row in rows {
@@ -200,46 +206,120 @@ fn bytes_of(outcome: merge.Outcome) -> Int {
   }
 }
 
+// ## Withdrawing
+
+pub spec fn Batch.times_listed(self, row: Int) -> Int {
+  @ready.count(each => each.row == row)
+    + @flagged.count(each => each.row == row)
+    + @skipped.count(each => each.row == row)
+    + @withdrawn.count(each => each.row == row)
+}
+
+spec fn are_in_order(ready: [ReadyRow]) -> Bool {
+  every later in 0..ready.size {
+    every at in 0..later { ready[at].row < ready[later].row }
+  }
+}
+
+spec fn Batch.has_its_proofs(self) -> Bool {
+  are_in_order(@ready) and cover.is_cover(@ready.map(letter => letter.draft.branches), @proofs)
+}
+
 pub data CantWithdraw {}
 
 // Fails if the row is skipped or isn't in the batch. Returns false if it's already withdrawn.
 pub fn Batch.withdraw(edit self, row: RowNumber, clerk: Str) -> Bool {
+  spec was = old self
+  spec is_repeat = any each in was.withdrawn { each.row == row }
+  claim (succeeds and not result) == is_repeat
+  claim succeeds == (is_repeat or is_listed(row, was.ready, was.flagged, []))
+  claim if fails or not result { identical(self, was) }
+
+  // Just that row leaves its list, and the others stay as they were.
+  claim if succeeds and result {
+    identical(@ready, was.ready.filter(each => each.row != row))
+      and @flagged == was.flagged.filter(each => each.row != row)
+      and @skipped == was.skipped
+      and @withdrawn.filter(each => each.row != row) == was.withdrawn
+      and @withdrawn.size == was.withdrawn.size + 1
+      and any each in @withdrawn { each.row == row and each.clerk == clerk }
+  }
+
+  claim if succeeds and result { @follows(was, clerk) }
+
+  // No row is lost, or listed twice.
+  claim every other: Int {
+    if was.times_listed(row) == 1 { @times_listed(other) == was.times_listed(other) }
+  }
+
+  // Every wording that's left is still in a proof.
+  claim if was.has_its_proofs() { @has_its_proofs() and @proof_rows().is_sorted() }
+
   if @withdrawn.any(each => each.row == row) { return false }
 
-  whom = if @ready.first_where(each => each.row == row) is some(letter) {
-    letter.recipient
+  var whom: Recipient? = none
+  if @ready.find_where(each => each.row == row) is some(at) {
+    whom = @ready[at].recipient
+    @proofs = cover.without(at, @ready.map(letter => letter.draft.branches), @proofs)
+    proof only_one_leaves(@ready, at)
+    spec letters = @ready.map(letter => letter.draft.branches)
+    prove identical(
+      (@ready[..at] + @ready[at + 1..]).map(letter => letter.draft.branches),
+      letters[..at] + letters[at + 1..],
+    )
   } else {
-    (@flagged.first_where(each => each.row == row) else fail CantWithdraw {}).recipient
+    whom = (@flagged.first_where(each => each.row == row) else fail CantWithdraw {}).recipient
   }
 
-  place = @withdrawn.count(each => each.row < row)
-  @withdrawn.insert(place, WithdrawnRow { row, clerk, recipient: whom })
-
-  earlier = @proof_rows()
   @ready.retain(each => each.row != row)
   @flagged.retain(each => each.row != row)
-
-  // A supervisor may have read the other proofs, so start from those. If this row was one, others
-  // have to show the wordings that it did.
-  kept: List<Size> = earlier.filter_map(shown => @ready.find_where(each => each.row == shown))
-  @proofs = if earlier.has(row) {
-    cover.pick(@ready.map(letter => letter.draft.branches), kept)
-  } else {
-    kept
+  place = @withdrawn.count(each => each.row < row)
+  @withdrawn.insert(place, WithdrawnRow { row, clerk, recipient: whom })
+  prove every other: Int {
+    @ready.count(each => each.row == other)
+      == if other == row { 0 } else { was.ready.count(each => each.row == other) }
   }
 
+  prove every other: Int {
+    @flagged.count(each => each.row == other)
+      == if other == row { 0 } else { was.flagged.count(each => each.row == other) }
+  }
+
+  prove every other: Int {
+    @withdrawn.count(each => each.row == other)
+      == Int(other == row) + was.withdrawn.count(each => each.row == other)
+  }
+
+  prove was.ready.count(each => each.row == row) + was.flagged.count(each => each.row == row) >= 1
   true
 }
 
-// Whether this is `earlier` with more rows withdrawn, by this clerk, and its other rows unchanged.
+proof fn only_one_leaves(ready: [ReadyRow], at: Size) {
+  require at < ready.size
+
+  spec stays = ready[..at] + ready[at + 1..]
+  claim if are_in_order(ready) {
+    identical(ready.filter(each => each.row != ready[at].row), stays) and are_in_order(stays)
+  }
+
+  if are_in_order(ready) {
+    filter_all(ready[..at], each => each.row != ready[at].row)
+    filter_all(ready[at + 1..], each => each.row != ready[at].row)
+    prove identical(ready, ready[..at] + [ready[at]] + ready[at + 1..])
+    filter_join(ready[..at] + [ready[at]], ready[at + 1..], each => each.row != ready[at].row)
+    filter_join(ready[..at], [ready[at]], each => each.row != ready[at].row)
+  }
+}
+
+// Whether this is `earlier` with one more row withdrawn, by this clerk, and the others unchanged.
 pub fn Batch.follows(self, earlier: Batch, clerk: Str) -> Bool {
-  gone_before = Set.of(earlier.withdrawn.map(each => each.row))
-  added = @withdrawn.filter(each => not gone_before.has(each.row))
-  not added.is_empty()
-    and added.all(each => each.clerk == clerk)
-    and @withdrawn.filter(each => gone_before.has(each.row)) == earlier.withdrawn
-    and @ready == earlier.ready.filter(each => added.all(gone => gone.row != each.row))
-    and @flagged == earlier.flagged.filter(each => added.all(gone => gone.row != each.row))
+  gone = Set.of(earlier.withdrawn.map(each => each.row))
+  added = @withdrawn.first_where(each => not gone.has(each.row)) else return false
+  added.clerk == clerk
+    and @withdrawn.size == earlier.withdrawn.size + 1
+    and @withdrawn.filter(each => each.row != added.row) == earlier.withdrawn
+    and @ready == earlier.ready.filter(each => each.row != added.row)
+    and @flagged == earlier.flagged.filter(each => each.row != added.row)
     and @skipped == earlier.skipped
 }
 

@@ -28,6 +28,28 @@ pub fn pick(letters: [Set<BranchId>], earlier: [Size] = []) -> List<Size> {
   without_spares(letters, pick_greedily(letters, earlier).sorted())
 }
 
+// Whether the picks show each branch that a letter uses, with none to spare, and are in order.
+pub spec fn is_cover(letters: [Set<BranchId>], picked: [Size]) -> Bool {
+  (every letter in letters {
+    every branch in letter { is_shown(branch, letters, picked) }
+  })
+    and (every at in picked { is_needed(at, letters, picked) })
+    and picked.is_sorted()
+}
+
+// The picks once the letter at `gone` is taken out, and the later ones have moved up. Someone may
+// have read those that were `picked`, so they only change if it was one of them.
+pub fn without(gone: Size, take letters: List<Set<BranchId>>, picked: [Size]) -> List<Size> {
+  require gone < letters.size
+  claim if is_cover(old letters, picked) {
+    is_cover((old letters)[..gone] + (old letters)[gone + 1..], result)
+  }
+
+  _ = letters.remove(gone)
+  kept: List<Size> = picked.filter(at => at != gone).map(at => if at > gone { at - 1 } else { at })
+  if picked.has(gone) { pick(letters, kept) } else { kept }
+}
+
 fn pick_greedily(letters: [Set<BranchId>], earlier: [Size]) -> List<Size> {
   claim every at in result { at < letters.size }
   claim every letter in letters {

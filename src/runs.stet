@@ -134,6 +134,8 @@ fn save(
   new: NewRun,
   prepared: Frozen<Batch>,
 ) -> Response {
+  require prepared.withdrawn.is_empty()
+
   database.write(request, caller, (state, tx) => {
     access.permit(state, tx.user_id, :submit_run)
     if not state.register.is_heeded_by(new.mailing, prepared) {

@@ -130,6 +130,7 @@ pub spec fn State.is_valid(self) -> Bool {
     and @letters_have_their_runs()
     and @register.lists_its_letters()
     and @runs_have_their_recipients()
+    and @withdrawn_rows_have_no_drafts()
 }
 
 // Every run has its batch, and once it's approved, the letters from its `first_number` on are that
@@ -170,6 +171,16 @@ spec fn State.runs_have_their_recipients(self) -> Bool {
         and if run.decision is :approved(approval) {
           @register.addresses(run.mailing_id, approval.first_number, saved.ready)
         }
+    }
+  }
+}
+
+spec fn State.withdrawn_rows_have_no_drafts(self) -> Bool {
+  every id: Text {
+    if @batches.row(id) is some(saved) {
+      every gone in saved.withdrawn {
+        every letter in saved.ready { letter.row != gone.row }
+      }
     }
   }
 }
@@ -319,6 +330,7 @@ pub State is saved_state.Stored {
       proved require if before.is_valid() { after.letters_have_their_runs() }
       proved require if before.is_valid() { after.register.lists_its_letters() }
       proved require if before.is_valid() { after.runs_have_their_recipients() }
+      proved require if before.is_valid() { after.withdrawn_rows_have_no_drafts() }
       proved require if before.is_valid() { has_its_letters and is_in_its_run and is_only_letter }
     }
   }
@@ -339,5 +351,16 @@ pub proof fn nobody_has_two_letters(state: State, a: Text, a_at: Size, b: Text, 
       and state.batches.row(b)?.ready.get(b_at) is some(second)
       and first.recipient?.identity == second.recipient?.identity {
     a == b and a_at == b_at
+  }
+}
+
+// Each issued letter is the draft of a row that isn't one of its run's withdrawn rows.
+pub proof fn no_withdrawn_row_is_issued(state: State, number: Int) {
+  claim if state.is_valid() and state.register.letters.row(number) is some(letter) {
+    state.runs.row(letter.run_id)?.decision is some(:approved(approval))
+      and state.batches.row(letter.run_id) is some(saved)
+      and saved.ready.get(number - approval.first_number) is some(source)
+      and state.register.holds(letter.run_id, number, [source])
+      and every gone in saved.withdrawn { gone.row != source.row }
   }
 }
