@@ -301,14 +301,6 @@ proof fn only_one_leaves(ready: [ReadyRow], at: Size) {
   claim if are_in_order(ready) {
     identical(ready.filter(each => each.row != ready[at].row), stays) and are_in_order(stays)
   }
-
-  if are_in_order(ready) {
-    filter_all(ready[..at], each => each.row != ready[at].row)
-    filter_all(ready[at + 1..], each => each.row != ready[at].row)
-    prove identical(ready, ready[..at] + [ready[at]] + ready[at + 1..])
-    filter_join(ready[..at] + [ready[at]], ready[at + 1..], each => each.row != ready[at].row)
-    filter_join(ready[..at], [ready[at]], each => each.row != ready[at].row)
-  }
 }
 
 // Whether this is `earlier` with one more row withdrawn, by this clerk, and the others unchanged.
