@@ -96,12 +96,37 @@ A flag on the key comes before the row's other flags. A mailing's run shows `mai
 `skipped_count`, and its report lists `skipped` and gives each row's `recipient`.
 
 A pending run reserves nobody. If any of its drafts is for someone who has since had a letter in the
-mailing, approval gets 409 `already_issued` with those `rows`, and issues nothing. Reject that run,
-and send its rows again.
+mailing, approval gets 409 `already_issued` with those `rows`, and issues nothing. Withdraw those
+rows, or reject the run and send its rows again.
 
 `outstanding` lists those who have no letter and are in a run that isn't rejected. Each has their
 latest such `run`, their first `row` in it, and a `status` of `flagged` or `pending`. A row with no
 usable key names nobody, so it's only in its run's report.
+
+## Withdrawing a row
+
+To stop one letter, a clerk withdraws its row while the run is pending. Any ready or flagged row
+will do. It can't be undone, and repeating it changes nothing.
+
+```sh
+run=$(api /runs --json '{"template": "'$template'", "rows": [
+  {"name": "Gus", "late": true, "items": []},
+  {"name": "Hal", "late": true, "items": []}]}' | jq -r .id)
+api /runs/$run/withdraw --json '{"row": 1}'       # Gus has paid.
+api /runs/$run | jq '{withdrawn, proofs}'         # Row 2 takes his place as the proof.
+api /runs/$run/approve --json '{"proofs": [2]}'   # Only Hal gets one, 00000006.
+```
+
+The run then shows `withdrawn_count`, and its report lists `withdrawn` in row order, each with its
+`row`, the `clerk` and any `recipient`. The row is in no other list, count or download. The other
+rows keep their row numbers, wording and flags, even `duplicate`. In a mailing, it counts for
+neither `outstanding` nor `already_issued`, and its recipient may be sent in a later run.
+
+If the row was a proof, others are picked to show its wordings that are still in use, and an
+approval has to name the new list. Otherwise the proofs stay as they were.
+
+Anyone but a clerk gets 403. After that, an unknown run gets 404, a decided one gets 409
+`already_decided`, and a `row` that's skipped or isn't in the run gets 400.
 
 ## Routes
 
@@ -167,13 +192,19 @@ a form feed. NOTES.md has the finer rules and the limits.
 These are proved, taking the store and the libraries on trust. Each says where its proof stops.
 
 - **Every branch that a run's letters go through is in one of its proofs,** and each proof has a
-  branch that no other does. No two sections of a parsed template count as one branch. It may not be
-  the smallest such set. That parsing finds the sections that the author wrote is only tested.
-- **Each row makes its own letter, gets its own flags or is skipped,** and does just one of those.
-  Unless its mailing skips it or flags its key, a row makes a letter just when it has a usable value
-  for each blank, condition and list that it reaches, and the letter is neither too long nor without
-  anything to show. A value that's absent, null or all spaces is never usable. The finer rules on
-  what is, the field that a flag names and the limit on a whole run's size are only tested.
+  branch that no other does, before and after any withdrawal. It may not be the smallest such set.
+  No two sections of a parsed template count as one branch. That parsing finds the sections that the
+  author wrote is only tested, and so is which proofs stay after a withdrawal.
+- **Each row makes its own letter, gets its own flags, is skipped or is withdrawn,** and is in just
+  one of those lists. Unless it's withdrawn, or its mailing skips it or flags its key, a row makes a
+  letter just when it has a usable value for each blank, condition and list that it reaches, and the
+  letter is neither too long nor without anything to show. A value that's absent, null or all spaces
+  is never usable. The finer rules on what is, the field that a flag names and the limit on a whole
+  run's size are only tested.
+- **A withdrawn row's letter is never issued, whichever route runs.** Only a clerk withdraws a row,
+  in their own name and while its run is pending. It stays withdrawn, and the other rows' drafts and
+  flags stay as they were. Any ready or flagged row can be withdrawn, and a repeat changes nothing.
+  The order of `withdrawn`, its recipients and the order of the refusals are only tested.
 - **A mailing's rows follow the four rules above,** with a key's flag first. Recipients are compared
   by their normal form, and that this follows the rule for texts is only tested. So is which problem
   an unusable key is flagged with.
@@ -196,15 +227,16 @@ These are proved, taking the store and the libraries on trust. Each says where i
 - **Issued numbers are exactly 1 to the last one,** whichever route runs, and no two are printed
   alike.
 - **An approved run's numbers hold its own letters, whichever route runs.** They're all of the
-  drafts that were saved with it, in order, each with its number filled in, and there are no other
-  letters.
+  drafts that were saved with it and weren't withdrawn, in order, each with its number filled in,
+  and there are no other letters.
 - **A letter is only issued as a supervisor approves its run,** whichever route runs. The approval
   route also requires that they name each of the proofs, and it gives the next numbers. If they name
   just those, it only refuses a pending run that has no letters, that the numbers can't cover, or
   that has a draft for someone with a letter in its mailing. In that last
   case it names just those drafts' rows.
-- **Templates, mailings, drafts, skipped rows, decisions and issued letters never change,**
-  whichever route runs. A template, a run and a decision each name the person who made them.
+- **Templates, mailings, skipped rows, decisions and issued letters never change,** whichever route
+  runs, and a run's drafts and proofs only change by a withdrawal. A template, a run and a decision
+  each name the person who made them.
 - **A reprint is the letter's saved text, and a run's download is all of its letters, in order.**
   The reference beside a row in a report is that of the row's own letter, and the proofs that are
   sent are the saved drafts. Any clerk or supervisor gets them. The rest of a report is only tested.
@@ -222,7 +254,9 @@ The rules about saved data are also checked at every change, except that a lette
 recipient are its draft's, which is only proved. The proofs about numbers and recipients follow the
 data from an empty store, and nothing checks the rows that an older version saved.
 
-Simultaneous approvals, crashes and disk faults are only tested. So is the largest run, which takes
-about a second and 350 MB, and little more in a mailing that has issued 100,000 letters. Showing a
-mailing reads all of its runs that aren't rejected, at about 0.1 s for each of the largest. Nothing
-is proved about time or memory.
+Simultaneous approvals and withdrawals, crashes and disk faults are only tested. So is the largest
+run, which takes about a second and 350 MB, and little more in a mailing that has issued 100,000
+letters. Showing a mailing reads all of its runs that aren't rejected, at about 0.1 s for each of
+the largest. Each withdrawal saves its run's drafts again while other writes wait, which takes about
+0.4 s for the largest, or a second and 900 MB if its letters are nothing but references. Nothing is
+proved about time or memory.

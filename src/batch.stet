@@ -275,6 +275,8 @@ pub fn Batch.withdraw(edit self, row: RowNumber, clerk: Str) -> Bool {
   @flagged.retain(each => each.row != row)
   place = @withdrawn.count(each => each.row < row)
   @withdrawn.insert(place, WithdrawnRow { row, clerk, recipient: whom })
+
+  // How each list's share of `times_listed` has changed.
   prove every other: Int {
     @ready.count(each => each.row == other)
       == if other == row { 0 } else { was.ready.count(each => each.row == other) }

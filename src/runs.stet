@@ -134,6 +134,7 @@ fn save(
   new: NewRun,
   prepared: Frozen<Batch>,
 ) -> Response {
+  // The run starts with a `withdrawn_count` of 0.
   require prepared.withdrawn.is_empty()
 
   database.write(request, caller, (state, tx) => {
