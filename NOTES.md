@@ -48,7 +48,7 @@
 - A flagged row that's left in an approved run keeps its recipient outstanding until they get a
   letter, even if its key was mistyped. A row with no usable key is never listed there.
 - Withdrawing a row affects no other run. If its recipient is in another that isn't rejected, they
-  stay outstanding there, and approving that run gives them a letter.
+  are outstanding there until they have a letter, which that run may still issue.
 - A search's `recipient` is blank if it has nothing visible. Any other that no row could have, such
   as one that's too long, finds no letters.
 - A report counts rows from 1. A flag's field is a JSON path, whose lists count from 0.
