@@ -189,25 +189,25 @@ a form feed. NOTES.md has the finer rules and the limits.
 
 ## What's proved, and what's tested
 
-These are proved, taking the store and the libraries on trust. Each says where its proof stops.
+These are proved, taking the store and the libraries on trust. Each says where its own proof stops,
+and the gaps that they share come after the list.
 
-- **Every branch that a run's letters go through is in one of its proofs,** and each proof has a
-  branch that no other does, before and after any withdrawal. It may not be the smallest such set.
-  No two sections of a parsed template count as one branch. That parsing finds the sections that the
-  author wrote is only tested, and so is which proofs stay after a withdrawal.
-- **Each row makes its own letter, gets its own flags, is skipped or is withdrawn,** and is in just
-  one of those lists. Unless it's withdrawn, or its mailing skips it or flags its key, a row makes a
-  letter just when it has a usable value for each blank, condition and list that it reaches, and the
-  letter is neither too long nor without anything to show. A value that's absent, null or all spaces
-  is never usable. The finer rules on what is, the field that a flag names and the limit on a whole
-  run's size are only tested.
-- **A withdrawn row's letter is never issued, whichever route runs.** Only a clerk withdraws a row,
-  in their own name and while its run is pending. It stays withdrawn, and the other rows' drafts and
-  flags stay as they were. Any ready or flagged row can be withdrawn, and a repeat changes nothing.
-  The order of `withdrawn`, its recipients and the order of the refusals are only tested.
-- **A mailing's rows follow the four rules above,** with a key's flag first. Recipients are compared
-  by their normal form, and that this follows the rule for texts is only tested. So is which problem
-  an unusable key is flagged with.
+- **Every branch that a run's letters go through is in one of its proofs,** before and after any
+  withdrawal. Each proof has a branch that no other does, though a smaller set may exist. No two
+  sections of a template count as one branch. Which proofs stay after a withdrawal is only tested.
+- **Each row is just one of ready, flagged, skipped and withdrawn,** and its letter or its flags
+  come from that row.
+- **A row makes a letter just when it has a usable value for each blank, condition and list that it
+  reaches,** and the letter is neither too long nor empty. A mailing's rules and a withdrawal can
+  still hold it back. A value that's absent, null or all spaces is never usable. The finer rules on
+  values, the field that a flag names and the limit on a whole run's size are only tested.
+- **A withdrawn row's letter is never issued, whichever route runs.** That's about one row of one
+  run: another run can still issue a letter to the same person.
+- **Only a clerk withdraws a row,** in their own name and while its run is pending. It stays
+  withdrawn, and the other rows' drafts and flags stay as they were. Any ready or flagged row can be
+  withdrawn, and a repeat changes nothing.
+- **A mailing's rows follow the four rules under Mailings,** with a key's flag first. Which problem
+  an unusable key is flagged with is only tested.
 - **No recipient is issued two letters in one mailing, whichever route runs.** That each of a
   mailing's drafts has a recipient is checked as its run is saved.
 - **The reference beside a skipped row is that recipient's own letter in that mailing.** Who is
@@ -215,44 +215,51 @@ These are proved, taking the store and the libraries on trust. Each says where i
 - **A letter is its template's wording, with each value in its blank's place.** A plain blank gets
   the text or number of its own field. What a total, a count or `money` prints is only tested, and
   so is the answer to a comparison of numbers.
-- **A comparison with a quoted text sees only a usable value's normal form,** so two values with the
-  same form get the same answer. That this form follows the rule above is only tested, and so is
-  putting the quoted text in it.
+- **Two usable values that count as the same text get the same answer** from every comparison with a
+  quoted text.
 - **Where a tag starts a new line, what follows it is at the start of one,** and the line so far is
   dropped just if it has nothing visible. Which tags start a line is only tested.
 - **Wrapping and paging lose, add and reorder nothing but white space,** apart from adding the
-  footers and dropping pages with nothing visible. That leaves out a letter that has a byte order
-  mark (U+FEFF) in it. Which characters outside ASCII are visible, where lines and pages break, the
-  spaces between words and in columns, and the footer's wording are only tested.
+  footers and dropping pages with nothing visible. This isn't proved of a letter that has a byte
+  order mark (U+FEFF) in it. Where lines and pages break, the spaces between words and in columns,
+  and that the footer shows the reference and the page number are only tested.
 - **Issued numbers are exactly 1 to the last one,** whichever route runs, and no two are printed
   alike.
 - **An approved run's numbers hold its own letters, whichever route runs.** They're all of the
   drafts that were saved with it and weren't withdrawn, in order, each with its number filled in,
   and there are no other letters.
-- **A letter is only issued as a supervisor approves its run,** whichever route runs. The approval
-  route also requires that they name each of the proofs, and it gives the next numbers. If they name
-  just those, it only refuses a pending run that has no letters, that the numbers can't cover, or
-  that has a draft for someone with a letter in its mailing. In that last
-  case it names just those drafts' rows.
+- **A letter is only issued as a supervisor approves its run,** whichever route runs.
+- **An approval has to name each of the proofs, and gives the next numbers.** If it names just the
+  proofs, a pending run is only refused if it has no letters, the numbers would run out, or a draft
+  is for someone with a letter in its mailing. That last refusal names just those drafts' rows.
 - **Templates, mailings, skipped rows, decisions and issued letters never change,** whichever route
   runs, and a run's drafts and proofs only change by a withdrawal. A template, a run and a decision
   each name the person who made them.
 - **A reprint is the letter's saved text, and a run's download is all of its letters, in order.**
   The reference beside a row in a report is that of the row's own letter, and the proofs that are
-  sent are the saved drafts. Any clerk or supervisor gets them. The rest of a report is only tested.
-- **What anyone but a clerk or a supervisor reads doesn't depend on any mailing, run, draft or
-  letter,** even if it's a refusal. That covers the reads that src/privacy.stet lists, which are all
-  of today's, and says nothing of timing. That their writes, and the log, give nothing away is only
-  tested.
+  sent are the saved drafts. Any clerk or supervisor gets them. The rest of a report is only tested,
+  including its lists of proofs, flags and withdrawn rows.
+- **Only clerks and supervisors can read anything about mailings, runs or letters.** Anyone else's
+  replies, even refusals, are the same whatever those hold. That covers the reads that
+  src/privacy.stet lists, which are all of today's, and says nothing of timing. That writes and the
+  log give nothing away is only tested.
 - **Only the admin gives out roles.** Signing in and passwords are only tested.
 
-The proofs stop at the handlers. It's only tested that each one calls its proved function with the
-real caller and the request's inputs, and sends what that returned. So it's only tested that a run
-is merged from the rows, template, mailing and page size that were asked for.
+Those rules rely on three jobs that are only tested:
+
+- **Reading a template.** The proofs start once its text has been parsed. It's only tested that this
+  finds the wording, blanks, conditions and sections that the author wrote.
+- **Deciding who a row is for, and which texts are the same.** It's only tested that a row's
+  recipient is its key's value, and that recipients and quoted texts are compared by the rule under
+  Templates. So is which characters outside ASCII count as visible.
+- **Handling a request.** It's only tested that each route hands the real caller and inputs to the
+  proved code, saves the result and sends it. That includes merging a run from the rows, template,
+  mailing and page size that were asked for, accepting and saving a clerk's withdrawal, and the
+  order of refusals.
 
 The rules about saved data are also checked at every change, except that a letter's text and
-recipient are its draft's, which is only proved. The proofs about numbers and recipients follow the
-data from an empty store, and nothing checks the rows that an older version saved.
+recipient are its draft's, which is only proved. The proofs follow the data from an empty store, so
+they take on trust whatever an older version saved.
 
 Simultaneous approvals and withdrawals, crashes and disk faults are only tested. So is the largest
 run, which takes about a second and 350 MB, and little more in a mailing that has issued 100,000
