@@ -49,3 +49,52 @@ first. A proof needn't show 2 to 4, since they come from a row's values and not 
    its indent, but it keeps at most half the page: at width 72, a long line of an address that's
    indented by 40 is printed at 36. README.md says that a retry with an `Idempotency-Key` makes no
    second run, but another clerk's retry does, and the library's guide says that a key lasts a day.
+
+## 2027-01-07, at 19b54b1
+
+**I found no bug.** I read the code, and tried on the built server what the review above didn't:
+
+- Some 2,500 generated templates, against a model of my own. It agreed on which rows were flagged,
+  on each branch's count and proofs, and on the text, footers and page size of 28,094 issued letters,
+  13,285 of them line for line. Also 33 edge amounts, as money and in totals.
+- Staff names that differ by case or accent, a changed password, logging out, a withdrawal whose
+  body stalls during an approval, and the log, which had no recipient's data or password.
+- Six copies of the largest run at once under one `Idempotency-Key` (one run), 24 downloads of it at
+  once, SIGTERM during large writes, and approvals that couldn't be written (507, and no number lost).
+- Each data file removed, or with a bit flipped. The server refused to start, answered 500, or
+  answered as before, and never sent a wrong letter. A linked folder worked, and one that was
+  replaced while in use refused writes.
+- The data of the version before withdrawals, which read the same. Older builds refuse today's.
+- Runs with up to 2,501 proofs or 490,000 flags (each step under 2 s), a mailing of 20,000 runs,
+  paging while runs are added, and 200 withdrawals from the largest run (under 200 MB of disk). That
+  run works with `STET_MEMORY=512M`. At 256M it gets 500, and the server stays up.
+
+### For the owner to decide
+
+These follow on from the nine above, with the worst first. A proof needn't show 12 or 13.
+
+10. **Restoring an older copy of the data gives out numbers again, with no warning.** I copied the
+    stopped server's folder, issued 00000002 to Ed, and put the copy back. Flo then got 00000002,
+    and Ed a second letter in the same mailing. The program can't tell, but README.md says nothing
+    of backups, and there's no way to move the numbers past those already posted.
+11. **A stand-in key, such as `N/A`, silently costs someone their letter.** In a mailing, issue Di's
+    row with the account `N/A`, and then send Ed's with the same. Ed is skipped with Di's reference,
+    and nobody is outstanding. That's the rule as specified, but the report names only `N/A`, and
+    the skipped row's other values aren't kept, so nothing shows that it was another person.
+12. **A long description moves its amount into another column.** At width 40, under the headings
+    `Charged` and `Paid`, `Service charge for January 2027` in a `left 22` column made its line wrap.
+    Its 950.00, which was paid, was issued alone at the left margin, under neither heading. Like
+    point 2, this would end if a value that overflows its column flagged its row.
+13. **Values that an export has damaged are issued with no flag.** `"1.23457E+6"`, which is how a
+    spreadsheet may shorten 1,234,567, is issued as `1,234,570.00`. A name with U+FFFD, the mark that
+    a wrong encoding leaves, is issued as `Jos�`.
+14. **`has items.amount` is false for every list,** though `total items.amount` reads that same path.
+    `{{#if has items.amount}}you owe {{total items.amount}}{{else}}you owe nothing{{/if}}` told a
+    row with one item of 300 that it owes nothing. The report does show that no letter uses the
+    first branch. Should a `has` that looks for a field in a list flag the row?
+15. **Two more limits on wrapping aren't written down.** NOTES.md says that a word wider than the
+    page is cut, but so is one that's only wider than what its indent leaves: at width 72, a link of
+    70 characters that's indented by 4 is cut in two. And an indent of no-break spaces, as pasted
+    text has, is kept on the first line only.
+16. **A repeated key gets the whole run a 400 that doesn't say where it is,** among up to 10,000
+    rows. The message is just "has a duplicate key in an object".
