@@ -1,10 +1,7 @@
 # Notes
 
 ## Open questions
-- **Which proofs should a run have once one of them is withdrawn?** The ticket takes the row out of
-  every list, and rule 1 still needs each remaining wording to be shown. So the run keeps its other
-  proofs, gains any that it now needs, and drops any that those make spare. An approval that names
-  the old ones gets `wrong_proofs`. Withdrawing any other row leaves the proofs as they are.
+None.
 
 ## What must always hold
 1. Every template branch that a run's letters use appears in at least one of its proofs.
@@ -29,6 +26,8 @@
   it's pending. None of them is ever removed, and a decision or a withdrawal is final.
 - Any clerk may withdraw a row, whoever submitted its run. A run whose ready rows have all been
   withdrawn stays pending, with no proofs, until it's rejected.
+- When a proof is withdrawn, its run keeps its other proofs, gains any that it now needs, and drops
+  any that those make spare.
 - Someone who is both a clerk and a supervisor may approve their own run. An office that wants two
   people keeps the roles apart.
 - A server has one sequence of numbers. A template can put its own prefix before the number.
