@@ -182,6 +182,40 @@ test "a tag on a line of its own brings a letter no nearer to its limit" {
   expect lines_of(source, row) == ["a", "b"]
 }
 
+// ## Columns
+
+const item_line = `{{what | left 20}}{{amount | money | right 10}}`
+
+fn item(what: Str, amount: Int) -> Text {
+  json.object().put("what", what).put("amount", amount).finish()
+}
+
+test "a description never runs into its amount" {
+  expect flags_of(item_line, item("Service charge, flat 12", 150_000)) == ["what too_wide"]
+  expect flags_of(item_line, item("Rent", 1_200_000)) == ["amount too_wide"]
+  expect flags_of(item_line, item("Service charge 12345", 150_000))
+    == ["what too_wide", "amount too_wide"]
+  expect body_of(item_line, item("Service charge 12345", 950)) == "Service charge 12345    950.00"
+  expect body_of(item_line, item("Rent", 150_000)) == "Rent                150,000.00"
+}
+
+test "a value may fill its column, unless it touches another column's" {
+  source = `{{a | left 4}}{{b | left 4}}`
+  expect flags_of(source, `{"a":"1234","b":"56"}`) == ["a too_wide"]
+  expect body_of(source, `{"a":"123","b":"5678"}`) == "123 5678"
+  expect flags_of(source, `{"a":"字字字","b":"5"}`) == ["a too_wide"]
+  expect body_of(`{{a | left 4}} {{b | left 4}}`, `{"a":"1234","b":"5678"}`) == "1234 5678"
+}
+
+test "totals, counts and a list's items have to fit too" {
+  row = `{"items":[{"n":600},{"n":400}]}`
+  expect flags_of(`{{total items.n | right 3}}`, row) == ["items[].n too_wide"]
+  expect flags_of(`{{count items | left 1}}{{total items.n | right 4}}`, row)
+    == ["items too_wide", "items[].n too_wide"]
+  expect flags_of(`{{#each items as item}}{{item.n | right 3}}{{/each}}`, row)
+    == ["items[0].n too_wide", "items[1].n too_wide"]
+}
+
 // ## A plain model
 // It writes a template in which each branch prints its own number, and works out the letter from
 // the generated values alone.
