@@ -446,3 +446,97 @@ test "a letter's lines break just where its template's tags and line breaks say"
     else panic("the row is flagged")
   expect draft.pages == layout.paginate(sketch.typed(passed), PageSize {})
 }
+
+// ## A model of columns
+// It puts values of known widths on squared paper, and looks at what's in each pair of neighboring
+// squares.
+
+// What comes between two columns. A flagged blank or section might have printed anything.
+table Between     | source: Str              | takes_room: Bool {
+  nothing         | ""                       | false
+  empty_section   | `{{#if false}} {{/if}}`  | false
+  zero_width      | "\u{200b}"               | false
+  space           | " "                      | true
+  plain_blank     | `{{name}}`               | true
+  reference       | `{{@reference}}`         | true
+  line_break      | `⏎`                      | true
+  page_break      | `{{@page_break}}`        | true
+  closing_tag     | `{{#if false}}⏎{{/if}}⏎` | true
+  flagged_blank   | `{{absent}}`             | true
+  flagged_section | `{{#if absent}} {{/if}}` | true
+}
+
+// How much of its column a line of a value takes.
+table Fit  | spare: Int {
+  full     | 0
+  short    | 1
+  too_wide | -1
+}
+
+type Side = left | right
+type Span = Int where 2 <= it <= 6
+type Fits = List<Fit> where 1 <= it.size <= 3
+data Cell { side: Side, span: Span, fits: Fits, is_chinese: Bool }
+
+fn Cell.blank(self, field: Str) -> Text { tagged("{field} | {@side.name} {@span}") }
+
+fn Cell.value(self) -> Text {
+  lines = @fits.map(fit => {
+    width = @span - fit.spare
+    if @is_chinese { "字".repeat(width / 2) + "x".repeat(width % 2) } else { "x".repeat(width) }
+  })
+
+  lines.join("\n")
+}
+
+// A square has part of a value that fits its column, with that cell's position, or anything else.
+type Square = (Int, Fit)?
+
+fn Cell.squares(self, position: Int) -> List<Square> {
+  if @fits.has(:too_wide) { return [none] }
+
+  var squares = List<Square>()
+  for at, fit in @fits {
+    if at > 0 { squares.push(none) }  // the line break
+    if @side == :right { squares.grow_by(fit.spare, none) }
+    squares.grow_by(@span - fit.spare, some((position, fit)))
+    if @side == :left { squares.grow_by(fit.spare, none) }
+  }
+
+  squares
+}
+
+type Cells = List<(Cell, Between?)> where 1 <= it.size <= 5
+
+test "just the values that overflow, or fill a column and touch another's, are flagged, in order" (
+  cells: Cells,
+) {
+  var source = "", row = json.object().put("name", "Di").put("false", false)
+  var paper = List<Square>()
+  for at, (cell, next) in cells {
+    between = next else Between.nothing
+    source.add(cell.blank("v{at}") + between.source.replace("⏎", "\n"))
+    row = row.put("v{at}", cell.value())
+    paper.append(cell.squares(at))
+    if between.takes_room { paper.push(none) }
+  }
+
+  var crowded = Set<Int>()
+  for at in 1..paper.size {
+    if paper[at - 1] is some(one) and paper[at] is some(other) and one.0 != other.0 {
+      for (position, fit) in [one, other] {
+        if fit == :full { crowded.add(position) }
+      }
+    }
+  }
+
+  var expected = List<Text>()
+  for at, (cell, next) in cells {
+    if cell.fits.has(:too_wide) or crowded.has(at) { expected.push("v{at} too_wide") }
+    if next is some(:flagged_blank | :flagged_section) {
+      _ = expected.push_unique("absent missing")
+    }
+  }
+
+  expect flags_of(source, row.finish()) == expected
+}
