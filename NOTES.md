@@ -1,7 +1,9 @@
 # Notes
 
 ## Open questions
-None.
+- **Should two columns' values that touch be flagged if neither fills its column?** A `right` column
+  straight before a `left` one always touches it, so 12 and 34 print as `1234`. The ticket flags
+  only a value that fills its column, so that's printed as before.
 
 ## What must always hold
 1. Every template branch that a run's letters use appears in at least one of its proofs.
@@ -20,6 +22,8 @@ None.
 11. Each row is exactly one of ready, flagged, skipped and withdrawn. A skipped row's reference is
     that recipient's own letter in that mailing.
 12. A withdrawn row's letter is never issued.
+13. No newly merged letter has a value that overflows its column, or that fills it and touches
+    another column's value.
 
 ## Other rules
 - Templates and mailings are never edited, and a run only loses the rows that are withdrawn while
@@ -60,8 +64,12 @@ None.
 - A plain blank trims its text, and otherwise prints a text or a number as it was written.
 - Nothing is rounded. A number that's added, compared or shown as money may be in quotes, and has up
   to four decimal places and is under 922 trillion. With `money`, more than two places flag the row.
-- A value that's wider than its column isn't cut. A word that's wider than the page is. Each line of
-  a value is padded by itself, and only the first follows what comes before its blank.
+- A word that's wider than the page is cut. Each line of a value is padded by itself, and only the
+  first follows what comes before its blank.
+- A value of several lines fills its column, where it touches another, only if the line that touches
+  does. A blank with several columns goes by the narrowest.
+- Wording with no width, such as U+200B, doesn't keep two columns apart. A value that overflows, or
+  a blank or section that's flagged, gets no neighbor flagged.
 - A line that has only section tags or a page break leaves no blank line. A wrapped line keeps its
   indent. Blank lines are dropped where they'd begin an overflow page, and so is a page with nothing
   visible.

@@ -172,6 +172,10 @@ comparison of a field, total or count with a number (`total items.amount >= 100`
 with `not`. A value that's missing flags its row, even in a condition, so ask about an optional one
 with `has`, as in `{{#if has flat}}Flat {{flat}}{{/if}}`.
 
+A value with a line that's wider than its `left` or `right` column flags its row `too_wide`. Where
+two columns' values fit but would touch, with nothing between them, so does each that fills its
+column. Put a space between two columns, and both may be filled.
+
 When `==` or `!=` compares texts, it treats the value and the quoted text alike. U+200B, U+2060,
 U+FEFF and U+00AD are ignored, U+00A0 and U+202F count as a plain space, and what's left is trimmed.
 The two are then equal just when Unicode calls them canonically equivalent, as the two ways to write

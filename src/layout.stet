@@ -43,6 +43,11 @@ fn shows_nothing(c: Char) -> Bool {
   unicode.char_width(c) == 0 or unicode.is_default_ignorable(c) or c is '\u{2800}' | '\u{fffc}'
 }
 
+// Whether the text would leave its neighbors touching. A line break or a mark wouldn't.
+pub fn takes_no_room(text: Str) -> Bool {
+  text.chars.all(c => not c.is_unsafe_to_print() and unicode.char_width(c) == 0)
+}
+
 // Starts a new line at each `fresh_line`, and takes those marks out.
 pub fn break_lines(text: Str) -> Text {
   // What comes before each mark has its line ended, and what follows the last is left as it is.

@@ -4,6 +4,7 @@ part merge_spec
 import json { Tree }
 import server/store
 import ./layout { Pages, PageSize }
+import ./line { Line }
 import ./tag { Blank }
 import ./template { Arm, BranchId, Choice, Node, Repeat, Section, Template }
 import ./values { Flag, Items, Scope }
@@ -30,15 +31,20 @@ pub fn merge(template: Template, size: PageSize, row: Tree) -> Outcome {
   }
 
   // A draft is the template's wording, with each value in its blank's place, laid out in pages.
-  spec letter = merged(template.body, Scope.new(row))
+  spec letter = merged(template.body, Scope.new(row), Line {})
   claim if result is :ready(draft) {
-    any text: Text {
+    letter.flags.is_empty() and any text: Text {
       text.bytes == letter.text and draft.pages == layout.paginate(layout.break_lines(text), size)
     }
   }
 
-  // A row with all of its values makes a letter, unless that would be too long or have no pages.
+  // A row with all of its values makes a letter, unless two of them would run together, or it would
+  // be too long or have no pages.
   claim if is_complete(template.body, Scope.new(row)) and letter.work <= 1_000_000 {
+    every flag in letter.flags { flag.problem == :too_wide }
+  }
+
+  claim if letter.flags.is_empty() and letter.work <= 1_000_000 {
     result is :ready(_) or any text: Text {
       text.bytes == letter.text and layout.paginate(layout.break_lines(text), size).count == 0
     }
@@ -48,7 +54,7 @@ pub fn merge(template: Template, size: PageSize, row: Tree) -> Outcome {
   claim if result is :flagged(flags) {
     if letter.work > 1_000_000 {
       flags == [Flag { field: "", problem: :letter_too_long }]
-    } else if is_complete(template.body, Scope.new(row)) {
+    } else if letter.flags.is_empty() {
       flags == [Flag { field: "", problem: :letter_empty }]
     } else {
       not flags.is_empty() and every flag: Flag { flags.has(flag) == letter.flags.has(flag) }
@@ -80,6 +86,7 @@ type TooLong {}
 // A flag doesn't stop the merge, so that the clerk hears of all of a row's problems at once.
 type Merger {
   text: Text = "",
+  line: Line = Line {},
   branches: Set<BranchId> = Set(),
   flags: Set<Flag> = Set(),
   work: Int = 0,
@@ -88,8 +95,9 @@ type Merger {
 // This is the only way to a section's text, so none is used without its branch being recorded.
 fn Merger.add_section(edit self, section: Section, scope: Scope) {
   claim if succeeds { @has_added_section(old self, section, scope) }
-  claim if (old self).has_room_for(merged(section, scope)) {
-    succeeds and @has_merged(old self, merged(section, scope))
+  spec whole = merged(section, scope, old @line)
+  claim if (old self).has_room_for(whole) {
+    succeeds and @has_merged(old self, whole)
   } else {
     fails
   }
@@ -97,7 +105,7 @@ fn Merger.add_section(edit self, section: Section, scope: Scope) {
   @spend(1)
   @branches.add(section.branch)
   for at, node in section.nodes {
-    invariant @has_left(merged_from(section, at, scope), old self, merged(section, scope))
+    invariant @has_left(merged_from(section, at, scope, @line), old self, whole)
 
     @add_node(node, scope)
   }
@@ -106,8 +114,9 @@ fn Merger.add_section(edit self, section: Section, scope: Scope) {
 fn Merger.add_node(edit self, node: Node, scope: Scope) {
   proved require @work <= max_work
   claim if succeeds { @has_added(old self, node, scope) }
-  claim if (old self).has_room_for(merged_node(node, scope)) {
-    succeeds and @has_merged(old self, merged_node(node, scope))
+  spec whole = merged_node(node, scope, old @line)
+  claim if (old self).has_room_for(whole) {
+    succeeds and @has_merged(old self, whole)
   } else {
     fails
   }
@@ -121,7 +130,10 @@ fn Merger.add_node(edit self, node: Node, scope: Scope) {
       @add_text(layout.page_break)
     }
     // This costs no work, since there's at most one at each end of a section, which has paid.
-    :fresh_line => @text.add(layout.fresh_line)
+    :fresh_line => {
+      @text.add(layout.fresh_line)
+      @line = Line {}
+    }
     :choice(choice) => @add_choice(choice, scope)
     :repeat(repeat) => @add_repeat(repeat, scope)
   }
@@ -129,20 +141,25 @@ fn Merger.add_node(edit self, node: Node, scope: Scope) {
 
 fn Merger.add_blank(edit self, blank: Blank, scope: Scope) {
   claim if succeeds { @has_added(old self, :blank(blank), scope) }
-  claim if (old self).has_room_for(merged_node(:blank(blank), scope)) {
-    succeeds and @has_merged(old self, merged_node(:blank(blank), scope))
+  spec whole = merged_node(:blank(blank), scope, old @line)
+  claim if (old self).has_room_for(whole) {
+    succeeds and @has_merged(old self, whole)
   } else {
     fails
   }
 
-  text = scope.fill(blank) catch flag { return @add_flag(flag) }
-  @add_text(text)
+  value = scope.fill(blank) catch flag { return @add_flag(flag) }
+  for flag in @line.crowded_by(value) { @add_flag(flag) }
+
+  @add_text(value.text)
+  @line.end = value.end
 }
 
 fn Merger.add_choice(edit self, choice: Choice, scope: Scope) {
   claim if succeeds { @has_added(old self, :choice(choice), scope) }
-  claim if (old self).has_room_for(merged_node(:choice(choice), scope)) {
-    succeeds and @has_merged(old self, merged_node(:choice(choice), scope))
+  spec whole = merged_node(:choice(choice), scope, old @line)
+  claim if (old self).has_room_for(whole) {
+    succeeds and @has_merged(old self, whole)
   } else {
     fails
   }
@@ -181,8 +198,9 @@ fn first_met(arms: [Arm], scope: Scope) -> Size {
 
 fn Merger.add_repeat(edit self, repeat: Repeat, scope: Scope) {
   claim if succeeds { @has_added(old self, :repeat(repeat), scope) }
-  claim if (old self).has_room_for(merged_node(:repeat(repeat), scope)) {
-    succeeds and @has_merged(old self, merged_node(:repeat(repeat), scope))
+  spec whole = merged_node(:repeat(repeat), scope, old @line)
+  claim if (old self).has_room_for(whole) {
+    succeeds and @has_merged(old self, whole)
   } else {
     fails
   }
@@ -192,11 +210,11 @@ fn Merger.add_repeat(edit self, repeat: Repeat, scope: Scope) {
 
   for at in 0..items.values.size {
     invariant at == 0 or @work <= max_work
-    invariant @has_left(
-      merged_items(repeat, items, at, scope),
-      old self,
-      merged_items(repeat, items, 0, scope),
-    )
+    invariant @has_flagged(old self, every done in 0..at {
+      is_complete(repeat.body, scope.with_item(repeat.item, items.at(done)))
+    })
+
+    invariant @has_left(merged_items(repeat, items, at, scope, @line), old self, whole)
 
     @add_section(repeat.body, scope.with_item(repeat.item, items.at(at)))
   }
@@ -205,11 +223,15 @@ fn Merger.add_repeat(edit self, repeat: Repeat, scope: Scope) {
 fn Merger.add_text(edit self, text: Str) {
   @spend(text.size + 1)
   @text.add(text)
+  @line = @line.after(text)
 }
 
 fn Merger.add_flag(edit self, flag: Flag) {
   @spend(flag.field.size + 1)
   @flags.add(flag)
+
+  // Whatever was flagged might have kept its neighbors apart.
+  @line.end = :clear
 }
 
 fn Merger.spend(edit self, work: Int) {

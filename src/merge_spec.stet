@@ -59,67 +59,80 @@ spec fn node_reaches(node: Node, scope: Scope, branch: BranchId) -> Bool {
   }
 }
 
-// What part of a template gives for a row: its text before that's wrapped into pages, the problems
-// with the values that it reaches, and the work that counts toward `max_work`.
-spec data Merged { text: [u8] = [], flags: [Flag] = [], work: Int = 0 }
+// What part of a template gives for a row, when it follows a given line: its text before that's
+// wrapped into pages, the problems with the values that it reaches, the work that counts toward
+// `max_work`, and the line that it ends on.
+spec data Merged { text: [u8] = [], flags: [Flag] = [], work: Int = 0, line: Line }
 
 spec fn Merged.then(self, next: Merged) -> Merged {
-  Merged { text: @text + next.text, flags: @flags + next.flags, work: @work + next.work }
+  Merged {
+    text: @text + next.text,
+    flags: @flags + next.flags,
+    work: @work + next.work,
+    line: next.line,
+  }
 }
 
-spec fn printing(text: Str) -> Merged { Merged { text: text.bytes, work: text.size + 1 } }
-spec fn flagging(flag: Flag) -> Merged { Merged { flags: [flag], work: flag.field.size + 1 } }
+spec fn printing(text: Str, line: Line) -> Merged {
+  Merged { text: text.bytes, work: text.size + 1, line: line.after(text) }
+}
 
-spec fn merged(section: Section, scope: Scope) -> Merged {
+spec fn flagging(flags: [Flag], line: Line) -> Merged {
+  Merged { flags, work: flags.sum(flag => flag.field.size + 1), line: Line { ..line, end: :clear } }
+}
+
+spec fn merged(section: Section, scope: Scope, line: Line) -> Merged {
   decreases (section_size(section), section.nodes.size + 1)
   claim result.work >= 0
 
-  Merged { work: 1 }.then(merged_from(section, 0, scope))
+  Merged { work: 1, line }.then(merged_from(section, 0, scope, line))
 }
 
 // The section's nodes, from the one at `at` on.
-spec fn merged_from(section: Section, at: Int, scope: Scope) -> Merged {
+spec fn merged_from(section: Section, at: Int, scope: Scope, line: Line) -> Merged {
   decreases (section_size(section), max(section.nodes.size - max(at, 0), 0))
   claim result.work >= 0
 
-  node = section.nodes.get(at) else return Merged {}
-  merged_node(node, scope).then(merged_from(section, at + 1, scope))
+  node = section.nodes.get(at) else return Merged { line }
+  first = merged_node(node, scope, line)
+  first.then(merged_from(section, at + 1, scope, first.line))
 }
 
-spec fn merged_node(node: Node, scope: Scope) -> Merged {
+spec fn merged_node(node: Node, scope: Scope, line: Line) -> Merged {
   decreases (node_size(node), 0)
   claim result.work >= 0
 
   match node {
-    :wording(text) => printing(text)
-    :reference => printing(layout.reference_mark)
-    :page_break => Merged { work: page_break_work }.then(printing(layout.page_break))
-    :fresh_line => Merged { text: layout.fresh_line.bytes }
+    :wording(text) => printing(text, line)
+    :reference => printing(layout.reference_mark, line)
+    :page_break => Merged { work: page_break_work, line }.then(printing(layout.page_break, line))
+    :fresh_line => Merged { text: layout.fresh_line.bytes, line: Line {} }
     :blank(blank) => {
-      value = scope.fill(blank) catch flag { return flagging(flag) }
-      printing(value)
+      value = scope.fill(blank) catch flag { return flagging([flag], line) }
+      whole = flagging(line.crowded_by(value), line).then(printing(value.text, line))
+      Merged { ..whole, line: Line { ..whole.line, end: value.end } }
     }
     :choice(choice) => {
-      at = first_met(choice.arms, scope) catch flag { return flagging(flag) }
+      at = first_met(choice.arms, scope) catch flag { return flagging([flag], line) }
       section = if at < choice.arms.size { choice.arms[at].section } else { choice.otherwise }
-      Merged { work: at }.then(merged(section, scope))
+      Merged { work: at, line }.then(merged(section, scope, line))
     }
     :repeat(repeat) => {
-      items = scope.list(repeat.list) catch flag { return flagging(flag) }
-      if items.values.is_empty() { return merged(repeat.if_empty, scope) }
-      merged_items(repeat, items, 0, scope)
+      items = scope.list(repeat.list) catch flag { return flagging([flag], line) }
+      if items.values.is_empty() { return merged(repeat.if_empty, scope, line) }
+      merged_items(repeat, items, 0, scope, line)
     }
   }
 }
 
 // The repeated section, once for each item from the one at `at` on.
-spec fn merged_items(repeat: Repeat, items: Items, at: Int, scope: Scope) -> Merged {
+spec fn merged_items(repeat: Repeat, items: Items, at: Int, scope: Scope, line: Line) -> Merged {
   decreases (section_size(repeat.body) + 1, max(items.values.size - max(at, 0), 0))
   claim result.work >= 0
 
-  if not (0 <= at < items.values.size) { return Merged {} }
-  merged(repeat.body, scope.with_item(repeat.item, items.at(at)))
-    .then(merged_items(repeat, items, at + 1, scope))
+  if not (0 <= at < items.values.size) { return Merged { line } }
+  first = merged(repeat.body, scope.with_item(repeat.item, items.at(at)), line)
+  first.then(merged_items(repeat, items, at + 1, scope, first.line))
 }
 
 spec fn Merger.has_room_for(self, part: Merged) -> Bool { @work + part.work <= max_work }
@@ -128,6 +141,7 @@ spec fn Merger.has_room_for(self, part: Merged) -> Bool { @work + part.work <= m
 spec fn Merger.has_left(self, rest: Merged, before: Merger, whole: Merged) -> Bool {
   @text.bytes + rest.text == before.text.bytes + whole.text
     and @work + rest.work == before.work + whole.work
+    and rest.line == whole.line
     and every flag: Flag {
       (@flags.has(flag) or rest.flags.has(flag))
         == (before.flags.has(flag) or whole.flags.has(flag))
@@ -135,23 +149,28 @@ spec fn Merger.has_left(self, rest: Merged, before: Merger, whole: Merged) -> Bo
 }
 
 spec fn Merger.has_merged(self, before: Merger, part: Merged) -> Bool {
-  @work <= max_work and @has_left(Merged {}, before, part)
+  @work <= max_work and @has_left(Merged { line: @line }, before, part)
 }
 
-// What each step of a merge does. It leaves no flags just if there were none and nothing is
-// missing, and it records just the branches that it reaches.
-spec fn Merger.has_added_section(self, before: Merger, section: Section, scope: Scope) -> Bool {
-  (@flags.is_empty() == (before.flags.is_empty() and is_complete(section, scope)))
-    and every branch: BranchId {
-      @branches.has(branch) == (before.branches.has(branch) or reaches(section, scope, branch))
+// A part that lacks a value leaves a flag. One that doesn't only flags values that run together.
+spec fn Merger.has_flagged(self, before: Merger, is_whole: Bool) -> Bool {
+  (if @flags.is_empty() { before.flags.is_empty() and is_whole })
+    and if is_whole {
+      every flag in @flags { before.flags.has(flag) or flag.problem == :too_wide }
     }
+}
+
+// Each step of a merge does that, and records just the branches that it reaches.
+spec fn Merger.has_added_section(self, before: Merger, section: Section, scope: Scope) -> Bool {
+  @has_flagged(before, is_complete(section, scope)) and every branch: BranchId {
+    @branches.has(branch) == (before.branches.has(branch) or reaches(section, scope, branch))
+  }
 }
 
 spec fn Merger.has_added(self, before: Merger, node: Node, scope: Scope) -> Bool {
-  (@flags.is_empty() == (before.flags.is_empty() and node_is_complete(node, scope)))
-    and every branch: BranchId {
-      @branches.has(branch) == (before.branches.has(branch) or node_reaches(node, scope, branch))
-    }
+  @has_flagged(before, node_is_complete(node, scope)) and every branch: BranchId {
+    @branches.has(branch) == (before.branches.has(branch) or node_reaches(node, scope, branch))
+  }
 }
 
 // These two show that the recursions above end.

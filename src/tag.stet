@@ -15,6 +15,16 @@ pub type Columns = Int where 1 <= it <= 200
 pub type Filter = money | left(Columns) | right(Columns)
 pub data Blank { source: Source, filters: List<Filter> }
 
+// The room for a blank's value, if it has a column. With several, it has to fit them all.
+pub fn Blank.column(self) -> Columns? { @filters.filter_map(filter => filter.column()).min() }
+
+pub fn Filter.column(self) -> Columns? {
+  match self {
+    :left(columns) | :right(columns) => columns
+    :money => none
+  }
+}
+
 pub table Comparison | symbol: Str {
   equal              | "=="
   unequal            | "!="

@@ -19,6 +19,7 @@ pub type Problem =
   | letter_empty
   | too_long
   | duplicate
+  | too_wide
 
 // `field` is the place in the row, as in items[2].amount, or "" for the letter as a whole.
 pub data Flag is Json { field: Text, problem: Problem }
@@ -214,30 +215,78 @@ fn total_of(amounts: [Amount]) -> Amount? {
 }
 
 fn Scope.flag(self, source: Source, problem: Problem) -> Flag {
-  field = match source {
+  Flag { field: @name_of(source), problem }
+}
+
+fn Scope.name_of(self, source: Source) -> Text {
+  match source {
     :field(path) | :count(path) => @find(path).name
     :total(path, name) => "{@find(path).name}[].{name}"
   }
-
-  Flag { field, problem }
 }
 
 // ## Blanks
 
 type Money = Decimal(2)
 
-pub fn Scope.fill(self, blank: Blank) -> Text {
+// One end of a blank's text, where it may meet another's.
+pub type Edge =
+  | clear              // It has padding there, or has no column.
+  | flush              // It reaches this edge of its column.
+  | full(field: Text)  // It does, and that line of it fills the column.
+
+// A blank's text, with its padding.
+pub data Filled { text: Text, start: Edge = :clear, end: Edge = :clear }
+
+pub fn Scope.fill(self, blank: Blank) -> Filled {
   claim if succeeds { @has_value(blank.source) }
 
   // A value that's there is never called missing.
   claim if fails Flag { problem: :missing, .. } { not @has_value(blank.source) }
 
-  // A plain blank is filled with its field's text, whatever its padding, and with nothing else.
-  claim if blank.source is :field(path) and not blank.filters.has(:money) {
-    if @find(path).text() returns value { succeeds and ink(result) == ink(value) } else { fails }
+  // A blank is filled with its value and padding, and only if that fits each of its columns.
+  claim if @unpadded(blank) returns value and fits(value, blank.filters) {
+    succeeds and ink(result.text) == ink(value)
+  } else {
+    fails
   }
 
-  text = if blank.filters.has(:money) {
+  value = @unpadded(blank)
+  column = blank.column() else return Filled { text: value }
+  widths = value.split_text("\n").map(line => unicode.display_width(line))
+  if widths.any(width => width > column) { fail @flag(blank.source, :too_wide) }
+
+  // A value is trimmed, so a space at either end is padding.
+  text = aligned(value, blank.filters)
+  Filled {
+    start: @edge(blank.source, text.starts_with(" "), is_full: widths.first() == column),
+    end: @edge(blank.source, text.ends_with(" "), is_full: widths.last() == column),
+    text,
+  }
+}
+
+spec fn fits(value: Str, filters: [Filter]) -> Bool {
+  every filter in filters {
+    if filter is :left(columns) | :right(columns) {
+      every line in value.split_text("\n") { unicode.display_width(line) <= columns }
+    }
+  }
+}
+
+fn Scope.edge(self, source: Source, is_padded: Bool, is_full: Bool) -> Edge {
+  if is_padded { :clear } else if is_full { :full(@name_of(source)) } else { :flush }
+}
+
+fn Scope.unpadded(self, blank: Blank) -> Text {
+  claim if succeeds { @has_value(blank.source) }
+  claim if fails Flag { problem: :missing, .. } { not @has_value(blank.source) }
+
+  // A plain blank gets its field's text, and nothing else.
+  claim if blank.source is :field(path) and not blank.filters.has(:money) {
+    if @find(path).text() returns value { succeeds and result == value } else { fails }
+  }
+
+  if blank.filters.has(:money) {
     // Rounding could print lines that don't add up to their total.
     money =
       Money.read(@amount(blank.source).text()) else fail @flag(blank.source, :fraction_of_a_cent)
@@ -247,11 +296,8 @@ pub fn Scope.fill(self, blank: Blank) -> Text {
   } else {
     @amount(blank.source).text().without_trailing_zeros()
   }
-
-  aligned(text, blank.filters)
 }
 
-// A value that's wider than its column isn't cut.
 fn aligned(take text: Text, filters: [Filter]) -> Text {
   claim ink(result) == ink(old text)
 

@@ -8,7 +8,7 @@ fn tag_of(text: Str) -> tag.Tag {
 
 fn filled(blank: Str, row: Str) -> Text {
   :blank(parsed) = tag_of(blank) else panic("that's a blank")
-  Scope.new(tree(row)).fill(parsed)
+  Scope.new(tree(row)).fill(parsed).text
 }
 
 fn is_met(condition: Str, row: Str) -> Bool {
@@ -20,7 +20,7 @@ expect filled("a.b", `{"a":{"b":" 1 High St\r\nLeeds "}}`) == "1 High St\nLeeds"
 expect filled("a", `{"a":12.50}`) == "12.50"
 expect filled("a", `{"a":0}`) == "0"
 expect filled("a | left 4", `{"a":"é"}`) == "é   "
-expect filled("a | left 2", `{"a":"long"}`) == "long"
+expect filled("a | left 2", `{"a":"long"}`) fails Flag { field: "a", problem: :too_wide }
 expect filled("a | money | right 10", `{"a":"-1234.5"}`) == " -1,234.50"
 expect filled("a | money", `{"a":" 12 "}`) == "12.00"
 
@@ -45,7 +45,7 @@ test "no character without a width fills a blank, and every letter with one does
   for code in plane * 0x1_0000..(plane + 1) * 0x1_0000 {
     c = Char.of(u32(code)) else continue
     _ = row.put("a", :text("{c}"))
-    text = Scope.new(row).fill(blank) catch _ { "" }
+    text = Scope.new(row).fill(blank).text catch _ { "" }
     if unicode.char_width(c) == 0 {
       expect text == ""
     } else if unicode.is_letter(c) and not unicode.is_default_ignorable(c) {
@@ -180,6 +180,12 @@ test "an address is aligned line by line" {
   row = `{"a":"1 High St\nLeeds"}`
   expect filled("a | right 20", row) == "           1 High St\n               Leeds"
   expect filled("a | left 10 | right 12", row) == "  1 High St \n  Leeds     "
+}
+
+test "a value has to fit each of its columns, though its padding needn't" {
+  blank = each("a | left 4 | right 6", "a | left 6 | right 4")
+  expect filled(blank, `{"a":"12345"}`) fails Flag { field: "a", problem: :too_wide }
+  expect filled(blank, `{"a":"1234"}`).size == 6
 }
 
 test "padding stops once a value is too long for any letter" {
