@@ -1368,6 +1368,65 @@ test "the six cases of the withdrawals ticket" with scenarios {
   })
 }
 
+// ## Reinstating someone who was withdrawn
+
+fn Office.reinstate(self, run: Str, rows: [Int]) -> Reply {
+  proofs = @supervisor.get(run).json_at("proofs")
+  @supervisor.post("{run}/approve", "\{\"proofs\":{proofs},\"reinstate\":{json.encode(rows)}}")
+}
+
+// The rows that an approval was refused for.
+fn withdrawn_rows(refusal: Reply) -> Text {
+  expect refusal.status() == 409 and refusal.text_at("error") == "was_withdrawn"
+  refusal.json_at("rows")
+}
+
+fn the_whole_file_is_sent_again(m: Office) {
+  r1 = m.submit(case_rows([(`"A1"`, "Di", true), (`"A2"`, "Ed", true), (`"A3"`, "-", true)]))
+  expect m.withdraw(r1, 2).status() == 200 and m.approve_as_read(r1).status() == 200
+  expect m.clerk.get("{r1}/letters").body == late_notice("Di", "00000001")
+  r2 = m.submit(case_rows([(`"A1"`, "Di", true), (`"A2"`, "Ed", true), (`"A3"`, "Flo", true)]))
+
+  kill()
+  start([])
+  expect withdrawn_rows(m.approve_as_read(r2)) == "[2]"
+  expect withdrawn_rows(m.reinstate(r2, [3])) == "[2]"
+  expect m.withdraw(r2, 2).status() == 200 and m.approve_as_read(r2).status() == 200
+  expect m.clerk.get("{r2}/letters").body == late_notice("Flo", "00000002")
+
+  r3 = m.submit(case_rows([(`"A2"`, "Ed", true)]))
+  expect withdrawn_rows(m.approve_as_read(r3)) == "[1]"
+  expect m.reinstate(r3, [1, 7]).status() == 200
+  expect m.clerk.get("{r3}/letters").body == late_notice("Ed", "00000003")
+}
+
+fn a_rejected_runs_withdrawals_count(m: Office) {
+  others: List<(Str, Str, Bool)> = [(`"B2"`, "Hal", true), (`"B3"`, "Ivy", true)]
+  r4 = m.submit(case_rows([("17", "Gus", true)] + others))
+  rows = case_rows([(`"17"`, "Gus", true)] + others)
+  r5 = m.submit(rows)
+  for row in [3, 1] { expect m.withdraw(r4, row).status() == 200 }
+  expect m.reject(r4).status() == 200
+
+  expect withdrawn_rows(m.reinstate(r5, [3])) == "[1,3]"
+  expect m.approve(r5, "[2]").text_at("error") == "wrong_proofs"
+  for other in [m.with_mailing(), Office { ..m, mailing: none }] {
+    expect other.approve_as_read(other.submit(rows)).status() == 200
+  }
+}
+
+test "someone who was withdrawn gets no letter unless a supervisor reinstates them" with scenarios {
+  with_server(() => {
+    office = open_office()
+    text = `Dear {{name}}. Pay now.`
+    template = office.author.post("/templates", new_template("Notice", text)).text_at("id")
+    m = Office { ..office, template }.with_mailing()
+
+    the_whole_file_is_sent_again(m)
+    a_rejected_runs_withdrawals_count(m)
+  })
+}
+
 // ## Access
 
 test "someone whose roles are taken away is refused at once" with scenarios {
