@@ -841,7 +841,7 @@ type WhichRow = Size where it <= 4
 type MailingStep =
   | send(WhichMailing, SentRows)
   | withdraw(WhichRun, WhichRow)
-  | approve(WhichRun)
+  | approve(WhichRun, reinstate: List<WhichRow>)
   | reject(WhichRun)
   | crash
 
@@ -900,14 +900,21 @@ fn MailedRun.withdraw(edit self, office: Office, row: Int) {
   }
 }
 
-fn MailingModel.approve(edit self, office: Office, which: Size) {
+fn MailingModel.was_withdrawn(self, account: Account, run: MailedRun) -> Bool {
+  @runs
+    .filter(other => other.mailing == run.mailing and other.path != run.path)
+    .any(other => other.rows.any(row => row.0.person == account.person and row.1 is :withdrawn))
+}
+
+fn MailingModel.approve(edit self, office: Office, which: Size, reinstate: [Int]) {
   run = @runs[which]
-  reply = office.approve_as_read(run.path)
-  var ready = List<Account>(), overtaken = List<Int>()
+  reply = office.reinstate(run.path, reinstate)
+  var ready = List<Account>(), overtaken = List<Int>(), withdrawn = List<Int>()
   for at, (account, fate) in run.rows {
     if fate is not :ready { continue }
     ready.push(account)
     if @number_of(run.mailing, account) is not none { overtaken.push(at + 1) }
+    if @was_withdrawn(account, run) { withdrawn.push(at + 1) }
   }
 
   if run.status is not :pending {
@@ -917,6 +924,8 @@ fn MailingModel.approve(edit self, office: Office, which: Size) {
   } else if not overtaken.is_empty() {
     expect reply.text_at("error") == "already_issued"
       and reply.json_at("rows") == json.encode(overtaken)
+  } else if not withdrawn.all(row => reinstate.has(row)) {
+    expect withdrawn_rows(reply) == json.encode(withdrawn)
   } else {
     expect reply.text_at("first_reference") == (@letters.size + 1).zero_pad(8)
     for account in ready { @letters.push((run.mailing, account.person, run.path)) }
@@ -1013,8 +1022,8 @@ fn check_against_mailing_model(steps: [MailingStep]) {
         :withdraw(which, row) => if not model.runs.is_empty() {
           model.runs[which % model.runs.size].withdraw(office, row)
         }
-        :approve(which) => if not model.runs.is_empty() {
-          model.approve(office, which % model.runs.size)
+        :approve(which, reinstate) => if not model.runs.is_empty() {
+          model.approve(office, which % model.runs.size, reinstate.map(row => Int(row)))
         }
         :reject(which) => if not model.runs.is_empty() {
           edit run = model.runs[which % model.runs.size]
@@ -1059,9 +1068,27 @@ test "a recipient who's withdrawn from one run is still outstanding in another" 
     :send(0, rows),
     :withdraw(1, 1),
     :withdraw(1, 2),
-    :approve(0),
-    :approve(1),
+    :approve(0, []),
+    :approve(0, [1]),
+    :approve(1, []),
   ])
+}
+
+type SomeRows = List<WhichRow> where 1 <= it.size <= 3
+
+// Few of the model's own steps get as far as approving someone who was withdrawn.
+test "the server agrees with that list when a file is sent again after withdrawals" (
+  rows: SentRows,
+  withdrawn: SomeRows,
+  between: MailingStep,
+  reinstate: List<WhichRow>,
+) with scenarios {
+  set_time_limit(5m)
+  corrected: SentRows = rows.reversed().map(row => SentRow { ..row, has_name: true })
+  var steps: List<MailingStep> = [:send(0, rows)]
+  for row in withdrawn { steps.push(:withdraw(0, 1 + row % rows.size)) }
+
+  check_against_mailing_model(steps + [:send(0, corrected), between, :approve(1, reinstate)])
 }
 
 // ## The mailings ticket's cases
@@ -1371,6 +1398,8 @@ test "the six cases of the withdrawals ticket" with scenarios {
 // ## Reinstating someone who was withdrawn
 
 fn Office.reinstate(self, run: Str, rows: [Int]) -> Reply {
+  if rows.is_empty() { return @approve_as_read(run) }
+
   proofs = @supervisor.get(run).json_at("proofs")
   @supervisor.post("{run}/approve", "\{\"proofs\":{proofs},\"reinstate\":{json.encode(rows)}}")
 }

@@ -1,7 +1,7 @@
 // The stored data, and the rules that every change has to follow.
 import server/saved_state { Tx }
 import server/store
-import ./batch { Batch }
+import ./batch { Batch, ReadyRow, RowNumber }
 import ./layout { PageSize }
 import ./register { Number, Register }
 import ./tag { FieldPath }
@@ -39,7 +39,13 @@ pub data Mailing { name: MailingName, key: FieldPath }
 pub type Reason = Text where not it.is_blank() and it.size <= 4_000
 
 // The run's ready rows have the numbers from `first_number` on, in order.
-pub data Approval { supervisor: Text, at: Moment, first_number: Number }
+pub data Approval {
+  supervisor: Text,
+  at: Moment,
+  first_number: Number,
+  reinstated: List<RowNumber> = [],  // those whose recipients had been withdrawn from another run
+}
+
 pub data Rejection { supervisor: Text, at: Moment, reason: Reason }
 pub type Decision = pending | approved(Approval) | rejected(Rejection)
 
@@ -63,7 +69,7 @@ fn Run.has_counts_of(self, saved: Batch) -> Bool {
 }
 
 // The run once more of its batch's rows have been withdrawn.
-pub fn Run.recounted(self, saved: Batch) -> Run {
+pub fn Run.recounted(take self, saved: Batch) -> Run {
   Run {
     ..self,
     ready_count: saved.ready.size,
@@ -85,12 +91,23 @@ pub RunIndexes is store.Indexes<Text, Run> {
   }
 }
 
+// The store builds an index from the rows that it has, so this covers older withdrawals too.
+pub data BatchIndexes { withdrawn: store.Index<Text> }
+
+pub BatchIndexes is store.Indexes<Text, Batch> {
+  fn add_keys(edit self, _id: Text, saved: Batch) {
+    for each in saved.withdrawn {
+      if each.recipient is some(whom) { @withdrawn.add(whom.identity) }
+    }
+  }
+}
+
 pub type State {
   pub staff: store.Table<Text, Person> = store.Table(),  // by account id
   pub templates: store.Table<Text, SavedTemplate> = store.Table(),
   pub mailings: store.Table<Text, Mailing> = store.Table(),
   pub runs: store.Table<Text, Run, store.InMemory, RunIndexes> = store.Table(),
-  pub batches: store.Table<Text, Batch, store.OnDisk> = store.Table(),  // by run id
+  pub batches: store.Table<Text, Batch, store.OnDisk, BatchIndexes> = store.Table(),  // by run id
   pub register: Register = Register(),
 }
 
@@ -105,6 +122,19 @@ pub fn State.has_role(self, user_id: Str, role: Role) -> Bool {
 
 pub fn State.batch_of(self, run_id: Str) -> Batch {
   @batches.get(run_id) else panic("a run is saved with its batch")
+}
+
+// The rows whose recipients were withdrawn from a run of this mailing. That's always another run,
+// since rows that share a recipient are never ready.
+pub fn State.rows_to_reinstate(self, mailing_id: Text?, ready: [ReadyRow]) -> List<RowNumber> {
+  var rows = List<RowNumber>()
+  for each in ready {
+    whom = each.recipient else continue
+    run_ids = @batches.all_with_key(it => it.withdrawn, whom.identity).keys()
+    if run_ids.any(id => @runs.get(id)?.mailing_id == mailing_id) { rows.push(each.row) }
+  }
+
+  rows
 }
 
 fn State.describes_batch(self, id: Str, run: Run) -> Bool {
@@ -319,6 +349,16 @@ pub State is saved_state.Stored {
 
     is_only_letter = after.register.lists_new_letters(before.register)
     tx.guard_rule("a recipient has one letter in a mailing", is_only_letter)
+
+    reinstates = runs.all_changes(before.runs, (id, _, later) => {
+      run = later else return true
+      :approved(approval) = run.decision else return true
+      run.mailing_id is none
+        or batches.read(id, saved => before.rows_to_reinstate(run.mailing_id, saved.ready))
+          == approval.reinstated
+    })
+
+    tx.guard_rule("an approval reinstates those who were withdrawn in its mailing", reinstates)
 
     is_consecutive = after.register.follows(before.register)
     kept_consecutive = tx.keeps_rule("new letters take just the next numbers", is_consecutive)

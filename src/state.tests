@@ -303,3 +303,23 @@ test first_broken_by_moving {
   `[{"name":"Di"}]`, "n", "m"               => skips_rule
   `[{"name":"Di"},{"name":"Di"}]`, "n", "m" => skips_rule
 }
+
+test "an approval reinstates those who were withdrawn in its mailing" {
+  var before = office()
+  for id in ["m", "n"] { before.mailings.put(id, mailing_by("name")) }
+
+  add_run(edit before, "r", mailing_id: "m")
+  withdraw(edit before, 3)
+  (mailing_id, needed) = each(("m", [2] + List<Int>()), ("n", List<Int>()))
+  add_run(edit before, "s", `[{"name":"Di"},{"name":"Ed"}]`, mailing_id)
+
+  reinstated = each(List<Int>(), [1], [2], [3])
+  broken = first_broken(before, "supervisor", state => {
+    _ = state.register.issue("s", state.batch_of("s").ready, mailing_id)
+    approved = Approval { supervisor: "supervisor", at: Moment.epoch(), first_number: 1, reinstated }
+    decide(edit state, :approved(approved), "s")
+  })
+
+  rule = "an approval reinstates those who were withdrawn in its mailing"
+  expect broken == if reinstated == needed { none } else { some(rule) }
+}
