@@ -24,6 +24,8 @@
 12. A withdrawn row's letter is never issued.
 13. No newly merged letter has a value that overflows its column, or that fills it and touches
     another column's value.
+14. Someone withdrawn from a mailing's run is only issued its letter by an approval that reinstates
+    their row.
 
 ## Other rules
 - Templates and mailings are never edited, and a run only loses the rows that are withdrawn while
@@ -40,7 +42,7 @@
   flagged rows use need no proof. Proofs show each branch, and not each combination of them.
 - Numbers go in order of approval, and then of rows. A run with no ready row can't be approved, and
   nor can one that would pass 99999999. Those refusals, and `wrong_proofs`, come before
-  `already_issued`.
+  `already_issued`, and `was_withdrawn` comes last.
 - The same rows sent twice are two runs. Only a mailing looks for a recipient who has had a letter,
   and only among its own letters. Two mailings may have the same name.
 - A mailing's key is a field's path alone, with no spaces or filters, and is read from the row.
@@ -50,8 +52,10 @@
   the run was being merged. A skipped row isn't merged, and doesn't count toward a run's 32 MB.
 - A flagged row that's left in an approved run keeps its recipient outstanding until they get a
   letter, even if its key was mistyped. A row with no usable key is never listed there.
-- Withdrawing a row affects no other run. If its recipient is in another that isn't rejected, they
-  are outstanding there until they have a letter, which that run may still issue.
+- Withdrawing a row changes no other run's report. If its recipient is in another that isn't
+  rejected, they are outstanding there until they have a letter or are withdrawn from it too.
+- A flagged row that's withdrawn counts toward `was_withdrawn`, even a `duplicate`, unless it has no
+  usable key. So does a row that's withdrawn after the other run was submitted.
 - A search's `recipient` is blank if it has nothing visible. Any other that no row could have, such
   as one that's too long, finds no letters.
 - A report counts rows from 1. A flag's field is a JSON path, whose lists count from 0.

@@ -120,7 +120,14 @@ api /runs/$run/approve --json '{"proofs": [2]}'   # Only Hal gets one, 00000006.
 The run then shows `withdrawn_count`, and its report lists `withdrawn` in row order, each with its
 `row`, the `clerk` and any `recipient`. The row is in no other list, count or download. The other
 rows keep their row numbers, wording and flags, even `duplicate`. In a mailing, it counts for
-neither `outstanding` nor `already_issued`, and its recipient may be sent in a later run.
+neither `outstanding` nor `already_issued`.
+
+Its recipient may be in another run of that mailing, but only the office knows why they were
+withdrawn, so the supervisor has to say that they should get the letter. An approval's `reinstate`
+has to list each ready row whose recipient was withdrawn from another of the mailing's runs, even a
+rejected one. Otherwise it gets 409 `was_withdrawn` with all of those `rows`, and issues nothing.
+Reinstate them, as in `{"proofs": [1], "reinstate": [2]}`, or withdraw them from this run too. Other
+numbers in `reinstate` are ignored.
 
 If the row was a proof, others are picked to show its wordings that are still in use, and an
 approval has to name the new list. Otherwise the proofs stay as they were.
@@ -145,7 +152,7 @@ Anyone but a clerk gets 403. After that, an unknown run gets 404, a decided one 
 | `GET /runs`, `GET /runs/:id` | clerk, supervisor | The second has the flags, the proofs' rows, which proofs show each branch, and each row's reference |
 | `GET /runs/:id/proofs` | clerk, supervisor | Plain text, with `UNISSUED` for the reference |
 | `POST /runs/:id/withdraw` | clerk | `row`, a ready or flagged row of a pending run |
-| `POST /runs/:id/approve` | supervisor | `proofs`, the rows that they've read |
+| `POST /runs/:id/approve` | supervisor | `proofs`, the rows that they've read, and optionally `reinstate` |
 | `POST /runs/:id/reject` | supervisor | `reason` |
 | `GET /runs/:id/letters`, `GET /letters/:number` | clerk, supervisor | Plain text |
 | `GET /letters?recipient=A1` | clerk, supervisor | The `reference`, `mailing` and `run` of their letters in every mailing |

@@ -19,12 +19,19 @@ pub fn add_routes(edit router: http.Router<Text>) {
   router.write("POST /runs/:id/reject", reject)
 }
 
-// The rows that the supervisor says they've proofread, which have to be the run's proofs.
-data Proofread is Json { proofs: List<RowNumber> }
+// The rows that the supervisor says they've proofread, which have to be the run's proofs, and
+// those whose recipients should have their letter though they were withdrawn from another run.
+data Proofread is Json { proofs: List<RowNumber>, reinstate: List<RowNumber>? }
 
 data Overtaken is Json {
   error: Text = "already_issued",
   message: Text = "these rows' recipients have since had a letter in this mailing",
+  rows: List<RowNumber>,
+}
+
+data WasWithdrawn is Json {
+  error: Text = "was_withdrawn",
+  message: Text = "these rows' recipients were withdrawn from another run of this mailing",
   rows: List<RowNumber>,
 }
 
@@ -37,8 +44,13 @@ fn approve(caller: SignedIn<Text>, request: Request, id: Str, proofread: Proofre
       id,
       run.mailing_id,
       proofread.proofs,
-    ) catch AlreadyIssued(found) {
-      return http.json(409, json.encode(Overtaken { rows: found.rows }))
+      proofread.reinstate else [],
+    ) catch refusal {
+      match refusal {
+        AlreadyIssued(found) => return http.json(409, json.encode(Overtaken { rows: found.rows }))
+        WasWithdrawn(found) => return http.json(409, json.encode(found))
+        error.Error(other) => fail other
+      }
     }
 
     approved = Run { ..run, decision: :approved(approval) }
@@ -53,6 +65,7 @@ fn issue_letters(
   id: Str,
   mailing_id: Text?,
   proofread: [RowNumber],
+  reinstate: [RowNumber],
 ) -> Approval {
   // What's issued is the saved drafts that the proofs were picked from, and all of them.
   claim if succeeds {
@@ -68,12 +81,21 @@ fn issue_letters(
       }
   }
 
-  // It's only refused if there are no letters, the wrong proofs are named, the numbers run out, or
-  // a recipient has a letter in the mailing.
+  // Nobody is reinstated unasked, and it's only refused over that if someone would have to be.
+  claim if succeeds {
+    every row in result.reinstated { reinstate.has(row) }
+  }
+
+  claim if fails WasWithdrawn(found) {
+    any row in found.rows { not reinstate.has(row) }
+  }
+
+  // Otherwise it's only refused if there are no letters, the wrong proofs are named, the numbers
+  // run out, or a recipient has a letter in the mailing. Those come first.
   claim if (old state).batches.row(id) is some(saved)
       and saved.proof_rows() returns rows
       and proofread.sorted() == rows {
-    succeeds
+    (succeeds or fails WasWithdrawn(_))
       == (1 <= saved.ready.size <= 99_999_999 - (old state).register.last_number
         and every each in saved.ready {
           (old state).register.listed(mailing_id, each.recipient) is none
@@ -97,9 +119,17 @@ fn issue_letters(
     fail error.conflict("those aren't this run's proofs", code: "wrong_proofs")
   }
 
+  // The register's own refusals come first.
+  reinstated = state.rows_to_reinstate(mailing_id, prepared.ready)
+  named = Set.of(reinstate)
+  if reinstated.any(row => not named.has(row))
+      and state.register.would_issue(prepared.ready, mailing_id) {
+    fail WasWithdrawn { rows: reinstated }
+  }
+
   first_number = state.register.issue(id, prepared.ready, mailing_id)
     else fail error.conflict("too few reference numbers are left", code: "out_of_numbers")
-  Approval { supervisor: tx.user_id, at: tx.now, first_number }
+  Approval { supervisor: tx.user_id, at: tx.now, first_number, reinstated }
 }
 
 data Objection is Json { reason: Reason }

@@ -1456,6 +1456,42 @@ test "someone who was withdrawn gets no letter unless a supervisor reinstates th
   })
 }
 
+test "a letter that's already issued is reported before a withdrawal" with scenarios {
+  with_server(() => {
+    m = open_office().with_mailing()
+    (first, second) = (m.submit(rows_for(["A", "B"])), m.submit(rows_for(["A", "B"])))
+    expect m.withdraw(first, 2).status() == 200 and m.approve_as_read(first).status() == 200
+    expect m.approve_as_read(second).text_at("error") == "already_issued"
+
+    expect m.withdraw(second, 1).status() == 200
+    for more in ["", `,"reinstate":[]`, `,"reinstate":[-2,0,1]`, `,"reinstate":null`] {
+      expect withdrawn_rows(m.approve(second, "[2]{more}")) == "[2]"
+    }
+
+    expect m.approve(second, `[2],"reinstate":["2"]`).status() == 400
+    expect m.reinstate(second, [2, 2]).text_at("last_reference") == "00000002"
+  })
+}
+
+test "whatever fails, a withdrawal that's saved before another run's approval stops it"
+    with scenarios {
+  set_time_limit(5m)
+  with_server(() => {
+    m = open_office().with_mailing()
+    (first, second) = (m.submit(rows_for(["A"])), m.submit(rows_for(["A"])))
+    (withdrawal, approval) =
+      simulate(() => tasks.all(() => m.withdraw(first, 1), () => m.approve(second, "[1]")))
+
+    is_withdrawn = m.clerk.get(first).body.contains("withdrawn")
+    if withdrawal.end is :status(200) { expect is_withdrawn }
+    if approval.end is :status(409) { expect is_withdrawn }
+
+    if m.clerk.get(second).text_at("status") == "pending" {
+      expect m.approve(second, "[1]").status() == if is_withdrawn { 409 } else { 200 }
+    }
+  })
+}
+
 // ## Access
 
 test "someone whose roles are taken away is refused at once" with scenarios {

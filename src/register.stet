@@ -159,6 +159,19 @@ pub fn Register.is_heeded_by(self, mailing_id: Text?, prepared: Batch) -> Bool {
   true
 }
 
+// Whether `issue` would give these drafts their numbers.
+pub fn Register.would_issue(self, ready: [ReadyRow], mailing_id: Text?) -> Bool {
+  claim result
+    == (1 <= ready.size <= max_number - @last_number
+      and every each in ready { @listed(mailing_id, each.recipient) is none })
+
+  for each in ready {
+    if @number_of(mailing_id, each.recipient) is not none { return false }
+  }
+
+  1 <= ready.size <= max_number - @last_number
+}
+
 pub data AlreadyIssued { rows: List<RowNumber> }
 
 // Gives the drafts the next numbers, in order, and returns the first. Returns none if there are no

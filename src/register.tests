@@ -70,6 +70,7 @@ test "running out of numbers comes before a recipient who has a letter" {
   var register = Register { last_number: max_number - 1 }
   expect register.issue("a", drafts_to(["Di"]), "m") == max_number
   expect register.issue("b", drafts_to(["Di"]), "m") is none
+  expect not register.would_issue(drafts_to(["Ed"]), "m")
 }
 
 test "a second letter to a recipient can't be listed beside their first, or in its place" {

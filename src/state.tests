@@ -316,7 +316,13 @@ test "an approval reinstates those who were withdrawn in its mailing" {
   reinstated = each(List<Int>(), [1], [2], [3])
   broken = first_broken(before, "supervisor", state => {
     _ = state.register.issue("s", state.batch_of("s").ready, mailing_id)
-    approved = Approval { supervisor: "supervisor", at: Moment.epoch(), first_number: 1, reinstated }
+    approved = Approval {
+      supervisor: "supervisor",
+      at: Moment.epoch(),
+      first_number: 1,
+      reinstated,
+    }
+
     decide(edit state, :approved(approved), "s")
   })
 
