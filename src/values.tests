@@ -71,6 +71,28 @@ test "a value of the wrong kind is flagged" {
   expect filled(blank, "\{\"a\":{value}}") fails flag
 }
 
+test "an exported amount isn't read as another sum" {
+  quoted = json.quote(each("1.200", "-12.500", " 999.000 ", "1.23457E+6", "1e3"))
+  row = "\{\"a\":{quoted},\"items\":[\{\"a\":{quoted}}]}"
+  expect filled("a | money", row) fails Flag { field: "a", problem: :not_a_number }
+  expect filled("total items.a", row) fails Flag { field: "items[0].a", problem: :not_a_number }
+  expect is_met("a >= 100", row) fails Flag { field: "a", problem: :not_a_number }
+}
+
+fn as_money(value: Str) -> Text { filled("a | money", "\{\"a\":{value}}") }
+
+test as_money {
+  `"0.500"`    => "0.50"
+  `"1200.000"` => "1,200.00"
+  `"1.20"`     => "1.20"
+  `"1.2000"`   => "1.20"
+  `1.200`      => "1.20"
+  `1e3`        => "1,000.00"
+}
+
+expect filled("a", `{"a":"1.200"}`) == "1.200"
+expect is_met(each(`a == "1.200"`, "b == 1.200"), `{"a":"1.200","b":1.2}`)
+
 test "totals are exact" {
   row = `{"a":[{"b":0.1},{"b":"0.2"},{"b":1000}],"none":[]}`
   expect filled("total a.b", row) == "1000.3"
