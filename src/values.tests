@@ -241,3 +241,47 @@ test "a total is printed and compared as the sum of its cents" (
   expect is_met("total a.b == {written(total)}", row)
   expect is_met("total a.b < {written(limit)}", row) == (total < limit)
 }
+
+table Sign | written: Str {
+  unsigned | ""
+  plus     | "+"
+  minus    | "-"
+}
+
+table Exponent | written: Str {
+  small        | "e1"
+  capital      | "E+2"
+  negative     | "e-1"
+  zero         | "E0"
+}
+
+type Digit = Int where 0 <= it <= 9
+type Digits = List<Digit> where it.size <= 4
+
+fn spelled(digits: [Digit]) -> Text { digits.map(digit => "{digit}").join("") }
+
+// Whether that's how a whole number is written where a point separates the thousands.
+fn is_european_thousands(number: Str) -> Bool {
+  whole = number.replace(".", "").to_int() else return false
+  whole >= 1_000 and whole.with_commas().replace(",", ".") == number
+}
+
+test "a quoted number is used just when it can only mean one sum, and then as that sum" (
+  whole: Digits,
+  places: Digits?,
+  exponent: Exponent?,
+) {
+  digits = spelled(whole) + if places is some(after) { ".{spelled(after)}" } else { "" }
+  number = "{each(Sign.all).written}{digits}{exponent?.written else ""}"
+  quoted = json.quote(each("", " ", "\u{a0}") + number + " ")
+  row = "\{\"a\":{quoted},\"items\":[\{\"a\":{quoted}}]}"
+  if number.is_empty() { return }  // That's missing.
+
+  if exponent is none and not is_european_thousands(digits) and Amount.read(number) is some(sum) {
+    expect filled("total items.a", row) == sum.text().without_trailing_zeros()
+    expect is_met("a == {sum.text()}", row)
+  } else {
+    expect filled(each("a | money", "total items.a"), row) fails Flag { problem: :not_a_number, .. }
+    expect is_met(each("a > 0", "total items.a > 0"), row) fails Flag { problem: :not_a_number, .. }
+  }
+}
