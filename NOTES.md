@@ -66,8 +66,8 @@
 - Only `{{` counts as a placeholder. `{name}`, `name}}` and `N/A` in a value are printed, and so is
   `{name}` in a template.
 - A plain blank trims its text, and otherwise prints a text or a number as it was written.
-- Nothing is rounded. A number that's added, compared or shown as money may be in quotes, and has up
-  to four decimal places and is under 922 trillion. With `money`, more than two places flag the row.
+- Nothing is rounded. A number that's added, compared or shown as money has up to four decimal
+  places and is under 922 trillion. With `money`, more than two places flag the row.
 - A word that's wider than the page is cut. Each line of a value is padded by itself, and only the
   first follows what comes before its blank.
 - A value of several lines fills its column, where it touches another, only if the line that touches

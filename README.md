@@ -183,6 +183,12 @@ A value with a line that's wider than its `left` or `right` column flags its row
 two columns' values fit but would touch, with nothing between them, so does each that fills its
 column. Put a space between two columns, and both may be filled.
 
+A number that's added, compared as a number or shown as money may be in quotes. But a quoted one is
+flagged `not_a_number` if it may stand for another sum: if it has an exponent, as `"1.23457E+6"`
+does, or if after any sign it's one to three digits that don't start with 0, a point and exactly
+three digits, as `"1.200"` is. So to send a number with three decimal places, leave out the quotes
+or add a fourth place.
+
 When `==` or `!=` compares texts, it treats the value and the quoted text alike. U+200B, U+2060,
 U+FEFF and U+00AD are ignored, U+00A0 and U+202F count as a plain space, and what's left is trimmed.
 The two are then equal just when Unicode calls them canonically equivalent, as the two ways to write

@@ -191,9 +191,22 @@ fn Place.amount(self) -> Amount {
 
   match @value {
     :number(number) => Amount.read(number.source) else fail @flag(:not_a_number)
-    :text(text) => Amount.read(unicode.trim(text)) else fail @flag(:not_a_number)
+    :text(text) => quoted_amount(unicode.trim(text)) else fail @flag(:not_a_number)
     :null | :bool(_) | :list(_) | :object(_) => fail @flag(:not_a_number)
   }
+}
+
+const signs = ascii_set("+-")
+
+// An export may mean another sum than it seems to. A spreadsheet shortens 1234567 to 1.23457E+6,
+// and much of Europe writes 1,200 as 1.200.
+fn quoted_amount(text: Str) -> Amount? {
+  amount = try Amount.read(text)
+  if text.has('e') or text.has('E') { return none }
+
+  (whole, places) = text.trim_chars(signs).cut('.')
+  if 1 <= whole.size <= 3 and not whole.starts_with("0") and places?.size == 3 { return none }
+  amount
 }
 
 fn Scope.amount(self, source: Source) -> Amount {
