@@ -653,6 +653,18 @@ test "a corrected file only makes letters for those who lack one, in any templat
   })
 }
 
+test "a row that isn't an object is flagged in a preview, and in a mailing after its key"
+    with scenarios {
+  with_server(() => {
+    m = open_office().with_mailing()
+    flag = `{"field":"","problem":"not_an_object"}`
+    expect m.author.post("/templates/{m.template}/preview", `{"row":null}`).json_at("flags")
+      == "[{flag}]"
+    expect m.clerk.get(m.submit("[null]")).json_at("flagged.0.flags")
+      == `[{"field":"account","problem":"missing"},` + "{flag}]"
+  })
+}
+
 test "a run with no mailing says nothing of one, and a mailing has to exist" with scenarios {
   with_server(() => {
     office = open_office()

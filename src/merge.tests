@@ -182,6 +182,34 @@ test "a tag on a line of its own brings a letter no nearer to its limit" {
   expect lines_of(source, row) == ["a", "b"]
 }
 
+// ## Data of the wrong shape
+
+test "someone whose items are a list isn't told that they owe nothing" {
+  source = `{{#if has items.amount}}You owe {{total items.amount}}{{else}}You owe nothing{{/if}}`
+  row = each(`{"items":[{"amount":300}]}`, `{"items":[]}`)
+  expect flags_of(source, row) == ["items not_an_object"]
+}
+
+test "has looks inside an object or a missing value, and nothing else" {
+  source = `{{#if has address.flat}}Flat{{else}}House{{/if}}`
+  for row in [`{"address":"1 High St"}`, `{"address":false}`] {
+    expect flags_of(source, row) == ["address not_an_object"]
+  }
+
+  for row in [`{}`, `{"address":null}`, `{"address":" "}`, `{"address":{}}`] {
+    expect body_of(source, row) == "House"
+  }
+}
+
+const greeting = `Dear {{#if has name}}{{name}}{{else}}resident{{/if}}`
+
+test "a row that isn't an object gets just one flag" {
+  expect flags_of(each(greeting, `Dear {{name}}`), each(`null`, `["Di"]`, `"Di"`))
+    == [" not_an_object"]
+}
+
+expect body_of(greeting, `{}`) == "Dear resident"
+
 // ## Columns
 
 const item_line = `{{what | left 20}}{{amount | money | right 10}}`
