@@ -22,6 +22,8 @@ const no_reference = "UNISSUED"
 pub fn Draft.proof_text(self) -> Text { @pages.with_reference(no_reference) }
 
 pub fn merge(template: Template, size: PageSize, row: Tree) -> Outcome {
+  claim if result is :ready(_) { row is :object(_) }
+
   // A row that lacks a value makes no draft, and a draft names just the branches that it went
   // through.
   claim if result is :ready(draft) {

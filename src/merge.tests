@@ -210,6 +210,30 @@ test "a row that isn't an object gets just one flag" {
 
 expect body_of(greeting, `{}`) == "Dear resident"
 
+type Depth = Size where it <= 3
+
+// The sample is `depth` objects down from a row's field or a list's item, and `has` looks
+// `further`.
+test "has only answers where there's an object or nothing to look in, and names what's in its way" (
+  sample: json.Sample,
+  depth: Depth,
+  further: Depth,
+) {
+  value = each(json.encode(sample.tree()), `" \u200b"`)
+  nested = `{"a":`.repeat(depth) + value + "}".repeat(depth)
+  (start, name) = each(("top", "top"), ("item", "list[0]"))
+  path = start + ".a".repeat(depth) + ".not_in_the_sample".repeat(further)
+  source = `{{#each list as item}}` + tagged("#if has {path}") + `yes{{else}}no{{/if}}{{/each}}`
+  row = "\{\"top\":{nested},\"list\":[{nested}]}"
+
+  is_missing = flags_of(`{{a}}`, "\{\"a\":{value}}") == ["a missing"]
+  if further == 0 or is_missing or value.starts_with("\{") {
+    expect body_of(source, row) == if further == 0 and not is_missing { "yes" } else { "no" }
+  } else {
+    expect flags_of(source, row) == [name + ".a".repeat(depth) + " not_an_object"]
+  }
+}
+
 // ## Columns
 
 const item_line = `{{what | left 20}}{{amount | money | right 10}}`
