@@ -61,6 +61,8 @@
 - A report counts rows from 1. A flag's field is a JSON path, whose lists count from 0.
 - A value is `missing` if it's absent, null, or has nothing visible. `has` is true of anything else,
   including `false` and an empty list. Values in branches that a row doesn't reach aren't needed.
+- Only `has` flags a value inside a row as `not_an_object`. A blank, a list, a mailing's key or any
+  other condition that looks for a field in it is flagged `missing`, on that field.
 - A row is also flagged for a value of the wrong kind, a control character other than a line break
   (even a tab), a `{{` in a text, or a letter with no text at all.
 - Only `{{` counts as a placeholder. `{name}`, `name}}` and `N/A` in a value are printed, and so is

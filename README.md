@@ -179,6 +179,11 @@ comparison of a field, total or count with a number (`total items.amount >= 100`
 with `not`. A value that's missing flags its row, even in a condition, so ask about an optional one
 with `has`, as in `{{#if has flat}}Flat {{flat}}{{/if}}`.
 
+Where `has` would look for a field inside a list, a text, a number, true or false, it flags that
+value `not_an_object`. So `has items.amount` flags a list of items: ask `count items > 0` instead.
+If that value is missing, `has` is false. A row that isn't an object gets just that flag, with an
+empty `field`, after any on a mailing's key.
+
 A value with a line that's wider than its `left` or `right` column flags its row `too_wide`. Where
 two columns' values fit but would touch, with nothing between them, so does each that fills its
 column. Put a space between two columns, and both may be filled.

@@ -22,7 +22,10 @@ const no_reference = "UNISSUED"
 pub fn Draft.proof_text(self) -> Text { @pages.with_reference(no_reference) }
 
 pub fn merge(template: Template, size: PageSize, row: Tree) -> Outcome {
-  claim if result is :ready(_) { row is :object(_) }
+  // Only an object makes a letter, and any other row gets just one flag.
+  claim if row is not :object(_) {
+    result is :flagged(flags) and flags == [Flag { field: "", problem: :not_an_object }]
+  }
 
   // A row that lacks a value makes no draft, and a draft names just the branches that it went
   // through.
@@ -42,18 +45,20 @@ pub fn merge(template: Template, size: PageSize, row: Tree) -> Outcome {
 
   // A row with all of its values makes a letter, unless two of them would run together, or it would
   // be too long or have no pages.
-  claim if is_complete(template.body, Scope.new(row)) and letter.work <= 1_000_000 {
+  claim if row is :object(_)
+      and is_complete(template.body, Scope.new(row))
+      and letter.work <= 1_000_000 {
     every flag in letter.flags { flag.problem == :too_wide }
   }
 
-  claim if letter.flags.is_empty() and letter.work <= 1_000_000 {
+  claim if row is :object(_) and letter.flags.is_empty() and letter.work <= 1_000_000 {
     result is :ready(_) or any text: Text {
       text.bytes == letter.text and layout.paginate(layout.break_lines(text), size).count == 0
     }
   }
 
   // A flagged row is told of each of its own problems, and of no others.
-  claim if result is :flagged(flags) {
+  claim if row is :object(_) and result is :flagged(flags) {
     if letter.work > 1_000_000 {
       flags == [Flag { field: "", problem: :letter_too_long }]
     } else if letter.flags.is_empty() {
@@ -61,6 +66,10 @@ pub fn merge(template: Template, size: PageSize, row: Tree) -> Outcome {
     } else {
       not flags.is_empty() and every flag: Flag { flags.has(flag) == letter.flags.has(flag) }
     }
+  }
+
+  if row is not :object(_) {
+    return :flagged([Flag { field: "", problem: :not_an_object }])
   }
 
   var merger = Merger {}

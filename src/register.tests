@@ -3,7 +3,7 @@ import ./template
 
 fn drafts(count: Int) -> List<ReadyRow> {
   parsed = template.parse(`No. {{@reference}}`) catch _ { panic("that's a template") }
-  rows = List.filled(count, json.Tree.null)
+  rows = List.filled(count, json.Tree.read_json(`{}`) else panic("that's JSON"))
   (batch.prepare(parsed, layout.PageSize {}, rows) catch _ { panic("that's small") }).ready
 }
 

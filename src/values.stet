@@ -20,6 +20,7 @@ pub type Problem =
   | too_long
   | duplicate
   | too_wide
+  | not_an_object
 
 // `field` is the place in the row, as in items[2].amount, or "" for the letter as a whole.
 pub data Flag is Json { field: Text, problem: Problem }
@@ -371,7 +372,11 @@ pub fn Scope.meets(self, condition: Condition) -> Bool {
     } else {
       fails
     }
-    :is_given(path) => succeeds and result == (@find(path).is_given() != condition.is_negated)
+    :is_given(path) => if @find([path[0]]).is_wrong_shape_for(path[1..]) {
+      fails
+    } else {
+      succeeds and result == (@find(path).is_given() != condition.is_negated)
+    }
     :is_text(path, wanted) => if @find(path).text() returns value {
       succeeds and result == ((tag.comparable(value) == wanted) != condition.is_negated)
     } else {
@@ -385,12 +390,39 @@ pub fn Scope.meets(self, condition: Condition) -> Bool {
       place = @find(path)
       place.value.as_bool() else fail place.flag(:not_true_or_false)
     }
-    :is_given(path) => @find(path).is_given()
+    :is_given(path) => {
+      if path.size > 1 { @find([path[0]]).check_shape(path[1..]) }
+      @find(path).is_given()
+    }
     :is_text(path, wanted) => tag.comparable(@find(path).text()) == wanted
     :compares(source, comparison, limit) => holds(@amount(source), comparison, limit)
   }
 
   answer != condition.is_negated
+}
+
+// Only an object has fields. Elsewhere a field that isn't found flags its row as missing, but `has`
+// would pick a wording by it.
+fn Place.check_shape(take self, fields: [Text]) {
+  claim fails == (old self).is_wrong_shape_for(fields)
+
+  var place = self
+  for at in 0..fields.size {
+    invariant identical(place.value, value_at((old self).value, fields[..at]))
+
+    if place.is_given() and place.value is not :object(_) { fail place.flag(:not_an_object) }
+    place = place.at(fields[at..at + 1])
+  }
+}
+
+spec fn Place.is_wrong_shape_for(self, fields: [Text]) -> Bool {
+  any at in 0..fields.size {
+    match value_at(@value, fields[..at]) {
+      :null | :object(_) => false
+      :text(text) => layout.is_visible(text)
+      :bool(_) | :number(_) | :list(_) => true
+    }
+  }
 }
 
 // No comparison with a quoted text can tell apart two usable values that count as equal.
