@@ -268,6 +268,23 @@ test "totals, counts and a list's items have to fit too" {
     == ["items[0].n too_wide", "items[1].n too_wide"]
 }
 
+// ## Values of several lines
+
+fn addressed(source: Str) -> List<Text> { lines_of(source, `{"a":"Home","b":"1 High St\nLeeds"}`) }
+
+test "an address stays in the envelope's window" {
+  indent = " ".repeat(each(4, 40))
+  expect addressed(indent + `{{b}}`) == ["{indent}1 High St", "{indent}Leeds"]
+}
+
+test addressed {
+  `  To: {{b}}`                    => ["  To: 1 High St", "  Leeds"]
+  `{{a | left 6}}{{b | left 12}}`  => ["Home  1 High St", "      Leeds"]
+  `{{a | left 6}}{{b | right 12}}` => ["Home     1 High St", "             Leeds"]
+  `To: {{b}}`                      => ["To: 1 High St", "Leeds"]
+  `{{b | right 12}}`               => ["   1 High St", "       Leeds"]
+}
+
 // ## A plain model
 // It writes a template in which each branch prints its own number, and works out the letter from
 // the generated values alone.
