@@ -609,3 +609,87 @@ test "just the values that overflow, or fill a column and touch another's, are f
 
   expect flags_of(source, row.finish()) == expected
 }
+
+// ## A model of indents
+// It types a letter, keeping count of where it is on the line and of how that line began.
+
+table Wording | source: Str               | prints: Str           | width: Int {
+  space       | "  "                      | "  "                  | 2
+  no_break    | "\u{a0}"                  | "\u{a0}"              | 1
+  word        | "To:"                     | "To:"                 | 3
+  chinese     | "字"                      | "字"                  | 2
+  accent      | "e\u{301}"                | "e\u{301}"            | 1
+  reference   | `{{@reference}}`          | layout.reference_mark | 8
+  section     | `{{#if true}} {{/if}}`    | " "                   | 1
+  line_break  | "⏎"                       | "\n"                  | 0
+  page_break  | `{{@page_break}}`         | layout.page_break     | 0
+  closing_tag | `.{{#if false}}⏎{{/if}}⏎` | ".\n"                 | 0
+}
+
+// Each line of a value is this many letters, so none fills a column of 6.
+type LineLength = Int where 1 <= it <= 5
+type Lengths = List<LineLength> where 1 <= it.size <= 3
+type Entry = wording(Wording) | plain(Lengths) | column(Side, Lengths)
+
+data Typist { text: Text = "", position: Int = 0, indent: Text = "" }
+
+fn Typist.write(edit self, text: Str, width: Int) {
+  @text.add(text)
+  if text.is_empty() { return }
+
+  if text.ends_with("\n") or text == layout.page_break {
+    @position = 0
+    @indent = ""
+  } else {
+    if @indent.char_count() == @position and text.is_blank() { @indent.add(text) }
+    @position += width
+  }
+}
+
+fn Typist.write_spaces(edit self, spaces: Str) { @write(spaces, spaces.char_count()) }
+
+fn Typist.write_value(edit self, lengths: [LineLength], side: Side?) {
+  margin = if side is none { copy @indent } else { " ".repeat(@position) }
+  for at, length in lengths {
+    if at > 0 {
+      @write("\n", 0)
+      @write_spaces(margin)
+    }
+
+    if side == :right { @write_spaces(" ".repeat(6 - length)) }
+    @write("x".repeat(length), length)
+    if side == :left { @write_spaces(" ".repeat(6 - length)) }
+  }
+}
+
+type Entries = List<Entry> where it.size <= 8
+
+test "a value's later lines start at its column's edge, or else under its line's indent" (
+  entries: Entries,
+) {
+  var source = "", row = json.object().put("true", true).put("false", false), typist = Typist {}
+  for at, entry in entries + [:plain([1, 2])] {
+    // A line with nothing but spaces and tags is left out, which the model of lines covers.
+    if entry is :wording(:line_break | :page_break) {
+      source.add(".")
+      typist.write(".", 1)
+    }
+
+    (lengths, side): (Lengths, Side?) = match entry {
+      :wording(wording) => {
+        source.add(wording.source.replace("⏎", "\n"))
+        typist.write(wording.prints, wording.width)
+        continue
+      }
+      :plain(lines) => (lines, none)
+      :column(edge, lines) => (lines, some(edge))
+    }
+
+    source.add(tagged(if side is some(edge) { "v{at} | {edge.name} 6" } else { "v{at}" }))
+    row = row.put("v{at}", lengths.map(length => "x".repeat(length)).join("\n"))
+    typist.write_value(lengths, side)
+  }
+
+  :ready(draft) = outcome_of(source, row.finish()) else panic("the row is flagged")
+  expect draft.pages == layout.paginate(typist.text, PageSize {})
+}
