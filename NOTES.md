@@ -70,8 +70,8 @@
 - A plain blank trims its text, and otherwise prints a text or a number as it was written.
 - Nothing is rounded. A number that's added, compared or shown as money has up to four decimal
   places and is under 922 trillion. With `money`, more than two places flag the row.
-- A word that's wider than the page is cut. Each line of a value is padded by itself, and only the
-  first follows what comes before its blank.
+- A word that's wider than the page is cut. The spaces that a value's later lines repeat may be of
+  any kind, such as no-break spaces, and may be a `right` column's padding.
 - A value of several lines fills its column, where it touches another, only if the line that touches
   does. A blank with several columns goes by the narrowest.
 - Wording with no width, such as U+200B, doesn't keep two columns apart. A value that overflows, or
@@ -88,8 +88,9 @@
   400 with its `line`.
 - A template has up to 64 KiB, nested 32 deep. A page is 40 to 200 columns by 10 to 200 lines.
 - A run has up to 10,000 rows in 8 MB, and about 32 MB of letters and flags (413 past that). A row
-  whose letter is over about 1 MB, before indents, footers and references are added, is flagged. A
-  run that takes over 30 s to merge gets 503. A repeated key in any row gets the whole run a 400.
+  whose letter is over about 1 MB, before it's wrapped and its footers and references are added, is
+  flagged. A run that takes over 30 s to merge gets 503. A repeated key in any row gets the whole
+  run a 400.
 - A row isn't flagged for being slow to merge. A total inside its own list's `#each` is added up
   again for each item, so one row of some 20,000 items can get its whole run that 503.
 - The admin only manages the staff. They choose each first password and can add anyone in any role,

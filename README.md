@@ -188,6 +188,10 @@ A value with a line that's wider than its `left` or `right` column flags its row
 two columns' values fit but would touch, with nothing between them, so does each that fills its
 column. Put a space between two columns, and both may be filled.
 
+A value's later lines start with the spaces that begin the letter's line, so an indented address
+stays together. If its blank has a column, they start at that column's left edge instead, and each
+is padded.
+
 A number that's added, compared as a number or shown as money may be in quotes. But a quoted one is
 flagged `not_a_number` if it may stand for another sum: if it has an exponent, as `"1.23457E+6"`
 does, or if after any sign it's one to three digits that don't start with 0, a point and exactly

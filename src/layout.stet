@@ -68,7 +68,7 @@ pub fn break_lines(text: Str) -> Text {
 }
 
 // Cuts after the last line break or page break.
-fn cut_last_line(text: Str) -> (Str, Str) {
+pub fn cut_last_line(text: Str) -> (Str, Str) {
   claim result.0.bytes + result.1.bytes == text.bytes
   claim result.0.bytes.last() is none | some('\n' | '\u{c}')
   claim every byte in result.1.bytes { byte is not ('\n' | '\u{c}') }
@@ -278,6 +278,6 @@ fn chunks(word: Str, room: Int) -> List<Str> {
 }
 
 // `display_width` gives a mark no width, as it's a control character.
-fn columns(text: Str) -> Int {
+pub fn columns(text: Str) -> Int {
   unicode.display_width(text) + reference_width * text.count(reference_mark)
 }

@@ -100,7 +100,7 @@ type Merger {
   line: Line = Line {},
   branches: Set<BranchId> = Set(),
   flags: Set<Flag> = Set(),
-  work: Int = 0,
+  work: Size = 0,
 }
 
 // This is the only way to a section's text, so none is used without its branch being recorded.
@@ -159,10 +159,10 @@ fn Merger.add_blank(edit self, blank: Blank, scope: Scope) {
     fails
   }
 
-  value = scope.fill(blank) catch flag { return @add_flag(flag) }
-  for flag in @line.crowded_by(value) { @add_flag(flag) }
-
-  @add_text(value.text)
+  value = scope.fill(blank) catch flag { return @add_flags([flag]) }
+  text = @line.place(value) else fail TooLong {}
+  @add_flags(@line.crowded_by(value))
+  @add_text(text)
   @line.end = value.end
 }
 
@@ -175,7 +175,7 @@ fn Merger.add_choice(edit self, choice: Choice, scope: Scope) {
     fails
   }
 
-  at = first_met(choice.arms, scope) catch flag { return @add_flag(flag) }
+  at = first_met(choice.arms, scope) catch flag { return @add_flags([flag]) }
   @spend(at)
   @add_section(
     if at < choice.arms.size { choice.arms[at].section } else { choice.otherwise },
@@ -216,7 +216,7 @@ fn Merger.add_repeat(edit self, repeat: Repeat, scope: Scope) {
     fails
   }
 
-  items = scope.list(repeat.list) catch flag { return @add_flag(flag) }
+  items = scope.list(repeat.list) catch flag { return @add_flags([flag]) }
   if items.values.is_empty() { return @add_section(repeat.if_empty, scope) }
 
   for at in 0..items.values.size {
@@ -237,15 +237,15 @@ fn Merger.add_text(edit self, text: Str) {
   @line = @line.after(text)
 }
 
-fn Merger.add_flag(edit self, flag: Flag) {
-  @spend(flag.field.size + 1)
-  @flags.add(flag)
+fn Merger.add_flags(edit self, flags: [Flag]) {
+  @spend(flags.sum(flag => flag.field.size + 1))
+  @flags.extend(flags)
 
   // Whatever was flagged might have kept its neighbors apart.
   @line.end = :clear
 }
 
-fn Merger.spend(edit self, work: Int) {
+fn Merger.spend(edit self, work: Size) {
   if work > max_work - @work { fail TooLong {} }
   @work += work
 }

@@ -285,6 +285,25 @@ test addressed {
   `{{b | right 12}}`               => ["   1 High St", "       Leeds"]
 }
 
+test "wrapping follows the indent" {
+  long = "word ".repeat(7) + "end"
+  row = json.object().put("b", "first\n{long}").finish()
+  indent = " ".repeat(36)
+  expect lines_of(indent + `{{b}}`, row)
+    == ["{indent}first", indent + "word ".repeat(7).trim_end(), "{indent}end"]
+}
+
+test "indents that would make a letter too long are flagged, and never built" {
+  source = each(" ".repeat(60_000), `{{@reference}}`.repeat(4_000)) + `{{a | left 1}}`
+  parsed = template.parse(source)
+  row = json.decode<Tree>(json.object().put("a", "x\n".repeat(each(40, 400_000))).finish())
+  expect tasks.isolated(
+    limits: tasks.Limits { memory: 8 << 20 },
+    () => merge(parsed, PageSize {}, row) is :flagged(flags)
+      and flags[0].problem == :letter_too_long,
+  )
+}
+
 // ## A plain model
 // It writes a template in which each branch prints its own number, and works out the letter from
 // the generated values alone.

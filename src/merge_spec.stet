@@ -109,7 +109,9 @@ spec fn merged_node(node: Node, scope: Scope, line: Line) -> Merged {
     :fresh_line => Merged { text: layout.fresh_line.bytes, line: Line {} }
     :blank(blank) => {
       value = scope.fill(blank) catch flag { return flagging([flag], line) }
-      whole = flagging(line.crowded_by(value), line).then(printing(value.text, line))
+      text = line.place(value) else return Merged { work: max_work + 1, line }
+      crowding = flagging(line.crowded_by(value), line)
+      whole = crowding.then(printing(text, crowding.line))
       Merged { ..whole, line: Line { ..whole.line, end: value.end } }
     }
     :choice(choice) => {

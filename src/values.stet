@@ -250,7 +250,7 @@ pub type Edge =
   | full(field: Text)  // It does, and that line of it fills the column.
 
 // A blank's text, with its padding.
-pub data Filled { text: Text, start: Edge = :clear, end: Edge = :clear }
+pub data Filled { text: Text, has_column: Bool = false, start: Edge = :clear, end: Edge = :clear }
 
 pub fn Scope.fill(self, blank: Blank) -> Filled {
   claim if succeeds { @has_value(blank.source) }
@@ -267,24 +267,29 @@ pub fn Scope.fill(self, blank: Blank) -> Filled {
 
   value = @unpadded(blank)
   column = blank.column() else return Filled { text: value }
-  widths = value.split_text("\n").map(line => unicode.display_width(line))
-  if widths.any(width => width > column) { fail @flag(blank.source, :too_wide) }
+  if is_wider(value, column) { fail @flag(blank.source, :too_wide) }
 
   // A value is trimmed, so a space at either end is padding.
   text = aligned(value, blank.filters)
+  (first, last) = (value.cut('\n').0, value.cut_last('\n').1 else value)
   Filled {
-    start: @edge(blank.source, text.starts_with(" "), is_full: widths.first() == column),
-    end: @edge(blank.source, text.ends_with(" "), is_full: widths.last() == column),
+    has_column: true,
+    start: @edge(blank.source, text.starts_with(" "), unicode.display_width(first) == column),
+    end: @edge(blank.source, text.ends_with(" "), unicode.display_width(last) == column),
     text,
   }
 }
 
 spec fn fits(value: Str, filters: [Filter]) -> Bool {
   every filter in filters {
-    if filter is :left(columns) | :right(columns) {
-      every line in value.split_text("\n") { unicode.display_width(line) <= columns }
-    }
+    if filter is :left(columns) | :right(columns) { not is_wider(value, columns) }
   }
+}
+
+fn is_wider(value: Str, column: Int) -> Bool {
+  claim result == any line in value.split('\n').list() { unicode.display_width(line) > column }
+
+  value.split('\n').any(line => unicode.display_width(line) > column)
 }
 
 fn Scope.edge(self, source: Source, is_padded: Bool, is_full: Bool) -> Edge {
