@@ -1,5 +1,6 @@
 // Takes the largest run through the built server, and reprints it after a kill. Then sends one
-// in a mailing that has issued 100,000 letters, and withdraws proofs from the largest runs.
+// in a mailing that has issued 100,000 letters, withdraws proofs from the largest runs, and
+// reinstates someone in one.
 //
 // It starts in an empty folder, with the program's path in PROGRAM, a free port in PORT, and that
 // port's address in URL.
@@ -19,6 +20,7 @@ data Row is Json { account: Text? = none, name: Text?, items: List<Item> }
 data NewRun is Json { template: Text, mailing: Text? = none, rows: List<Row> }
 data Saved is Json { id: Text }
 data Proofs is Json { proofs: List<Int> }
+data Reinstatement is Json { proofs: List<Int>, reinstate: List<Int> }
 data Approved is Json { last_reference: Text }
 data Counts is Json { id: Text, ready_count: Int, skipped_count: Int? }
 data Withdrawal is Json { row: Int }
@@ -89,7 +91,7 @@ fn check_a_larger_run_is_refused(api: web.Client, rows: List<Row>) {
 // The longest that a recipient may be.
 fn account(number: Int) -> Text { "{number}".pad_end(200, 'x') }
 
-fn send_to(api: web.Client, template: Str, mailing: Str, first: Int) -> Counts {
+fn mailed_run(template: Str, mailing: Str, first: Int) -> Text {
   rows = List.filled_by(row_count, at => {
     Row {
       account: account(first + at),
@@ -98,7 +100,11 @@ fn send_to(api: web.Client, template: Str, mailing: Str, first: Int) -> Counts {
     }
   })
 
-  body = json.encode(NewRun { template, mailing, rows })
+  json.encode(NewRun { template, mailing, rows })
+}
+
+fn send_to(api: web.Client, template: Str, mailing: Str, first: Int) -> Counts {
+  body = mailed_run(template, mailing, first)
   began = Clock.monotonic()
   run = api.post_json<Counts>("/runs", body)
   proofs = api.get_json<Proofs>("/runs/{run.id}")
@@ -132,6 +138,26 @@ fn check_a_proof_is_withdrawn(api: web.Client, template: Str, rows: List<Row>) {
   proofs = api.get_json<Proofs>("/runs/{run.id}")
   if proofs.proofs.has(first) { panic("a withdrawn row is no proof") }
   _ = api.post_json<Approved>("/runs/{run.id}/approve", json.encode(proofs))
+}
+
+fn check_someone_is_reinstated(api: web.Client, template: Str) {
+  mailing =
+    api.post_json<Saved>("/mailings", json.encode(NewMailing { name: "Again", key: "account" })).id
+  body = mailed_run(template, mailing, 0)
+  (first, again) = (api.post_json<Saved>("/runs", body).id, api.post_json<Saved>("/runs", body).id)
+  _ = api.post_json<Counts>("/runs/{first}/withdraw", json.encode(Withdrawal { row: row_count }))
+
+  proofs = api.get_json<Proofs>("/runs/{again}").proofs
+  all_rows = List.filled_by(row_count, at => at + 1)
+  refusal = api.send("/runs/{again}/approve", web.Request {
+    method: "POST",
+    body: :json(json.encode(Reinstatement { proofs, reinstate: all_rows[..row_count - 1] })),
+  })
+
+  if refusal.status() != 409 { panic("the last row's recipient was withdrawn") }
+
+  approval = Reinstatement { proofs, reinstate: all_rows }
+  _ = api.post_json<Approved>("/runs/{again}/approve", json.encode(approval))
 }
 
 // For its size, a batch takes the most memory if it's all branches, or all references.
@@ -172,6 +198,7 @@ fn main() {
 
   check_a_large_mailing(api, template.id)
   check_a_proof_is_withdrawn(api, template.id, rows)
+  check_someone_is_reinstated(api, template.id)
   check_dense_runs(api)
 
   // On Windows, :term is a kill.
