@@ -92,6 +92,7 @@
   flagged. A run that takes over 30 s to merge gets 503. A repeated key in any row gets the whole
   run a 400.
 - A row isn't flagged for being slow to merge. A total inside its own list's `#each` is added up
-  again for each item, so one row of some 20,000 items can get its whole run that 503.
+  again for each item, so one row of some 20,000 items can get its whole run that 503. So can a
+  flagged value of 1 MB that's read again for each of as many items.
 - The admin only manages the staff. They choose each first password and can add anyone in any role,
   so they have to be trusted. A forgotten password takes a new account.

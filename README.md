@@ -223,12 +223,17 @@ and the gaps that they share come after the list.
   sections of a template count as one branch. Which proofs stay after a withdrawal is only tested.
 - **Each row is just one of ready, flagged, skipped and withdrawn,** and its letter or its flags
   come from that row.
-- **A row makes a letter just when it has a usable value for each blank, condition and list that it
-  reaches,** and the letter is neither too long nor empty. A mailing's rules and a withdrawal can
-  still hold it back. A value that's absent, null or all spaces is never usable. The finer rules on
+- **A row makes a letter just when it's an object with a usable value for each blank, condition and
+  list that it reaches,** no columns run together, and the letter is neither too long nor empty. A
+  mailing's rules and a withdrawal can still hold it back. A value that's absent, null or all spaces
+  is never usable. Which columns run together, which quoted numbers are refused, the finer rules on
   values, the field that a flag names and the limit on a whole run's size are only tested.
+- **No line of a value in a newly merged letter is wider than its column.**
+- **`has` flags its row just when it would look for a field in a list, a visible text, a number,
+  true or false.** A row that isn't an object gets just `not_an_object`, after any flag on its key.
 - **A withdrawn row's letter is never issued, whichever route runs.** That's about one row of one
-  run: another run can still issue a letter to the same person.
+  run. That its recipient only gets a letter from another of the mailing's runs if the approval
+  reinstates them is checked at every change, and finding who was withdrawn is only tested.
 - **Only a clerk withdraws a row,** in their own name and while its run is pending. It stays
   withdrawn, and the other rows' drafts and flags stay as they were. Any ready or flagged row can be
   withdrawn, and a repeat changes nothing.
@@ -239,8 +244,9 @@ and the gaps that they share come after the list.
 - **The reference beside a skipped row is that recipient's own letter in that mailing.** Who is
   `outstanding`, `issued_count` and the search for a recipient's letters are only tested.
 - **A letter is its template's wording, with each value in its blank's place.** A plain blank gets
-  the text or number of its own field. What a total, a count or `money` prints is only tested, and
-  so is the answer to a comparison of numbers.
+  the text or number of its own field. Only spaces go before a value's later lines, and how many is
+  only tested. So are what a total, a count or `money` prints, and the answer to a comparison of
+  numbers.
 - **Two usable values that count as the same text get the same answer** from every comparison with a
   quoted text.
 - **Where a tag starts a new line, what follows it is at the start of one,** and the line so far is
@@ -258,6 +264,8 @@ and the gaps that they share come after the list.
 - **An approval has to name each of the proofs, and gives the next numbers.** If it names just the
   proofs, a pending run is only refused if it has no letters, the numbers would run out, or a draft
   is for someone with a letter in its mailing. That last refusal names just those drafts' rows.
+  Failing those, it can only be refused as `was_withdrawn`, over a row that it doesn't reinstate,
+  and which rows that names is only tested. It reinstates no row that it didn't name.
 - **Templates, mailings, skipped rows, decisions and issued letters never change,** whichever route
   runs, and a run's drafts and proofs only change by a withdrawal. A template, a run and a decision
   each name the person who made them.
