@@ -1,10 +1,5 @@
 # Notes
 
-## Open questions
-- **Should two columns' values that touch be flagged if neither fills its column?** A `right` column
-  straight before a `left` one always touches it, so 12 and 34 print as `1234`. The ticket flags
-  only a value that fills its column, so that's printed as before.
-
 ## What must always hold
 1. Every template branch that a run's letters use appears in at least one of its proofs.
 2. Issued numbers have no gaps or repeats, even when rows fail.

@@ -186,7 +186,9 @@ empty `field`, after any on a mailing's key.
 
 A value with a line that's wider than its `left` or `right` column flags its row `too_wide`. Where
 two columns' values fit but would touch, with nothing between them, so does each that fills its
-column. Put a space between two columns, and both may be filled.
+column. Put a space between two columns, and both may be filled. A `right` column straight before a
+`left` one touches it in every letter, so 12 and 34 print as `1234`. That isn't flagged, since a
+proof shows it, so always put a space between those two.
 
 A value's later lines start with the spaces that begin the letter's line, so an indented address
 stays together. If its blank has a column, they start at that column's left edge instead, and each
