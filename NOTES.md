@@ -65,15 +65,17 @@
 - A plain blank trims its text, and otherwise prints a text or a number as it was written.
 - Nothing is rounded. A number that's added, compared or shown as money has up to four decimal
   places and is under 922 trillion. With `money`, more than two places flag the row.
-- A word that's wider than the page is cut. The spaces that a value's later lines repeat may be of
-  any kind, such as no-break spaces, and may be a `right` column's padding.
+- U+FFFD, which a wrong encoding leaves, is printed with no flag.
+- A wrapped line keeps at most half the page as its indent, and no-break spaces indent only its
+  first line. A word that's wider than the room left is cut, even inside an amount.
+- The spaces that a value's later lines repeat may be of any kind, such as no-break spaces, and may
+  be a `right` column's padding.
 - A value of several lines fills its column, where it touches another, only if the line that touches
   does. A blank with several columns goes by the narrowest.
 - Wording with no width, such as U+200B, doesn't keep two columns apart. A value that overflows, or
   a blank or section that's flagged, gets no neighbor flagged.
-- A line that has only section tags or a page break leaves no blank line. A wrapped line keeps its
-  indent. Blank lines are dropped where they'd begin an overflow page, and so is a page with nothing
-  visible.
+- A line that has only section tags or a page break leaves no blank line. Blank lines are dropped
+  where they'd begin an overflow page, and so is a page with nothing visible.
 - A tag starts a line only if the letter goes through it. So an `else` or `else if` that isn't
   chosen doesn't, and nor does any tag inside a branch that isn't.
 - A tag is still on a line of its own if a page break is beside it. The line of "only spaces" that

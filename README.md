@@ -12,8 +12,12 @@ One server serves one office.
     ADMIN_NAME=admin ADMIN_PASSWORD='a long password' tmp/main
 
 It listens on `HOST` and `PORT` (127.0.0.1:8080), and keeps its data in the folder `DATA` (data).
-The admin's account is made at the first start. This example gives one person all three roles, and
-needs curl and jq:
+The admin's account is made at the first start, and can't be removed.
+
+**Restoring an older copy of the data gives out numbers again, and can give a recipient a second
+letter.** The server can't tell that letters were issued after the copy was made.
+
+This example gives one person all three roles, and needs curl and jq:
 
 ```sh
 api() { path=$1; shift; curl -s "127.0.0.1:8080$path" -H "Authorization: Bearer $token" "$@"; }
@@ -92,6 +96,8 @@ gets the first of these that applies:
 3. Another row of the run has the same recipient. Each of them is flagged `duplicate`.
 4. It's merged as in any run.
 
+A stand-in key, such as `N/A`, is one recipient, so only one of those who share it gets a letter.
+
 A flag on the key comes before the row's other flags. A mailing's run shows `mailing` and
 `skipped_count`, and its report lists `skipped` and gives each row's `recipient`.
 
@@ -160,7 +166,8 @@ Anyone but a clerk gets 403. After that, an unknown run gets 404, a decided one 
 
 Templates, mailings, runs and a recipient's letters are listed newest first. Pass `?limit=`, and
 `?from=` with the last reply's `next`. An error has `error` and `message`. Send an `Idempotency-Key`
-header with `POST /runs`, and a retry won't make a second run.
+header with `POST /runs`, and a retry won't make a second run. A key is one clerk's, and lasts 24
+hours.
 
 ## Templates
 
