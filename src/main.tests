@@ -33,8 +33,13 @@ const reminder = [
   `Please quote {{@reference}}.`,
 ].join("\n")
 
-fn new_template(name: Str, text: Str) -> Text {
-  json.object().put("name", name).put("text", text).put("width", 40).put("height", 10).finish()
+fn new_template(name: Str, text: Str, width: Int = 40, height: Int = 10) -> Text {
+  json.object()
+    .put("name", name)
+    .put("text", text)
+    .put("width", width)
+    .put("height", height)
+    .finish()
 }
 
 data Office {
@@ -55,6 +60,16 @@ fn open_office(name: Str = "main") -> Office {
   }
 }
 
+// The same office, whose runs use a new template.
+fn Office.with_template(self, text: Str, width: Int = 40, height: Int = 10) -> Office {
+  added = @author.post("/templates", new_template("Note", text, width, height))
+  Office { ..self, template: added.text_at("id") }
+}
+
+fn Office.preview(self, row: Str) -> Reply {
+  @author.post("/templates/{@template}/preview", "\{\"row\":{row}}")
+}
+
 // The second has no name, so three are ready, and rows 1 and 4 are the proofs.
 const four_rows =
   `[{"name":"Di","late":true},{"late":true},{"name":"Ed","late":true},{"name":"Flo","late":false}]`
@@ -69,8 +84,13 @@ fn Office.submit(self, rows: Str = four_rows) -> Text {
   "/runs/" + @clerk.post("/runs", @new_run(rows)).text_at("id")
 }
 
-fn Office.approve(self, run: Str, proofs: Str = "[1,4]") -> Reply {
-  @supervisor.post("{run}/approve", "\{\"proofs\":{proofs}}")
+// Unless it's given `proofs`, the supervisor first reads them from the run's report.
+fn Office.approve(self, run: Str, proofs: List<Int>? = none, reinstate: [Int] = []) -> Reply {
+  named = proofs else json.decode<List<Int>>(@supervisor.get(run).json_at("proofs"))
+  var body = json.object().put("proofs", named)
+  if not reinstate.is_empty() { body = body.put("reinstate", reinstate) }
+
+  @supervisor.post("{run}/approve", body.finish())
 }
 
 fn Office.reject(self, run: Str) -> Reply {
@@ -158,23 +178,20 @@ test "a template with a mistake is refused, with its line" with scenarios {
 
 test "a preview shows a letter or its flags" with scenarios {
   with_server(() => {
-    author = hire("ann", "author")
-    id = author.post("/templates", new_template("Reminder", reminder)).text_at("id")
-    expect author.post("/templates/{id}/preview", `{"row":{"name":"Di","late":true}}`)
+    office = open_office()
+    expect office.preview(`{"name":"Di","late":true}`)
       .text_at("text")
       .starts_with("Dear Di,\nYour payment is late.\nPlease quote UNISSUED.\n")
-    expect author.post("/templates/{id}/preview", `{"row":{"name":"Di"}}`).body
+    expect office.preview(`{"name":"Di"}`).body
       == `{"flags":[{"field":"late","problem":"missing"}]}`
   })
 }
 
 test "a list that's too long for its letter is flagged, however deep its sections" with scenarios {
   with_server(() => {
-    author = hire("ann", "author")
     nested = `{{#each a as b}}`.repeat(32) + `{{@page_break}}` + `{{/each}}`.repeat(32)
-    id = author.post("/templates", new_template("Nested", nested)).text_at("id")
-    sample = `{"row":{"a":` + json.encode(List.filled(200_000, 0)) + `}}`
-    expect author.post("/templates/{id}/preview", sample).body
+    row = json.object().put("a", List.filled(200_000, 0)).finish()
+    expect open_office().with_template(nested).preview(row).body
       == `{"flags":[{"field":"","problem":"letter_too_long"}]}`
   })
 }
@@ -201,11 +218,7 @@ test "a run reports its flags, and proofs that show each wording" with scenarios
 test "a report names each proof that shows a branch, and counts each letter's pages"
     with scenarios {
   with_server(() => {
-    main_office = open_office()
-    text = `Dear {{name}}{{#if late}}{{@page_break}}Pay up{{/if}}`
-    template = main_office.author.post("/templates", new_template("Long", text)).text_at("id")
-    office = Office { ..main_office, template }
-
+    office = open_office().with_template(`Dear {{name}}{{#if late}}{{@page_break}}Pay up{{/if}}`)
     report = office.supervisor.get(office.submit())
     expect [0, 1, 2].map(at => report.json_at("branches.{at}.proofs")) == ["[1,4]", "[1]", "[4]"]
     expect [0, 1, 2].map(at => report.int_at("branches.{at}.letter_count")) == [3, 2, 1]
@@ -228,9 +241,9 @@ test "numbers go in order of approval, and skip no flagged row or rejected run" 
   with_server(() => {
     office = open_office()
     (first, second, third) = (office.submit(), office.submit(), office.submit())
-    expect office.approve(third).text_at("last_reference") == "00000003"
+    expect office.approve(third, [1, 4]).text_at("last_reference") == "00000003"
     expect office.reject(second).text_at("reason") == "Too curt"
-    expect office.approve(first, "[4,1]").text_at("first_reference") == "00000004"
+    expect office.approve(first, [4, 1]).text_at("first_reference") == "00000004"
 
     report = office.clerk.get(first)
     expect report.text_at("status") == "approved"
@@ -242,15 +255,16 @@ test "an approval has to name the run's proofs, and a decision is final" with sc
   with_server(() => {
     office = open_office()
     (run, rejected) = (office.submit(), office.submit())
-    for proofs in ["[]", "[1]", "[1,1]", "[3,4]", "[1,3,4]"] {
+    wrong_lists: List<List<Int>> = [[], [1], [1, 1], [3, 4], [1, 3, 4]]
+    for proofs in wrong_lists {
       expect office.approve(run, proofs).text_at("error") == "wrong_proofs"
     }
 
-    expect office.approve(office.submit("[\{}]"), "[]").text_at("error") == "no_letters"
-    expect office.approve(run).text_at("first_reference") == "00000001"
+    expect office.approve(office.submit("[\{}]"), []).text_at("error") == "no_letters"
+    expect office.approve(run, [1, 4]).text_at("first_reference") == "00000001"
     expect office.reject(rejected).status() == 200
     for decided in [run, rejected] {
-      expect office.approve(decided).text_at("error") == "already_decided"
+      expect office.approve(decided, [1, 4]).text_at("error") == "already_decided"
       expect office.reject(decided).text_at("error") == "already_decided"
     }
   })
@@ -262,9 +276,9 @@ test "when supervisors act at once, each run is decided once and no number is sh
     office = open_office()
     (contested, other) = (office.submit(), office.submit())
     replies = simulate(only: [], () => tasks.map_index(4, i => match i {
-      0 | 1 => office.approve(contested)
+      0 | 1 => office.approve(contested, [1, 4])
       2 => office.reject(contested)
-      else => office.approve(other)
+      else => office.approve(other, [1, 4])
     }))
 
     expect replies[..3].map(reply => reply.status()).sorted() == [200, 409, 409]
@@ -292,7 +306,8 @@ test "letters can be downloaded once they're approved, and not before" with scen
     expect office.clerk.get("{first}/letters").text_at("error") == "not_approved"
     expect office.clerk.get("/letters/1").status() == 404
 
-    expect office.approve(first).status() == 200 and office.approve(second).status() == 200
+    expect office.approve(first, [1, 4]).status() == 200
+      and office.approve(second, [1, 4]).status() == 200
     expect office.reject(rejected).status() == 200
     expect office.clerk.get("{first}/letters").body == three_letters(1)
     expect office.clerk.get("{second}/letters").body == three_letters(4)
@@ -306,7 +321,7 @@ test "a reprint is the same after a new template, a power failure and a month" w
   with_server(() => {
     office = open_office()
     run = office.submit()
-    expect office.approve(run).status() == 200
+    expect office.approve(run, [1, 4]).status() == 200
     expect office.author.post("/templates", new_template("main reminder", "Pay up.")).status()
       == 201
 
@@ -323,12 +338,12 @@ test "whatever fails, a run is issued whole or not at all, and leaves no gap" wi
   with_server(() => {
     office = open_office()
     runs = [office.submit(), office.submit()]
-    replies = simulate(() => tasks.map(runs, run => office.approve(run)))
+    replies = simulate(() => tasks.map(runs, run => office.approve(run, [1, 4])))
 
     for at, run in runs {
       status = office.clerk.get(run).text_at("status")
       if replies[at].end is :status(200) { expect status == "approved" }
-      expect office.approve(run).status() == if status == "approved" { 409 } else { 200 }
+      expect office.approve(run, [1, 4]).status() == if status == "approved" { 409 } else { 200 }
     }
 
     printed = runs.map(run => office.clerk.get("{run}/letters").body)
@@ -347,7 +362,7 @@ test "whatever fails, a run that's sent again with its key is saved once" with s
     id = clerk.post("/runs", office.new_run()).text_at("id")
     if first.end is :status(201) { expect first.text_at("id") == id }
     expect office.clerk.get("/runs").int_at("runs.size") == 1
-    expect office.approve("/runs/{id}").status() == 200
+    expect office.approve("/runs/{id}", [1, 4]).status() == 200
   })
 }
 
@@ -371,11 +386,9 @@ test "a withdrawn proof gives way to another, which the supervisor has to name" 
     expect office.supervisor.get("{run}/proofs").body
       == letter("Ed", true, "UNISSUED") + letter("Flo", false, "UNISSUED")
 
-    for proofs in ["[1,4]", "[4]"] {
-      expect office.approve(run, proofs).text_at("error") == "wrong_proofs"
-    }
-
-    expect office.approve(run, "[3,4]").int_at("withdrawn_count") == 1
+    expect office.approve(run, [1, 4]).text_at("error") == "wrong_proofs"
+    expect office.approve(run, [4]).text_at("error") == "wrong_proofs"
+    expect office.approve(run, [3, 4]).int_at("withdrawn_count") == 1
     expect office.clerk.get("{run}/letters").body
       == letter("Ed", true, "00000001") + letter("Flo", false, "00000002")
   })
@@ -393,7 +406,7 @@ test "a wording that's withdrawn needs no proof, and a run with no letters left 
     for row in [1, 3] { expect office.withdraw(run, row).status() == 200 }
     expect office.clerk.get(run).json_at("proofs") == "[]"
     expect office.clerk.get("{run}/proofs").body == ""
-    expect office.approve(run, "[]").text_at("error") == "no_letters"
+    expect office.approve(run, []).text_at("error") == "no_letters"
     expect office.reject(run).int_at("withdrawn_count") == 3
   })
 }
@@ -402,7 +415,8 @@ test "a withdrawal is refused for its caller, then its run, and then its row" wi
   with_server(() => {
     office = open_office()
     (pending, decided) = (office.submit(), office.submit())
-    expect office.withdraw(decided, 3).status() == 200 and office.approve(decided).status() == 200
+    expect office.withdraw(decided, 3).status() == 200
+      and office.approve(decided, [1, 4]).status() == 200
     expect office.withdraw(decided, 3).text_at("error") == "already_decided"
 
     report = office.clerk.get(pending).body
@@ -439,13 +453,13 @@ test "whatever fails, a proof is either withdrawn or issued, and never both" wit
     office = open_office()
     run = office.submit()
     (withdrawal, approval) =
-      simulate(() => tasks.all(() => office.withdraw(run, 1), () => office.approve(run)))
+      simulate(() => tasks.all(() => office.withdraw(run, 1), () => office.approve(run, [1, 4])))
 
     is_withdrawn = office.clerk.get(run).body.contains("withdrawn")
     if withdrawal.end is :status(200) { expect is_withdrawn }
     if approval.end is :status(200) { expect not is_withdrawn }
 
-    _ = office.approve_as_read(run)
+    _ = office.approve(run)
     expect office.clerk.get("{run}/letters").body
       == if is_withdrawn {
         letter("Ed", true, "00000001") + letter("Flo", false, "00000002")
@@ -502,11 +516,7 @@ fn submit_to_model(office: Office, form: Form, recipients: Recipients, prefix: S
 fn check_against_model(steps: [Step]) {
   with_server(() => {
     office = open_office()
-    note = `{"name":"Note","text":"To {{name}}","width":50,"height":12}`
-    note_office = Office {
-      ..office,
-      template: office.author.post("/templates", note).text_at("id"),
-    }
+    note_office = office.with_template(`To {{name}}`, width: 50, height: 12)
 
     var model = List<ModelRun>(), last_number = 0
     for index, step in steps {
@@ -518,7 +528,7 @@ fn check_against_model(steps: [Step]) {
         :approve(which) => if not model.is_empty() {
           edit run = model[which % model.size]
           is_accepted = not run.is_decided and not run.letters.is_empty()
-          reply = office.approve(run.path, office.supervisor.get(run.path).json_at("proofs"))
+          reply = office.approve(run.path)
           expect reply.status() == if is_accepted { 200 } else { 409 }
           if is_accepted {
             run.is_decided = true
@@ -618,10 +628,6 @@ fn Office.with_mailing(self, key: Str = "account") -> Office {
   Office { ..self, mailing: @clerk.post("/mailings", new_mailing("Rents", key)).text_at("id") }
 }
 
-fn Office.approve_as_read(self, run: Str) -> Reply {
-  @approve(run, @supervisor.get(run).json_at("proofs"))
-}
-
 // Rows that are ready, for these accounts.
 fn rows_for(accounts: [Str]) -> Text {
   rows = accounts.map(account => {
@@ -635,12 +641,10 @@ test "a corrected file only makes letters for those who lack one, in any templat
   with_server(() => {
     office = open_office().with_mailing()
     first = office.submit(`[{"account":1,"name":"Di","late":true},{"account":2,"late":true}]`)
-    expect office.approve(first, "[1]").int_at("skipped_count") == 0
+    expect office.approve(first, [1]).int_at("skipped_count") == 0
 
-    note = office.author.post("/templates", new_template("Note", `To {{name}}`)).text_at("id")
-    again = Office { ..office, template: note }.submit(
-      `[{"account":"1"},{"account":2,"name":"Ed"},{"account":3},{"name":"Flo"}]`
-    )
+    again = office.with_template(`To {{name}}`)
+      .submit(`[{"account":"1"},{"account":2,"name":"Ed"},{"account":3},{"name":"Flo"}]`)
     report = office.clerk.get(again)
     expect report.text_at("mailing") == office.mailing and report.int_at("skipped_count") == 1
     expect report.json_at("skipped") == `[{"row":1,"recipient":"1","reference":"00000001"}]`
@@ -658,8 +662,7 @@ test "a row that isn't an object is flagged in a preview, and in a mailing after
   with_server(() => {
     m = open_office().with_mailing()
     flag = `{"field":"","problem":"not_an_object"}`
-    expect m.author.post("/templates/{m.template}/preview", `{"row":null}`).json_at("flags")
-      == "[{flag}]"
+    expect m.preview("null").json_at("flags") == "[{flag}]"
     expect m.clerk.get(m.submit("[null]")).json_at("flagged.0.flags")
       == `[{"field":"account","problem":"missing"},` + "{flag}]"
   })
@@ -669,7 +672,7 @@ test "a run with no mailing says nothing of one, and a mailing has to exist" wit
   with_server(() => {
     office = open_office()
     run = office.submit()
-    for reply in [office.clerk.get("/runs"), office.clerk.get(run), office.approve(run)] {
+    for reply in [office.clerk.get("/runs"), office.clerk.get(run), office.approve(run, [1, 4])] {
       expect not ["mailing", "skipped", "recipient"].any(word => reply.body.contains(word))
     }
 
@@ -684,13 +687,13 @@ test "a run that's been overtaken gets the usual refusals first, and can be reje
   with_server(() => {
     office = open_office().with_mailing()
     run = office.submit(rows_for(["C", "B", "A"]))
-    expect office.approve_as_read(office.submit(rows_for(["A", "C"]))).status() == 200
+    expect office.approve(office.submit(rows_for(["A", "C"]))).status() == 200
 
-    expect office.approve(run, "[2]").text_at("error") == "wrong_proofs"
-    expect office.approve(run, "[1]").json_at("rows") == "[1,3]"
+    expect office.approve(run, [2]).text_at("error") == "wrong_proofs"
+    expect office.approve(run, [1]).json_at("rows") == "[1,3]"
     expect office.clerk.get(run).int_at("skipped_count") == 0
     expect office.reject(run).status() == 200
-    expect office.approve(run, "[1]").text_at("error") == "already_decided"
+    expect office.approve(run, [1]).text_at("error") == "already_decided"
   })
 }
 
@@ -703,7 +706,7 @@ test "a run skips someone whose letter was still being saved when its rows were 
     body = office.new_run(rows_for(["A", "B"]))
     set_disk_fault(:slow(2s))
     (approval, submitted) = tasks.all(
-      () => office.approve(first, "[1]"),
+      () => office.approve(first, [1]),
       () => {
         wait(1s)
         clerk.post("/runs", body)
@@ -723,12 +726,12 @@ test "a run that's sent during an approval either skips its recipients, or is re
     first = office.submit(rows_for(["A"]))
     body = office.new_run(rows_for(["A", "B"]))
     (approval, submitted) = simulate(only: [], () => {
-      tasks.all(() => office.approve(first, "[1]"), () => office.clerk.post("/runs", body))
+      tasks.all(() => office.approve(first, [1]), () => office.clerk.post("/runs", body))
     })
 
     expect approval.status() == 200 and submitted.status() == 201
     is_skipped = submitted.int_at("skipped_count") == 1
-    expect office.approve_as_read("/runs/" + submitted.text_at("id")).status()
+    expect office.approve("/runs/" + submitted.text_at("id")).status()
       == if is_skipped { 200 } else { 409 }
   })
 }
@@ -738,9 +741,9 @@ test "whatever fails, runs that share a recipient issue them one letter" with sc
   with_server(() => {
     office = open_office().with_mailing()
     runs = [office.submit(rows_for(["A", "B"])), office.submit(rows_for(["C", "A"]))]
-    replies = simulate(() => tasks.map(runs, run => office.approve(run, "[1]")))
+    replies = simulate(() => tasks.map(runs, run => office.approve(run, [1])))
 
-    for run in runs { _ = office.approve(run, "[1]") }
+    for run in runs { _ = office.approve(run, [1]) }
     statuses = runs.map(run => office.clerk.get(run).text_at("status"))
     expect statuses.sorted() == ["approved", "pending"]
     for at, reply in replies {
@@ -771,7 +774,7 @@ test "a recipient is outstanding in their latest run that isn't rejected, as it 
     office = open_office().with_mailing()
     first = office.submit(rows_for(["C", "B", "A"]))
     second = office.submit(rows_for(["D", "B\u{200b}", "B"]))
-    expect office.approve_as_read(office.with_mailing().submit(rows_for(["A"]))).status() == 200
+    expect office.approve(office.with_mailing().submit(rows_for(["A"]))).status() == 200
     expect office.outstanding() == [
       "C {first} 1 pending",
       "A {first} 3 pending",
@@ -806,7 +809,7 @@ test "a recipient's letters are found by any spelling, in pages, highest number 
     mailings = List.filled_by(3, _ => office.with_mailing())
     for at in [1, 2, 0] {
       run = mailings[at].submit(rows_for(["Zo\u{eb}", "Zo\u{eb}1", "1 High St\nLeeds"]))
-      expect office.approve(run, "[1]").status() == 200
+      expect office.approve(run, [1]).status() == 200
     }
 
     first = office.search(" Zoe\u{308}\u{200b}", "&limit=2")
@@ -821,7 +824,7 @@ test "a recipient's letters are found by any spelling, in pages, highest number 
 test "a search needs a recipient, and finds nothing for one that no row could have" with scenarios {
   with_server(() => {
     office = open_office().with_mailing()
-    expect office.approve_as_read(office.submit(rows_for(["A"]))).status() == 200
+    expect office.approve(office.submit(rows_for(["A"]))).status() == 200
     expect office.clerk.get("/letters").status() == 400
     for blank in ["", " ", "\u{a0}\u{200b}"] { expect office.search(blank).status() == 400 }
 
@@ -920,7 +923,7 @@ fn MailingModel.was_withdrawn(self, account: Account, run: MailedRun) -> Bool {
 
 fn MailingModel.approve(edit self, office: Office, which: Size, reinstate: [Int]) {
   run = @runs[which]
-  reply = office.reinstate(run.path, reinstate)
+  reply = office.approve(run.path, reinstate: reinstate)
   var ready = List<Account>(), overtaken = List<Int>(), withdrawn = List<Int>()
   for at, (account, fate) in run.rows {
     if fate is not :ready { continue }
@@ -1135,7 +1138,7 @@ fn a_flagged_row_is_outstanding(m: Office) -> Text {
   expect report.json_at("skipped") == "[]"
   expect m.outstanding() == ["A1 {r1} 1 pending", "A2 {r1} 2 flagged", "A3 {r1} 3 pending"]
 
-  approved = m.approve(r1, "[1,3]")
+  approved = m.approve(r1, [1, 3])
   expect approved.text_at("first_reference") == "00000001"
   expect approved.text_at("last_reference") == "00000002"
   expect m.issued_count() == 2 and m.outstanding() == ["A2 {r1} 2 flagged"]
@@ -1150,14 +1153,14 @@ fn the_file_is_sent_again(m: Office) {
   expect report.json_at("skipped.0") == `{"row":1,"recipient":"A1","reference":"00000001"}`
   expect report.int_at("skipped.1.row") == 3 and report.text_at("skipped.1.reference") == "00000002"
 
-  expect m.approve(r2, "[2]").text_at("last_reference") == "00000003"
+  expect m.approve(r2, [2]).text_at("last_reference") == "00000003"
   expect m.clerk.get("{r2}/letters").body
     == "Dear Ed. Pay now." + "\n".repeat(9) + "Ref. 00000003                Page 1 of 1\n\u{c}"
   expect m.outstanding().is_empty()
 
   r3 = m.submit(rows)
   expect counts_of(m.clerk.get(r3)) == [0, 0, 3]
-  refusal = m.approve(r3, "[]")
+  refusal = m.approve(r3, [])
   expect refusal.status() == 409 and refusal.text_at("error") == "no_letters"
 }
 
@@ -1193,18 +1196,18 @@ fn a_pending_run_reserves_nobody(m: Office) {
   (r5, r6) = (m.submit(rows), m.submit(case_rows([(`"B2"`, "Jo", false)])))
   expect counts_of(m.clerk.get(r5)) == [2, 0, 0] and counts_of(m.clerk.get(r6)) == [1, 0, 0]
   expect m.outstanding() == ["B1 {r5} 1 pending", "B2 {r6} 1 pending"]
-  expect m.approve_as_read(r6).text_at("last_reference") == "00000004"
+  expect m.approve(r6).text_at("last_reference") == "00000004"
 
   kill()
   start([])
-  refusal = m.approve_as_read(r5)
+  refusal = m.approve(r5)
   expect refusal.status() == 409 and refusal.text_at("error") == "already_issued"
   expect refusal.json_at("rows") == "[2]"
   expect m.clerk.get(r5).text_at("status") == "pending"
   expect m.clerk.get("/letters/00000005").status() == 404
 
   r7 = m.submit(rows)
-  expect m.approve_as_read(r7).status() == 200
+  expect m.approve(r7).status() == 200
   report = m.clerk.get(r7)
   expect report.json_at("skipped") == `[{"row":2,"recipient":"B2","reference":"00000004"}]`
   expect report.json_at("letters")
@@ -1214,8 +1217,8 @@ fn a_pending_run_reserves_nobody(m: Office) {
 fn mailings_are_kept_apart(m: Office, r1: Str) {
   (n, no_mailing) = (m.with_mailing(), Office { ..m, mailing: none })
   di: (Str, Str, Bool) = (`"A1"`, "Di", true)
-  expect n.approve_as_read(n.submit(case_rows([di]))).text_at("last_reference") == "00000006"
-  twice = m.approve_as_read(no_mailing.submit(case_rows([di, di])))
+  expect n.approve(n.submit(case_rows([di]))).text_at("last_reference") == "00000006"
+  twice = m.approve(no_mailing.submit(case_rows([di, di])))
   expect twice.text_at("first_reference") == "00000007"
   expect twice.text_at("last_reference") == "00000008"
 
@@ -1229,7 +1232,7 @@ fn mailings_are_kept_apart(m: Office, r1: Str) {
 
 fn two_runs_are_approved_at_once(m: Office) {
   runs = List.filled_by(2, _ => m.submit(case_rows([(`"C1"`, "Kit", true)])))
-  replies = simulate(only: [], () => tasks.map(runs, run => m.approve(run, "[1]")))
+  replies = simulate(only: [], () => tasks.map(runs, run => m.approve(run, [1])))
     .sorted_by(reply => reply.status())
   expect replies[0].status() == 200 and replies[0].text_at("last_reference") == "00000009"
   expect replies[1].status() == 409 and replies[1].text_at("error") == "already_issued"
@@ -1253,10 +1256,8 @@ fn outsiders_and_long_keys_are_refused(m: Office) {
 test "the seven cases of the mailings ticket" with scenarios {
   set_time_limit(5m)
   with_server(() => {
-    office = open_office()
     text = `Dear {{name}}. {{#if late}}Pay now.{{else}}Thank you.{{/if}}`
-    template = office.author.post("/templates", new_template("Notice", text)).text_at("id")
-    m = Office { ..office, template }.with_mailing()
+    m = open_office().with_template(text).with_mailing()
 
     r1 = a_flagged_row_is_outstanding(m)
     the_file_is_sent_again(m)
@@ -1311,7 +1312,7 @@ fn the_rest_are_issued(office: Office, r1: Str) {
 
   kill()
   start([])
-  expect office.approve_as_read(r1).text_at("last_reference") == "00000003"
+  expect office.approve(r1).text_at("last_reference") == "00000003"
   expect office.clerk.get("{r1}/letters").body
     == late_notice("Di", "00000001")
       + notice("Dear Flo. Thank you.", "00000002")
@@ -1324,8 +1325,8 @@ fn the_rest_are_issued(office: Office, r1: Str) {
 fn an_overtaken_row_is_withdrawn(m: Office) {
   r2 = m.submit(case_rows([(`"B1"`, "Hal", true), (`"B2"`, "Ivy", true), (`"B3"`, "Jo", true)]))
   r3 = m.submit(case_rows([(`"B3"`, "Jo", true)]))
-  expect m.approve_as_read(r3).text_at("last_reference") == "00000004"
-  refusal = m.approve_as_read(r2)
+  expect m.approve(r3).text_at("last_reference") == "00000004"
+  refusal = m.approve(r2)
   expect refusal.status() == 409 and refusal.text_at("error") == "already_issued"
   expect refusal.json_at("rows") == "[3]"
 
@@ -1335,7 +1336,7 @@ fn an_overtaken_row_is_withdrawn(m: Office) {
   expect [0, 1].map(at => report.text_at("withdrawn.{at}.recipient")) == ["B2", "B3"]
   expect m.outstanding() == ["B1 {r2} 1 pending"]
 
-  expect m.approve_as_read(r2).status() == 200
+  expect m.approve(r2).status() == 200
   expect m.clerk.get("{r2}/letters").body == late_notice("Hal", "00000005")
   expect m.issued_count() == 2 and m.outstanding().is_empty()
   expect m.search("B2").json_at("letters") == "[]"
@@ -1377,7 +1378,7 @@ fn withdrawals_are_refused(m: Office, r4: Str) {
 fn a_row_is_withdrawn_as_its_run_is_approved(office: Office) {
   r5 = office.submit(case_rows([(`"D1"`, "Lee", true), (`"D2"`, "Mo", true)]))
   (withdrawal, approval) = simulate(only: [], () => {
-    tasks.all(() => office.withdraw(r5, 2), () => office.approve(r5, "[1]"))
+    tasks.all(() => office.withdraw(r5, 2), () => office.approve(r5, [1]))
   })
 
   expect approval.status() == 200
@@ -1394,10 +1395,8 @@ fn a_row_is_withdrawn_as_its_run_is_approved(office: Office) {
 test "the six cases of the withdrawals ticket" with scenarios {
   set_time_limit(5m)
   with_server(() => {
-    main_office = open_office()
     text = `Dear {{name}}. {{#if late}}Pay now.{{else}}Thank you.{{/if}}`
-    template = main_office.author.post("/templates", new_template("Notice", text)).text_at("id")
-    office = Office { ..main_office, template }
+    office = open_office().with_template(text)
     m = office.with_mailing()
 
     the_rest_are_issued(office, a_ready_row_is_withdrawn(office))
@@ -1409,13 +1408,6 @@ test "the six cases of the withdrawals ticket" with scenarios {
 
 // ## Reinstating someone who was withdrawn
 
-fn Office.reinstate(self, run: Str, rows: [Int]) -> Reply {
-  if rows.is_empty() { return @approve_as_read(run) }
-
-  proofs = @supervisor.get(run).json_at("proofs")
-  @supervisor.post("{run}/approve", "\{\"proofs\":{proofs},\"reinstate\":{json.encode(rows)}}")
-}
-
 // The rows that an approval was refused for.
 fn withdrawn_rows(refusal: Reply) -> Text {
   expect refusal.status() == 409 and refusal.text_at("error") == "was_withdrawn"
@@ -1424,20 +1416,20 @@ fn withdrawn_rows(refusal: Reply) -> Text {
 
 fn the_whole_file_is_sent_again(m: Office) {
   r1 = m.submit(case_rows([(`"A1"`, "Di", true), (`"A2"`, "Ed", true), (`"A3"`, "-", true)]))
-  expect m.withdraw(r1, 2).status() == 200 and m.approve_as_read(r1).status() == 200
+  expect m.withdraw(r1, 2).status() == 200 and m.approve(r1).status() == 200
   expect m.clerk.get("{r1}/letters").body == late_notice("Di", "00000001")
   r2 = m.submit(case_rows([(`"A1"`, "Di", true), (`"A2"`, "Ed", true), (`"A3"`, "Flo", true)]))
 
   kill()
   start([])
-  expect withdrawn_rows(m.approve_as_read(r2)) == "[2]"
-  expect withdrawn_rows(m.reinstate(r2, [3])) == "[2]"
-  expect m.withdraw(r2, 2).status() == 200 and m.approve_as_read(r2).status() == 200
+  expect withdrawn_rows(m.approve(r2)) == "[2]"
+  expect withdrawn_rows(m.approve(r2, reinstate: [3])) == "[2]"
+  expect m.withdraw(r2, 2).status() == 200 and m.approve(r2).status() == 200
   expect m.clerk.get("{r2}/letters").body == late_notice("Flo", "00000002")
 
   r3 = m.submit(case_rows([(`"A2"`, "Ed", true)]))
-  expect withdrawn_rows(m.approve_as_read(r3)) == "[1]"
-  expect m.reinstate(r3, [1, 7]).status() == 200
+  expect withdrawn_rows(m.approve(r3)) == "[1]"
+  expect m.approve(r3, reinstate: [1, 7]).status() == 200
   expect m.clerk.get("{r3}/letters").body == late_notice("Ed", "00000003")
 }
 
@@ -1449,19 +1441,16 @@ fn a_rejected_runs_withdrawals_count(m: Office) {
   for row in [3, 1] { expect m.withdraw(r4, row).status() == 200 }
   expect m.reject(r4).status() == 200
 
-  expect withdrawn_rows(m.reinstate(r5, [3])) == "[1,3]"
-  expect m.approve(r5, "[2]").text_at("error") == "wrong_proofs"
+  expect withdrawn_rows(m.approve(r5, reinstate: [3])) == "[1,3]"
+  expect m.approve(r5, [2]).text_at("error") == "wrong_proofs"
   for other in [m.with_mailing(), Office { ..m, mailing: none }] {
-    expect other.approve_as_read(other.submit(rows)).status() == 200
+    expect other.approve(other.submit(rows)).status() == 200
   }
 }
 
 test "someone who was withdrawn gets no letter unless a supervisor reinstates them" with scenarios {
   with_server(() => {
-    office = open_office()
-    text = `Dear {{name}}. Pay now.`
-    template = office.author.post("/templates", new_template("Notice", text)).text_at("id")
-    m = Office { ..office, template }.with_mailing()
+    m = open_office().with_template(`Dear {{name}}. Pay now.`).with_mailing()
 
     the_whole_file_is_sent_again(m)
     a_rejected_runs_withdrawals_count(m)
@@ -1472,16 +1461,23 @@ test "a letter that's already issued is reported before a withdrawal" with scena
   with_server(() => {
     m = open_office().with_mailing()
     (first, second) = (m.submit(rows_for(["A", "B"])), m.submit(rows_for(["A", "B"])))
-    expect m.withdraw(first, 2).status() == 200 and m.approve_as_read(first).status() == 200
-    expect m.approve_as_read(second).text_at("error") == "already_issued"
+    expect m.withdraw(first, 2).status() == 200 and m.approve(first).status() == 200
+    expect m.approve(second).text_at("error") == "already_issued"
 
     expect m.withdraw(second, 1).status() == 200
-    for more in ["", `,"reinstate":[]`, `,"reinstate":[-2,0,1]`, `,"reinstate":null`] {
-      expect withdrawn_rows(m.approve(second, "[2]{more}")) == "[2]"
+    bodies = [
+      `{"proofs":[2]}`,
+      `{"proofs":[2],"reinstate":[]}`,
+      `{"proofs":[2],"reinstate":[-2,0,1]}`,
+      `{"proofs":[2],"reinstate":null}`,
+    ]
+
+    for body in bodies {
+      expect withdrawn_rows(m.supervisor.post("{second}/approve", body)) == "[2]"
     }
 
-    expect m.approve(second, `[2],"reinstate":["2"]`).status() == 400
-    expect m.reinstate(second, [2, 2]).text_at("last_reference") == "00000002"
+    expect m.supervisor.post("{second}/approve", `{"proofs":[2],"reinstate":["2"]}`).status() == 400
+    expect m.approve(second, reinstate: [2, 2]).text_at("last_reference") == "00000002"
   })
 }
 
@@ -1492,14 +1488,14 @@ test "whatever fails, a withdrawal that's saved before another run's approval st
     m = open_office().with_mailing()
     (first, second) = (m.submit(rows_for(["A"])), m.submit(rows_for(["A"])))
     (withdrawal, approval) =
-      simulate(() => tasks.all(() => m.withdraw(first, 1), () => m.approve(second, "[1]")))
+      simulate(() => tasks.all(() => m.withdraw(first, 1), () => m.approve(second, [1])))
 
     is_withdrawn = m.clerk.get(first).body.contains("withdrawn")
     if withdrawal.end is :status(200) { expect is_withdrawn }
     if approval.end is :status(409) { expect is_withdrawn }
 
     if m.clerk.get(second).text_at("status") == "pending" {
-      expect m.approve(second, "[1]").status() == if is_withdrawn { 409 } else { 200 }
+      expect m.approve(second, [1]).status() == if is_withdrawn { 409 } else { 200 }
     }
   })
 }
@@ -1514,7 +1510,7 @@ test "someone whose roles are taken away is refused at once" with scenarios {
     expect admin.put("/staff/{admin.get("/staff").text_at("staff.2.id")}/roles", `{"roles":[]}`)
         .text_at("name")
       == "main-supervisor"
-    expect office.approve(run).status() == 403
+    expect office.approve(run, [1, 4]).status() == 403
     expect office.supervisor.get("{run}/proofs").status() == 403
   })
 }
@@ -1526,12 +1522,13 @@ fn set_up_staff(name: Str) -> Customer {
   (approved, rejected) = (office.submit(), office.submit())
   expect office.withdraw(office.submit(), 3).status() == 200
   mailed = office.with_mailing("name")
-  expect mailed.approve(mailed.submit()).status() == 200
+  expect mailed.approve(mailed.submit(), [1, 4]).status() == 200
   _ = mailed.submit(other_rows)
   expect office.search("Di", "&limit=1&from=start").status() == 200
-  expect office.approve(approved).status() == 200 and office.reject(rejected).status() == 200
+  expect office.approve(approved, [1, 4]).status() == 200
+    and office.reject(rejected).status() == 200
   expect office.clerk.get("/letters/1").status() == 200
-  expect office.author.post("/templates/{office.template}/preview", `{"row":{}}`).status() == 200
+  expect office.preview(`{}`).status() == 200
 
   admin = log_in("admin")
   expect admin.post("/staff", new_person("{name}-leaver", [])).status() == 201
@@ -1581,7 +1578,7 @@ fn Office.take_to(self, status: runs.Status, rows: Str) -> Reply {
   run = "/runs/" + submitted.text_at("id")
   match status {
     :pending => {}
-    :approved => expect @approve(run, @supervisor.get(run).json_at("proofs")).status() == 200
+    :approved => expect @approve(run).status() == 200
     :rejected => expect @reject(run).status() == 200
   }
 
@@ -1639,7 +1636,7 @@ test "a recipient's data stays out of the log, even from a request that's refuse
     office = open_office()
     since = checkpoint()
     run = office.submit(`[{"name":"Zebedee","late":true},{"name":["Zebedee"],"late":"Zebedee"}]`)
-    expect office.approve(run, "[1]").status() == 200
+    expect office.approve(run, [1]).status() == 200
     expect office.clerk.get("{run}/letters").contains("Zebedee")
 
     for rows in [`"Zebedee"`, `[{"name":Zebedee}]`, `[{"name":"Zebedee"}`] {
@@ -1660,8 +1657,8 @@ test "a recipient stays out of the log when they're skipped, refused or searched
     rows = rows_for(["Zebedee"])
     (first, second) = (office.submit(rows), office.submit(rows))
     expect office.outstanding().size == 1
-    expect office.approve(first, "[1]").status() == 200
-    expect office.approve(second, "[1]").status() == 409
+    expect office.approve(first, [1]).status() == 200
+    expect office.approve(second, [1]).status() == 409
     expect office.clerk.get(office.submit(rows)).contains("Zebedee")
     expect office.search("Zebedee").status() == 200
     expect office.search("Zebedee", "&limit=0").status() == 400
