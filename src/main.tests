@@ -70,17 +70,39 @@ fn Office.preview(self, row: Str) -> Reply {
   @author.post("/templates/{@template}/preview", "\{\"row\":{row}}")
 }
 
-// The second has no name, so three are ready, and rows 1 and 4 are the proofs.
-const four_rows =
-  `[{"name":"Di","late":true},{"late":true},{"name":"Ed","late":true},{"name":"Flo","late":false}]`
+// A row for `reminder`, as JSON. A field that's none is left out.
+fn row_for(account: Text?, name: Text? = "Di", late: Bool = true, as_number: Bool = false) -> Text {
+  var row = json.object()
+  if account is some(key) {
+    row = if as_number {
+      row.put("account", key.to_int() else panic("that account is a number"))
+    } else {
+      row.put("account", key)
+    }
+  }
 
-fn Office.new_run(self, rows: Str = four_rows) -> Text {
+  if name is some(given) { row = row.put("name", given) }
+  row.put("late", late).finish()
+}
+
+// The second has no name, so three are ready, and rows 1 and 4 are the proofs.
+const four_rows: List<Text> = [
+  `{"name":"Di","late":true}`,
+  `{"late":true}`,
+  `{"name":"Ed","late":true}`,
+  `{"name":"Flo","late":false}`,
+]
+
+fn Office.new_run(self, rows: [Text] = four_rows) -> Text { @run_body("[" + rows.join(",") + "]") }
+
+// `rows` is sent as it's written, even if it isn't JSON.
+fn Office.run_body(self, rows: Str) -> Text {
   mailing = if @mailing is some(id) { "\"mailing\":\"{id}\"," } else { "" }
   "\{\"template\":\"{@template}\",{mailing}\"rows\":{rows}}"
 }
 
 // Returns the run's path.
-fn Office.submit(self, rows: Str = four_rows) -> Text {
+fn Office.submit(self, rows: [Text] = four_rows) -> Text {
   "/runs/" + @clerk.post("/runs", @new_run(rows)).text_at("id")
 }
 
@@ -101,11 +123,16 @@ fn Office.withdraw(self, run: Str, row: Int) -> Reply {
   @clerk.post("{run}/withdraw", "\{\"row\":{row}}")
 }
 
-// A whole letter from `reminder`.
-fn letter(name: Str, is_late: Bool, reference: Str) -> Text {
-  wording = if is_late { "Your payment is late." } else { "Thank you for paying." }
-  "Dear {name},\n{wording}\nPlease quote {reference}.\n\n\n\n\n\n\n"
-    + "Ref. {reference}                Page 1 of 1\n\u{c}"
+// A letter of one page with this text, as it's printed.
+fn page(text: Str, reference: Str, width: Int = 40, height: Int = 10) -> Text {
+  footer = "Ref. {reference}".pad_end(width - 11) + "Page 1 of 1"
+  text + "\n".repeat(height - text.lines().size) + footer + "\n\u{c}"
+}
+
+// The page that `reminder` makes.
+fn letter(name: Str, reference: Str, late: Bool = true) -> Text {
+  wording = if late { "Your payment is late." } else { "Thank you for paying." }
+  page("Dear {name},\n{wording}\nPlease quote {reference}.", reference)
 }
 
 // ## Staff
@@ -210,7 +237,7 @@ test "a run reports its flags, and proofs that show each wording" with scenarios
     expect report.json_at("branches.1")
       == `{"line":2,"label":"#if late","letter_count":2,"proofs":[1]}`
     expect office.supervisor.get("{run}/proofs").body
-      == letter("Di", true, "UNISSUED") + letter("Flo", false, "UNISSUED")
+      == letter("Di", "UNISSUED") + letter("Flo", "UNISSUED", late: false)
     expect office.clerk.get("/runs").text_at("runs.0.id") == report.text_at("id")
   })
 }
@@ -229,7 +256,7 @@ test "a report names each proof that shows a branch, and counts each letter's pa
 test "a run needs a template and some rows" with scenarios {
   with_server(() => {
     office = open_office()
-    expect office.clerk.post("/runs", office.new_run("[]")).status() == 400
+    expect office.clerk.post("/runs", office.new_run([])).status() == 400
     expect office.clerk.post("/runs", `{"template":"other","rows":[{}]}`).status() == 404
     expect office.clerk.get("/runs").int_at("runs.size") == 0
   })
@@ -260,7 +287,7 @@ test "an approval has to name the run's proofs, and a decision is final" with sc
       expect office.approve(run, proofs).text_at("error") == "wrong_proofs"
     }
 
-    expect office.approve(office.submit("[\{}]"), []).text_at("error") == "no_letters"
+    expect office.approve(office.submit([`{}`]), []).text_at("error") == "no_letters"
     expect office.approve(run, [1, 4]).text_at("first_reference") == "00000001"
     expect office.reject(rejected).status() == 200
     for decided in [run, rejected] {
@@ -294,9 +321,9 @@ test "when supervisors act at once, each run is decided once and no number is sh
 
 // What `four_rows` become, from this number on.
 fn three_letters(first: Int) -> Text {
-  letter("Di", true, first.zero_pad(8))
-    + letter("Ed", true, (first + 1).zero_pad(8))
-    + letter("Flo", false, (first + 2).zero_pad(8))
+  letter("Di", first.zero_pad(8))
+    + letter("Ed", (first + 1).zero_pad(8))
+    + letter("Flo", (first + 2).zero_pad(8), late: false)
 }
 
 test "letters can be downloaded once they're approved, and not before" with scenarios {
@@ -312,7 +339,7 @@ test "letters can be downloaded once they're approved, and not before" with scen
     expect office.clerk.get("{first}/letters").body == three_letters(1)
     expect office.clerk.get("{second}/letters").body == three_letters(4)
     expect office.clerk.get("{rejected}/letters").text_at("error") == "not_approved"
-    expect office.clerk.get("/letters/00000005").body == letter("Ed", true, "00000005")
+    expect office.clerk.get("/letters/00000005").body == letter("Ed", "00000005")
     expect office.clerk.get("/letters/7").status() == 404
   })
 }
@@ -384,13 +411,13 @@ test "a withdrawn proof gives way to another, which the supervisor has to name" 
     expect report.json_at("branches.1")
       == `{"line":2,"label":"#if late","letter_count":1,"proofs":[3]}`
     expect office.supervisor.get("{run}/proofs").body
-      == letter("Ed", true, "UNISSUED") + letter("Flo", false, "UNISSUED")
+      == letter("Ed", "UNISSUED") + letter("Flo", "UNISSUED", late: false)
 
     expect office.approve(run, [1, 4]).text_at("error") == "wrong_proofs"
     expect office.approve(run, [4]).text_at("error") == "wrong_proofs"
     expect office.approve(run, [3, 4]).int_at("withdrawn_count") == 1
     expect office.clerk.get("{run}/letters").body
-      == letter("Ed", true, "00000001") + letter("Flo", false, "00000002")
+      == letter("Ed", "00000001") + letter("Flo", "00000002", late: false)
   })
 }
 
@@ -462,7 +489,7 @@ test "whatever fails, a proof is either withdrawn or issued, and never both" wit
     _ = office.approve(run)
     expect office.clerk.get("{run}/letters").body
       == if is_withdrawn {
-        letter("Ed", true, "00000001") + letter("Flo", false, "00000002")
+        letter("Ed", "00000001") + letter("Flo", "00000002", late: false)
       } else {
         three_letters(1)
       }
@@ -493,24 +520,20 @@ fn ModelRun.printed(self, at: Size) -> Text {
   (name, is_late) = @letters[at]
   reference = @numbers[at].zero_pad(8)
   match @form {
-    :reminder => letter(name, is_late, reference)
-    :note => "To {name}" + "\n".repeat(11) + "Ref. {reference}" + "Page 1 of 1\n\u{c}".pad_start(39)
+    :reminder => letter(name, reference, is_late)
+    :note => page("To {name}", reference, width: 50, height: 12)
   }
 }
 
-fn submit_to_model(office: Office, form: Form, recipients: Recipients, prefix: Str) -> ModelRun {
+fn ModelRun.submit(office: Office, form: Form, recipients: Recipients, prefix: Str) -> ModelRun {
   var rows = List<Text>(), letters = List<(Text, Bool)>()
   for at, recipient in recipients {
-    var row = json.object().put("late", recipient == :late)
-    if recipient != :nameless {
-      row = row.put("name", "{prefix}-{at}")
-      letters.push(("{prefix}-{at}", recipient == :late))
-    }
-
-    rows.push(row.finish())
+    name: Text? = if recipient == :nameless { none } else { "{prefix}-{at}" }
+    rows.push(row_for(none, name, late: recipient == :late))
+    if name is some(given) { letters.push((given, recipient == :late)) }
   }
 
-  ModelRun { path: office.submit("[" + rows.join(",") + "]"), form, letters }
+  ModelRun { path: office.submit(rows), form, letters }
 }
 
 fn check_against_model(steps: [Step]) {
@@ -523,7 +546,7 @@ fn check_against_model(steps: [Step]) {
       match step {
         :submit(form, recipients) => {
           sender = if form == :note { note_office } else { office }
-          model.push(submit_to_model(sender, form, recipients, "run{index}"))
+          model.push(ModelRun.submit(sender, form, recipients, "run{index}"))
         }
         :approve(which) => if not model.is_empty() {
           edit run = model[which % model.size]
@@ -628,23 +651,14 @@ fn Office.with_mailing(self, key: Str = "account") -> Office {
   Office { ..self, mailing: @clerk.post("/mailings", new_mailing("Rents", key)).text_at("id") }
 }
 
-// Rows that are ready, for these accounts.
-fn rows_for(accounts: [Str]) -> Text {
-  rows = accounts.map(account => {
-    json.object().put("account", account).put("name", "Di").put("late", true).finish()
-  })
-
-  "[" + rows.join(",") + "]"
-}
-
 test "a corrected file only makes letters for those who lack one, in any template" with scenarios {
   with_server(() => {
     office = open_office().with_mailing()
-    first = office.submit(`[{"account":1,"name":"Di","late":true},{"account":2,"late":true}]`)
+    first = office.submit([`{"account":1,"name":"Di","late":true}`, `{"account":2,"late":true}`])
     expect office.approve(first, [1]).int_at("skipped_count") == 0
 
     again = office.with_template(`To {{name}}`)
-      .submit(`[{"account":"1"},{"account":2,"name":"Ed"},{"account":3},{"name":"Flo"}]`)
+      .submit([`{"account":"1"}`, `{"account":2,"name":"Ed"}`, `{"account":3}`, `{"name":"Flo"}`])
     report = office.clerk.get(again)
     expect report.text_at("mailing") == office.mailing and report.int_at("skipped_count") == 1
     expect report.json_at("skipped") == `[{"row":1,"recipient":"1","reference":"00000001"}]`
@@ -663,7 +677,7 @@ test "a row that isn't an object is flagged in a preview, and in a mailing after
     m = open_office().with_mailing()
     flag = `{"field":"","problem":"not_an_object"}`
     expect m.preview("null").json_at("flags") == "[{flag}]"
-    expect m.clerk.get(m.submit("[null]")).json_at("flagged.0.flags")
+    expect m.clerk.get(m.submit(["null"])).json_at("flagged.0.flags")
       == `[{"field":"account","problem":"missing"},` + "{flag}]"
   })
 }
@@ -686,8 +700,8 @@ test "a run that's been overtaken gets the usual refusals first, and can be reje
     with scenarios {
   with_server(() => {
     office = open_office().with_mailing()
-    run = office.submit(rows_for(["C", "B", "A"]))
-    expect office.approve(office.submit(rows_for(["A", "C"]))).status() == 200
+    run = office.submit([row_for("C"), row_for("B"), row_for("A")])
+    expect office.approve(office.submit([row_for("A"), row_for("C")])).status() == 200
 
     expect office.approve(run, [2]).text_at("error") == "wrong_proofs"
     expect office.approve(run, [1]).json_at("rows") == "[1,3]"
@@ -701,9 +715,9 @@ test "a run skips someone whose letter was still being saved when its rows were 
     with scenarios {
   with_server(() => {
     office = open_office().with_mailing()
-    first = office.submit(rows_for(["A"]))
+    first = office.submit([row_for("A")])
     clerk = office.clerk.with_header("idempotency-key", "january")
-    body = office.new_run(rows_for(["A", "B"]))
+    body = office.new_run([row_for("A"), row_for("B")])
     set_disk_fault(:slow(2s))
     (approval, submitted) = tasks.all(
       () => office.approve(first, [1]),
@@ -723,8 +737,8 @@ test "a run that's sent during an approval either skips its recipients, or is re
     with scenarios {
   with_server(() => {
     office = open_office().with_mailing()
-    first = office.submit(rows_for(["A"]))
-    body = office.new_run(rows_for(["A", "B"]))
+    first = office.submit([row_for("A")])
+    body = office.new_run([row_for("A"), row_for("B")])
     (approval, submitted) = simulate(only: [], () => {
       tasks.all(() => office.approve(first, [1]), () => office.clerk.post("/runs", body))
     })
@@ -740,7 +754,10 @@ test "whatever fails, runs that share a recipient issue them one letter" with sc
   set_time_limit(5m)
   with_server(() => {
     office = open_office().with_mailing()
-    runs = [office.submit(rows_for(["A", "B"])), office.submit(rows_for(["C", "A"]))]
+    runs = [
+      office.submit([row_for("A"), row_for("B")]),
+      office.submit([row_for("C"), row_for("A")]),
+    ]
     replies = simulate(() => tasks.map(runs, run => office.approve(run, [1])))
 
     for run in runs { _ = office.approve(run, [1]) }
@@ -751,7 +768,7 @@ test "whatever fails, runs that share a recipient issue them one letter" with sc
     }
 
     expect office.clerk.get("/letters/3").status() == 404
-    report = office.clerk.get(office.submit(rows_for(["A", "B", "C"])))
+    report = office.clerk.get(office.submit([row_for("A"), row_for("B"), row_for("C")]))
     expect report.int_at("skipped_count") == 2
     expect report.text_at("skipped.0.reference")
       == if statuses[0] == "approved" { "00000001" } else { "00000002" }
@@ -772,9 +789,9 @@ test "a recipient is outstanding in their latest run that isn't rejected, as it 
     with scenarios {
   with_server(() => {
     office = open_office().with_mailing()
-    first = office.submit(rows_for(["C", "B", "A"]))
-    second = office.submit(rows_for(["D", "B\u{200b}", "B"]))
-    expect office.approve(office.with_mailing().submit(rows_for(["A"]))).status() == 200
+    first = office.submit([row_for("C"), row_for("B"), row_for("A")])
+    second = office.submit([row_for("D"), row_for("B\u{200b}"), row_for("B")])
+    expect office.approve(office.with_mailing().submit([row_for("A")])).status() == 200
     expect office.outstanding() == [
       "C {first} 1 pending",
       "A {first} 3 pending",
@@ -808,7 +825,11 @@ test "a recipient's letters are found by any spelling, in pages, highest number 
     office = open_office()
     mailings = List.filled_by(3, _ => office.with_mailing())
     for at in [1, 2, 0] {
-      run = mailings[at].submit(rows_for(["Zo\u{eb}", "Zo\u{eb}1", "1 High St\nLeeds"]))
+      run = mailings[at].submit([
+        row_for("Zo\u{eb}"),
+        row_for("Zo\u{eb}1"),
+        row_for("1 High St\nLeeds"),
+      ])
       expect office.approve(run, [1]).status() == 200
     }
 
@@ -824,7 +845,7 @@ test "a recipient's letters are found by any spelling, in pages, highest number 
 test "a search needs a recipient, and finds nothing for one that no row could have" with scenarios {
   with_server(() => {
     office = open_office().with_mailing()
-    expect office.approve(office.submit(rows_for(["A"]))).status() == 200
+    expect office.approve(office.submit([row_for("A")])).status() == 200
     expect office.clerk.get("/letters").status() == 400
     for blank in ["", " ", "\u{a0}\u{200b}"] { expect office.search(blank).status() == 400 }
 
@@ -839,13 +860,13 @@ test "a search needs a recipient, and finds nothing for one that no row could ha
 // ## A plain model of mailings
 // It's written from the ticket's words, and has two mailings. `person` says who is the same.
 
-table Account | sent: Str    | printed: Str | person: Int? {
+table Account | sent: Text?  | printed: Str | person: Int? {
   number      | "17"         | "17"         | 1
-  text        | `" 17"`      | "17"         | 1
-  pasted      | `"17\u200b"` | "17\u{200b}" | 1
-  padded      | `"017"`      | "017"        | 2
-  other       | `"B"`        | "B"          | 3
-  absent      | "-"          | ""           | none
+  text        | " 17"        | "17"         | 1
+  pasted      | "17\u{200b}" | "17\u{200b}" | 1
+  padded      | "017"        | "017"        | 2
+  other       | "B"          | "B"          | 3
+  absent      | none         | ""           | none
 }
 
 data SentRow { account: Account, has_name: Bool }
@@ -893,9 +914,11 @@ fn MailingModel.fate_of(self, mailing: Int, row: SentRow, rows: [SentRow]) -> Fa
 }
 
 fn MailingModel.send(edit self, office: Office, mailing: WhichMailing, rows: [SentRow]) {
-  path = office.submit(
-    case_rows(rows.map(row => (row.account.sent, if row.has_name { "Di" } else { "-" }, true)))
-  )
+  path = office.submit(rows.map(row => {
+    name: Text? = if row.has_name { "Di" } else { none }
+    row_for(row.account.sent, name, as_number: row.account == :number)
+  }))
+
   @runs.push(MailedRun {
     path,
     mailing,
@@ -1109,19 +1132,6 @@ test "the server agrees with that list when a file is sent again after withdrawa
 // ## The mailings ticket's cases
 // Each goes on from the one before.
 
-// An account is JSON, and "-" leaves a field out.
-fn case_rows(rows: [(Str, Str, Bool)]) -> Text {
-  objects = rows.map(((account, name, is_late)) => {
-    var fields: List<Text> = ["\"late\":{is_late}"]
-    if account != "-" { fields.push("\"account\":{account}") }
-    if name != "-" { fields.push("\"name\":\"{name}\"") }
-
-    `{` + fields.join(",") + `}`
-  })
-
-  "[" + objects.join(",") + "]"
-}
-
 fn counts_of(report: Reply) -> List<Int> {
   ["ready", "flagged", "skipped"].map(kind => report.int_at("{kind}_count"))
 }
@@ -1132,7 +1142,7 @@ fn Office.issued_count(self) -> Int {
 
 // Returns R1.
 fn a_flagged_row_is_outstanding(m: Office) -> Text {
-  r1 = m.submit(case_rows([(`"A1"`, "Di", true), (`"A2"`, "-", true), (`"A3"`, "Flo", false)]))
+  r1 = m.submit([row_for("A1", "Di"), row_for("A2", none), row_for("A3", "Flo", late: false)])
   report = m.clerk.get(r1)
   expect counts_of(report) == [2, 1, 0] and report.json_at("proofs") == "[1,3]"
   expect report.json_at("skipped") == "[]"
@@ -1146,7 +1156,11 @@ fn a_flagged_row_is_outstanding(m: Office) -> Text {
 }
 
 fn the_file_is_sent_again(m: Office) {
-  rows = case_rows([(`"A1"`, "-", true), (`"A2"`, "Ed", true), (`" A3\u200b"`, "Flo", false)])
+  rows: List<Text> = [
+    row_for("A1", none),
+    row_for("A2", "Ed"),
+    row_for(" A3\u{200b}", "Flo", late: false),
+  ]
   r2 = m.submit(rows)
   report = m.clerk.get(r2)
   expect counts_of(report) == [1, 0, 2] and report.json_at("proofs") == "[2]"
@@ -1154,8 +1168,7 @@ fn the_file_is_sent_again(m: Office) {
   expect report.int_at("skipped.1.row") == 3 and report.text_at("skipped.1.reference") == "00000002"
 
   expect m.approve(r2, [2]).text_at("last_reference") == "00000003"
-  expect m.clerk.get("{r2}/letters").body
-    == "Dear Ed. Pay now." + "\n".repeat(9) + "Ref. 00000003                Page 1 of 1\n\u{c}"
+  expect m.clerk.get("{r2}/letters").body == letter("Ed", "00000003")
   expect m.outstanding().is_empty()
 
   r3 = m.submit(rows)
@@ -1165,14 +1178,14 @@ fn the_file_is_sent_again(m: Office) {
 }
 
 fn keys_are_repeated_or_missing(m: Office) {
-  r4 = m.submit(case_rows([
-    ("17", "Gus", true),
-    (`"17"`, "-", true),
-    (`"017"`, "Hal", true),
-    ("-", "-", true),
-    (`"A1"`, "Di", true),
-    (`"A1"`, "Di", true),
-  ]))
+  r4 = m.submit([
+    row_for("17", "Gus", as_number: true),
+    row_for("17", none),
+    row_for("017", "Hal"),
+    row_for(none, none),
+    row_for("A1", "Di"),
+    row_for("A1", "Di"),
+  ])
 
   report = m.clerk.get(r4)
   duplicate = `{"field":"account","problem":"duplicate"}`
@@ -1192,8 +1205,8 @@ fn keys_are_repeated_or_missing(m: Office) {
 }
 
 fn a_pending_run_reserves_nobody(m: Office) {
-  rows = case_rows([(`"B1"`, "Ivy", true), (`"B2"`, "Jo", true)])
-  (r5, r6) = (m.submit(rows), m.submit(case_rows([(`"B2"`, "Jo", false)])))
+  rows: List<Text> = [row_for("B1", "Ivy"), row_for("B2", "Jo")]
+  (r5, r6) = (m.submit(rows), m.submit([row_for("B2", "Jo", late: false)]))
   expect counts_of(m.clerk.get(r5)) == [2, 0, 0] and counts_of(m.clerk.get(r6)) == [1, 0, 0]
   expect m.outstanding() == ["B1 {r5} 1 pending", "B2 {r6} 1 pending"]
   expect m.approve(r6).text_at("last_reference") == "00000004"
@@ -1216,9 +1229,9 @@ fn a_pending_run_reserves_nobody(m: Office) {
 
 fn mailings_are_kept_apart(m: Office, r1: Str) {
   (n, no_mailing) = (m.with_mailing(), Office { ..m, mailing: none })
-  di: (Str, Str, Bool) = (`"A1"`, "Di", true)
-  expect n.approve(n.submit(case_rows([di]))).text_at("last_reference") == "00000006"
-  twice = m.approve(no_mailing.submit(case_rows([di, di])))
+  di = row_for("A1", "Di")
+  expect n.approve(n.submit([di])).text_at("last_reference") == "00000006"
+  twice = m.approve(no_mailing.submit([di, di]))
   expect twice.text_at("first_reference") == "00000007"
   expect twice.text_at("last_reference") == "00000008"
 
@@ -1231,7 +1244,7 @@ fn mailings_are_kept_apart(m: Office, r1: Str) {
 }
 
 fn two_runs_are_approved_at_once(m: Office) {
-  runs = List.filled_by(2, _ => m.submit(case_rows([(`"C1"`, "Kit", true)])))
+  runs = List.filled_by(2, _ => m.submit([row_for("C1", "Kit")]))
   replies = simulate(only: [], () => tasks.map(runs, run => m.approve(run, [1])))
     .sorted_by(reply => reply.status())
   expect replies[0].status() == 200 and replies[0].text_at("last_reference") == "00000009"
@@ -1247,7 +1260,7 @@ fn outsiders_and_long_keys_are_refused(m: Office) {
     }
   }
 
-  report = m.clerk.get(m.submit(rows_for(["x".repeat(201), "x".repeat(200)])))
+  report = m.clerk.get(m.submit([row_for("x".repeat(201)), row_for("x".repeat(200))]))
   expect report.json_at("flagged")
     == `[{"row":1,"flags":[{"field":"account","problem":"too_long"}]}]`
   expect report.int_at("letters.0.row") == 2
@@ -1256,8 +1269,7 @@ fn outsiders_and_long_keys_are_refused(m: Office) {
 test "the seven cases of the mailings ticket" with scenarios {
   set_time_limit(5m)
   with_server(() => {
-    text = `Dear {{name}}. {{#if late}}Pay now.{{else}}Thank you.{{/if}}`
-    m = open_office().with_template(text).with_mailing()
+    m = open_office().with_mailing()
 
     r1 = a_flagged_row_is_outstanding(m)
     the_file_is_sent_again(m)
@@ -1272,21 +1284,15 @@ test "the seven cases of the mailings ticket" with scenarios {
 // ## The withdrawals ticket's cases
 // Each goes on from the one before.
 
-fn late_notice(name: Str, reference: Str) -> Text { notice("Dear {name}. Pay now.", reference) }
-
-fn notice(line: Str, reference: Str) -> Text {
-  line + "\n".repeat(9) + "Ref. {reference}                Page 1 of 1\n\u{c}"
-}
-
 // Returns R1.
 fn a_ready_row_is_withdrawn(office: Office) -> Text {
-  r1 = office.submit(case_rows([
-    (`"A1"`, "Di", true),
-    (`"A2"`, "Ed", true),
-    (`"A3"`, "Flo", false),
-    (`"A4"`, "-", true),
-    (`"A5"`, "Gus", true),
-  ]))
+  r1 = office.submit([
+    row_for("A1", "Di"),
+    row_for("A2", "Ed"),
+    row_for("A3", "Flo", late: false),
+    row_for("A4", none),
+    row_for("A5", "Gus"),
+  ])
 
   for path in [r1, "/runs"] { expect not office.clerk.get(path).body.contains("withdrawn") }
 
@@ -1314,17 +1320,15 @@ fn the_rest_are_issued(office: Office, r1: Str) {
   start([])
   expect office.approve(r1).text_at("last_reference") == "00000003"
   expect office.clerk.get("{r1}/letters").body
-    == late_notice("Di", "00000001")
-      + notice("Dear Flo. Thank you.", "00000002")
-      + late_notice("Gus", "00000003")
+    == letter("Di", "00000001") + letter("Flo", "00000002", late: false) + letter("Gus", "00000003")
 
   refusal = office.withdraw(r1, 5)
   expect refusal.status() == 409 and refusal.text_at("error") == "already_decided"
 }
 
 fn an_overtaken_row_is_withdrawn(m: Office) {
-  r2 = m.submit(case_rows([(`"B1"`, "Hal", true), (`"B2"`, "Ivy", true), (`"B3"`, "Jo", true)]))
-  r3 = m.submit(case_rows([(`"B3"`, "Jo", true)]))
+  r2 = m.submit([row_for("B1", "Hal"), row_for("B2", "Ivy"), row_for("B3", "Jo")])
+  r3 = m.submit([row_for("B3", "Jo")])
   expect m.approve(r3).text_at("last_reference") == "00000004"
   refusal = m.approve(r2)
   expect refusal.status() == 409 and refusal.text_at("error") == "already_issued"
@@ -1337,19 +1341,19 @@ fn an_overtaken_row_is_withdrawn(m: Office) {
   expect m.outstanding() == ["B1 {r2} 1 pending"]
 
   expect m.approve(r2).status() == 200
-  expect m.clerk.get("{r2}/letters").body == late_notice("Hal", "00000005")
+  expect m.clerk.get("{r2}/letters").body == letter("Hal", "00000005")
   expect m.issued_count() == 2 and m.outstanding().is_empty()
   expect m.search("B2").json_at("letters") == "[]"
 }
 
 // Returns R4.
 fn a_duplicate_stays_flagged(m: Office) -> Text {
-  r4 = m.submit(case_rows([
-    (`"B1"`, "Hal", true),
-    (`"B2"`, "Ivy", true),
-    (`"C1"`, "Kit", true),
-    (`"C1"`, "Kit", false),
-  ]))
+  r4 = m.submit([
+    row_for("B1", "Hal"),
+    row_for("B2", "Ivy"),
+    row_for("C1", "Kit"),
+    row_for("C1", "Kit", late: false),
+  ])
 
   report = m.clerk.get(r4)
   expect rows_in(report, "skipped") == [1] and rows_in(report, "letters") == [2]
@@ -1376,7 +1380,7 @@ fn withdrawals_are_refused(m: Office, r4: Str) {
 }
 
 fn a_row_is_withdrawn_as_its_run_is_approved(office: Office) {
-  r5 = office.submit(case_rows([(`"D1"`, "Lee", true), (`"D2"`, "Mo", true)]))
+  r5 = office.submit([row_for("D1", "Lee"), row_for("D2", "Mo")])
   (withdrawal, approval) = simulate(only: [], () => {
     tasks.all(() => office.withdraw(r5, 2), () => office.approve(r5, [1]))
   })
@@ -1384,19 +1388,17 @@ fn a_row_is_withdrawn_as_its_run_is_approved(office: Office) {
   expect approval.status() == 200
   issued = office.clerk.get("{r5}/letters").body
   if withdrawal.status() == 200 {
-    expect issued == late_notice("Lee", "00000006")
-      and office.clerk.get("/letters/7").status() == 404
+    expect issued == letter("Lee", "00000006") and office.clerk.get("/letters/7").status() == 404
   } else {
     expect withdrawal.status() == 409 and withdrawal.text_at("error") == "already_decided"
-    expect issued == late_notice("Lee", "00000006") + late_notice("Mo", "00000007")
+    expect issued == letter("Lee", "00000006") + letter("Mo", "00000007")
   }
 }
 
 test "the six cases of the withdrawals ticket" with scenarios {
   set_time_limit(5m)
   with_server(() => {
-    text = `Dear {{name}}. {{#if late}}Pay now.{{else}}Thank you.{{/if}}`
-    office = open_office().with_template(text)
+    office = open_office()
     m = office.with_mailing()
 
     the_rest_are_issued(office, a_ready_row_is_withdrawn(office))
@@ -1415,28 +1417,28 @@ fn withdrawn_rows(refusal: Reply) -> Text {
 }
 
 fn the_whole_file_is_sent_again(m: Office) {
-  r1 = m.submit(case_rows([(`"A1"`, "Di", true), (`"A2"`, "Ed", true), (`"A3"`, "-", true)]))
+  r1 = m.submit([row_for("A1", "Di"), row_for("A2", "Ed"), row_for("A3", none)])
   expect m.withdraw(r1, 2).status() == 200 and m.approve(r1).status() == 200
-  expect m.clerk.get("{r1}/letters").body == late_notice("Di", "00000001")
-  r2 = m.submit(case_rows([(`"A1"`, "Di", true), (`"A2"`, "Ed", true), (`"A3"`, "Flo", true)]))
+  expect m.clerk.get("{r1}/letters").body == letter("Di", "00000001")
+  r2 = m.submit([row_for("A1", "Di"), row_for("A2", "Ed"), row_for("A3", "Flo")])
 
   kill()
   start([])
   expect withdrawn_rows(m.approve(r2)) == "[2]"
   expect withdrawn_rows(m.approve(r2, reinstate: [3])) == "[2]"
   expect m.withdraw(r2, 2).status() == 200 and m.approve(r2).status() == 200
-  expect m.clerk.get("{r2}/letters").body == late_notice("Flo", "00000002")
+  expect m.clerk.get("{r2}/letters").body == letter("Flo", "00000002")
 
-  r3 = m.submit(case_rows([(`"A2"`, "Ed", true)]))
+  r3 = m.submit([row_for("A2", "Ed")])
   expect withdrawn_rows(m.approve(r3)) == "[1]"
   expect m.approve(r3, reinstate: [1, 7]).status() == 200
-  expect m.clerk.get("{r3}/letters").body == late_notice("Ed", "00000003")
+  expect m.clerk.get("{r3}/letters").body == letter("Ed", "00000003")
 }
 
 fn a_rejected_runs_withdrawals_count(m: Office) {
-  others: List<(Str, Str, Bool)> = [(`"B2"`, "Hal", true), (`"B3"`, "Ivy", true)]
-  r4 = m.submit(case_rows([("17", "Gus", true)] + others))
-  rows = case_rows([(`"17"`, "Gus", true)] + others)
+  others: List<Text> = [row_for("B2", "Hal"), row_for("B3", "Ivy")]
+  r4 = m.submit([row_for("17", "Gus", as_number: true)] + others)
+  rows: List<Text> = [row_for("17", "Gus")] + others
   r5 = m.submit(rows)
   for row in [3, 1] { expect m.withdraw(r4, row).status() == 200 }
   expect m.reject(r4).status() == 200
@@ -1450,7 +1452,7 @@ fn a_rejected_runs_withdrawals_count(m: Office) {
 
 test "someone who was withdrawn gets no letter unless a supervisor reinstates them" with scenarios {
   with_server(() => {
-    m = open_office().with_template(`Dear {{name}}. Pay now.`).with_mailing()
+    m = open_office().with_mailing()
 
     the_whole_file_is_sent_again(m)
     a_rejected_runs_withdrawals_count(m)
@@ -1460,7 +1462,8 @@ test "someone who was withdrawn gets no letter unless a supervisor reinstates th
 test "a letter that's already issued is reported before a withdrawal" with scenarios {
   with_server(() => {
     m = open_office().with_mailing()
-    (first, second) = (m.submit(rows_for(["A", "B"])), m.submit(rows_for(["A", "B"])))
+    (first, second) =
+      (m.submit([row_for("A"), row_for("B")]), m.submit([row_for("A"), row_for("B")]))
     expect m.withdraw(first, 2).status() == 200 and m.approve(first).status() == 200
     expect m.approve(second).text_at("error") == "already_issued"
 
@@ -1486,7 +1489,7 @@ test "whatever fails, a withdrawal that's saved before another run's approval st
   set_time_limit(5m)
   with_server(() => {
     m = open_office().with_mailing()
-    (first, second) = (m.submit(rows_for(["A"])), m.submit(rows_for(["A"])))
+    (first, second) = (m.submit([row_for("A")]), m.submit([row_for("A")]))
     (withdrawal, approval) =
       simulate(() => tasks.all(() => m.withdraw(first, 1), () => m.approve(second, [1])))
 
@@ -1569,11 +1572,16 @@ test "no sequence of requests breaks a rule" (seed: request_search.Seed) with sc
 // ## Recipients' data
 
 // These differ from `four_rows` in their names, flags, proofs and number of letters.
-const other_rows =
-  `[{"name":"Gus","late":false},{"name":"Hal"},{},{"name":7},{"name":"Ivy","late":false}]`
+const other_rows: List<Text> = [
+  `{"name":"Gus","late":false}`,
+  `{"name":"Hal"}`,
+  `{}`,
+  `{"name":7}`,
+  `{"name":"Ivy","late":false}`,
+]
 
 // Submits a run, and takes it as far as `status`.
-fn Office.take_to(self, status: runs.Status, rows: Str) -> Reply {
+fn Office.take_to(self, status: runs.Status, rows: [Text]) -> Reply {
   submitted = @clerk.post("/runs", @new_run(rows))
   run = "/runs/" + submitted.text_at("id")
   match status {
@@ -1635,15 +1643,15 @@ test "a recipient's data stays out of the log, even from a request that's refuse
   with_server(() => {
     office = open_office()
     since = checkpoint()
-    run = office.submit(`[{"name":"Zebedee","late":true},{"name":["Zebedee"],"late":"Zebedee"}]`)
+    run = office.submit([`{"name":"Zebedee","late":true}`, `{"name":["Zebedee"],"late":"Zebedee"}`])
     expect office.approve(run, [1]).status() == 200
     expect office.clerk.get("{run}/letters").contains("Zebedee")
 
     for rows in [`"Zebedee"`, `[{"name":Zebedee}]`, `[{"name":"Zebedee"}`] {
-      expect office.clerk.post("/runs", office.new_run(rows)).status() == 400
+      expect office.clerk.post("/runs", office.run_body(rows)).status() == 400
     }
 
-    expect office.author.post("/runs", office.new_run(`[{"name":"Zebedee"}]`)).status() == 403
+    expect office.author.post("/runs", office.new_run([`{"name":"Zebedee"}`])).status() == 403
     wait(1m)
     expect since.places_reached("Zebedee") == []
     expect since.was_logged("/runs")
@@ -1654,7 +1662,7 @@ test "a recipient stays out of the log when they're skipped, refused or searched
     with scenarios {
   with_server(() => {
     (office, since) = (open_office().with_mailing(), checkpoint())
-    rows = rows_for(["Zebedee"])
+    rows = [row_for("Zebedee")]
     (first, second) = (office.submit(rows), office.submit(rows))
     expect office.outstanding().size == 1
     expect office.approve(first, [1]).status() == 200
