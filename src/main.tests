@@ -8,170 +8,13 @@ import server/scenarios {
   Reply, TestClient, anonymous, as_user, checkpoint, day, kill, power_loss, set_disk_fault, start,
   wait,
 }
+import ./scenes/office {
+  Office, counts_of, four_rows, hire, letter, log_in, new_mailing, new_person, new_template,
+  open_office, page, references_in, reminder, row_for, rows_in, three_letters, withdrawn_rows,
+}
 
-fn with_server(scene: fn()) {
+pub fn with_server(scene: fn()) {
   scenarios.run(main, settings: ["ADMIN_NAME=admin", "ADMIN_PASSWORD=admin password"], scene)
-}
-
-fn log_in(name: Str) -> TestClient {
-  as_user(name)
-    .with_login(anonymous().post("/login", "name={name}&password={name}+password", :form))
-}
-
-fn new_person(name: Str, roles: List<Text>) -> Text {
-  json.object().put("name", name).put("password", "{name} password").put("roles", roles).finish()
-}
-
-fn hire(name: Str, role: Str) -> TestClient {
-  expect log_in("admin").post("/staff", new_person(name, [role])).status() == 201
-  log_in(name)
-}
-
-const reminder = [
-  `Dear {{name}},`,
-  `{{#if late}}Your payment is late.{{else}}Thank you for paying.{{/if}}`,
-  `Please quote {{@reference}}.`,
-].join("\n")
-
-fn new_template(name: Str, text: Str, width: Int = 40, height: Int = 10) -> Text {
-  json.object()
-    .put("name", name)
-    .put("text", text)
-    .put("width", width)
-    .put("height", height)
-    .finish()
-}
-
-data Office {
-  author: TestClient,
-  clerk: TestClient,
-  supervisor: TestClient,
-  template: Text,
-  mailing: Text? = none,
-}
-
-fn open_office(name: Str = "main") -> Office {
-  author = hire("{name}-author", "author")
-  Office {
-    author,
-    clerk: hire("{name}-clerk", "clerk"),
-    supervisor: hire("{name}-supervisor", "supervisor"),
-    template: author.post("/templates", new_template("{name} reminder", reminder)).text_at("id"),
-  }
-}
-
-// The same office, whose runs use a new template.
-fn Office.with_template(self, text: Str, width: Int = 40, height: Int = 10) -> Office {
-  added = @author.post("/templates", new_template("Note", text, width, height))
-  Office { ..self, template: added.text_at("id") }
-}
-
-fn Office.preview(self, row: Str) -> Reply {
-  @author.post("/templates/{@template}/preview", "\{\"row\":{row}}")
-}
-
-// A row for `reminder`, as JSON. A field that's none is left out.
-fn row_for(account: Text?, name: Text? = "Di", late: Bool = true, as_number: Bool = false) -> Text {
-  var row = json.object()
-  if account is some(key) {
-    row = if as_number {
-      row.put("account", key.to_int() else panic("that account is a number"))
-    } else {
-      row.put("account", key)
-    }
-  }
-
-  if name is some(given) { row = row.put("name", given) }
-  row.put("late", late).finish()
-}
-
-// The second has no name, so three are ready, and rows 1 and 4 are the proofs.
-const four_rows: List<Text> = [
-  `{"name":"Di","late":true}`,
-  `{"late":true}`,
-  `{"name":"Ed","late":true}`,
-  `{"name":"Flo","late":false}`,
-]
-
-fn Office.new_run(self, rows: [Text] = four_rows) -> Text { @run_body("[" + rows.join(",") + "]") }
-
-// `rows` is sent as it's written, even if it isn't JSON.
-fn Office.run_body(self, rows: Str) -> Text {
-  mailing = if @mailing is some(id) { "\"mailing\":\"{id}\"," } else { "" }
-  "\{\"template\":\"{@template}\",{mailing}\"rows\":{rows}}"
-}
-
-// Returns the run's path.
-fn Office.submit(self, rows: [Text] = four_rows) -> Text {
-  "/runs/" + @clerk.post("/runs", @new_run(rows)).text_at("id")
-}
-
-// Unless it's given `proofs`, the supervisor first reads them from the run's report.
-fn Office.approve(self, run: Str, proofs: List<Int>? = none, reinstate: [Int] = []) -> Reply {
-  named = proofs else json.decode<List<Int>>(@supervisor.get(run).json_at("proofs"))
-  var body = json.object().put("proofs", named)
-  if not reinstate.is_empty() { body = body.put("reinstate", reinstate) }
-
-  @supervisor.post("{run}/approve", body.finish())
-}
-
-fn Office.reject(self, run: Str) -> Reply {
-  @supervisor.post("{run}/reject", `{"reason":"Too curt"}`)
-}
-
-fn Office.withdraw(self, run: Str, row: Int) -> Reply {
-  @clerk.post("{run}/withdraw", "\{\"row\":{row}}")
-}
-
-// A letter of one page with this text, as it's printed.
-fn page(text: Str, reference: Str, width: Int = 40, height: Int = 10) -> Text {
-  footer = "Ref. {reference}".pad_end(width - 11) + "Page 1 of 1"
-  text + "\n".repeat(height - text.lines().size) + footer + "\n\u{c}"
-}
-
-// The page that `reminder` makes.
-fn letter(name: Str, reference: Str, late: Bool = true) -> Text {
-  wording = if late { "Your payment is late." } else { "Thank you for paying." }
-  page("Dear {name},\n{wording}\nPlease quote {reference}.", reference)
-}
-
-// ## Staff
-
-test "only the admin adds people, and their accounts outlast a crash" with scenarios {
-  with_server(() => {
-    admin = log_in("admin")
-    expect admin.post("/staff", new_person("ann", ["author"])).text_at("roles.0") == "author"
-    expect admin.post("/staff", new_person("ann", [])).status() == 409
-    expect admin.post("/staff", new_person("bo", ["king"])).status() == 400
-
-    kill()
-    start([])
-    expect log_in("ann").post("/staff", new_person("bo", [])).status() == 403
-    expect anonymous().post("/staff", new_person("bo", [])).status() == 401
-  })
-}
-
-test "only the admin changes roles" with scenarios {
-  with_server(() => {
-    admin = log_in("admin")
-    id = admin.post("/staff", new_person("ann", ["author"])).text_at("id")
-    promotion = `{"roles":["clerk","supervisor"]}`
-    expect log_in("ann").put("/staff/{id}/roles", promotion).status() == 403
-    expect admin.put("/staff/nobody/roles", promotion).status() == 404
-    expect admin.put("/staff/{id}/roles", promotion).status() == 200
-    expect admin.get("/staff").json_at("staff.0.roles") == `["clerk","supervisor"]`
-  })
-}
-
-test "a new password ends the sessions of the one that the admin chose" with scenarios {
-  with_server(() => {
-    expect log_in("admin").post("/staff", new_person("ann", [])).status() == 201
-    (ann, earlier) = (log_in("ann"), log_in("ann"))
-    change = `{"old_password":"ann password","new_password":"only ann knows this"}`
-    expect ann.post("/password", change).status() == 200
-    expect earlier.post("/logout", "").status() == 401
-    expect anonymous().post("/login", "name=ann&password=ann+password", :form).status() == 401
-  })
 }
 
 // ## Templates
@@ -319,13 +162,6 @@ test "when supervisors act at once, each run is decided once and no number is sh
 
 // ## Letters
 
-// What `four_rows` become, from this number on.
-fn three_letters(first: Int) -> Text {
-  letter("Di", first.zero_pad(8))
-    + letter("Ed", (first + 1).zero_pad(8))
-    + letter("Flo", (first + 2).zero_pad(8), late: false)
-}
-
 test "letters can be downloaded once they're approved, and not before" with scenarios {
   with_server(() => {
     office = open_office()
@@ -394,10 +230,6 @@ test "whatever fails, a run that's sent again with its key is saved once" with s
 }
 
 // ## Withdrawals
-
-fn rows_in(report: Reply, list: Str) -> List<Int> {
-  List.filled_by(report.int_at("{list}.size"), at => report.int_at("{list}.{at}.row"))
-}
 
 test "a withdrawn proof gives way to another, which the supervisor has to name" with scenarios {
   with_server(() => {
@@ -609,10 +441,6 @@ test "each run is merged with its own template and page size" with scenarios {
 
 // ## Mailings
 
-fn new_mailing(name: Str, key: Str) -> Text {
-  json.object().put("name", name).put("key", key).finish()
-}
-
 test "a clerk adds mailings, which are listed newest first" with scenarios {
   with_server(() => {
     office = open_office()
@@ -644,11 +472,6 @@ test "a mailing needs a clerk, a name, and a key that's a field" with scenarios 
     expect office.supervisor.post("/mailings", new_mailing("Rents", "account")).status() == 403
     expect office.clerk.get("/mailings").int_at("mailings.size") == 0
   })
-}
-
-// The same office, whose runs go in a new mailing.
-fn Office.with_mailing(self, key: Str = "account") -> Office {
-  Office { ..self, mailing: @clerk.post("/mailings", new_mailing("Rents", key)).text_at("id") }
 }
 
 test "a corrected file only makes letters for those who lack one, in any template" with scenarios {
@@ -775,16 +598,6 @@ test "whatever fails, runs that share a recipient issue them one letter" with sc
   })
 }
 
-// Each is written as its recipient, its run's path, its row and its status.
-fn Office.outstanding(self) -> List<Text> {
-  shown = @supervisor.get("/mailings/{@mailing else ""}")
-  List.filled_by(shown.int_at("outstanding.size"), at => {
-    each = "outstanding.{at}"
-    (whom, run) = (shown.text_at("{each}.recipient"), shown.text_at("{each}.run"))
-    "{whom} /runs/{run} {shown.int_at("{each}.row")} {shown.text_at("{each}.status")}"
-  })
-}
-
 test "a recipient is outstanding in their latest run that isn't rejected, as it spells them"
     with scenarios {
   with_server(() => {
@@ -809,14 +622,6 @@ test "a recipient is outstanding in their latest run that isn't rejected, as it 
       == json.encode([first, second].map(run => run.trim_prefix("/runs/")))
     expect office.clerk.get("/mailings/other").status() == 404
   })
-}
-
-fn Office.search(self, sought: Str, paging: Str = "") -> Reply {
-  @clerk.get("/letters?recipient={sought.percent_encode()}{paging}")
-}
-
-fn references_in(found: Reply) -> List<Text> {
-  List.filled_by(found.int_at("letters.size"), at => found.text_at("letters.{at}.reference"))
 }
 
 test "a recipient's letters are found by any spelling, in pages, highest number first"
@@ -1132,14 +937,6 @@ test "the server agrees with that list when a file is sent again after withdrawa
 // ## The mailings ticket's cases
 // Each goes on from the one before.
 
-fn counts_of(report: Reply) -> List<Int> {
-  ["ready", "flagged", "skipped"].map(kind => report.int_at("{kind}_count"))
-}
-
-fn Office.issued_count(self) -> Int {
-  @clerk.get("/mailings/{@mailing else ""}").int_at("issued_count")
-}
-
 // Returns R1.
 fn a_flagged_row_is_outstanding(m: Office) -> Text {
   r1 = m.submit([row_for("A1", "Di"), row_for("A2", none), row_for("A3", "Flo", late: false)])
@@ -1409,12 +1206,6 @@ test "the six cases of the withdrawals ticket" with scenarios {
 }
 
 // ## Reinstating someone who was withdrawn
-
-// The rows that an approval was refused for.
-fn withdrawn_rows(refusal: Reply) -> Text {
-  expect refusal.status() == 409 and refusal.text_at("error") == "was_withdrawn"
-  refusal.json_at("rows")
-}
 
 fn the_whole_file_is_sent_again(m: Office) {
   r1 = m.submit([row_for("A1", "Di"), row_for("A2", "Ed"), row_for("A3", none)])
