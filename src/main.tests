@@ -1,9 +1,6 @@
 // These tests run the real server on a simulated network, disk and clock.
 import json
 import tasks
-import server/access_test { Customer }
-import server/request_search
-import server/two_worlds
 import server/scenarios {
   Reply, TestClient, anonymous, as_user, checkpoint, day, kill, power_loss, set_disk_fault, start,
   wait,
@@ -1291,180 +1288,5 @@ test "whatever fails, a withdrawal that's saved before another run's approval st
     if m.clerk.get(second).text_at("status") == "pending" {
       expect m.approve(second, [1]).status() == if is_withdrawn { 409 } else { 200 }
     }
-  })
-}
-
-// ## Access
-
-test "someone whose roles are taken away is refused at once" with scenarios {
-  with_server(() => {
-    office = open_office()
-    run = office.submit()
-    admin = log_in("admin")
-    expect admin.put("/staff/{admin.get("/staff").text_at("staff.2.id")}/roles", `{"roles":[]}`)
-        .text_at("name")
-      == "main-supervisor"
-    expect office.approve(run, [1, 4]).status() == 403
-    expect office.supervisor.get("{run}/proofs").status() == 403
-  })
-}
-
-// The next two tests find each route by themselves. Everyone works in one office, so they're about
-// roles, and not about keeping customers apart.
-fn set_up_staff(name: Str) -> Customer {
-  office = open_office(name)
-  (approved, rejected) = (office.submit(), office.submit())
-  expect office.withdraw(office.submit(), 3).status() == 200
-  mailed = office.with_mailing("name")
-  expect mailed.approve(mailed.submit(), [1, 4]).status() == 200
-  _ = mailed.submit(other_rows)
-  expect office.search("Di", "&limit=1&from=start").status() == 200
-  expect office.approve(approved, [1, 4]).status() == 200
-    and office.reject(rejected).status() == 200
-  expect office.clerk.get("/letters/1").status() == 200
-  expect office.preview(`{}`).status() == 200
-
-  admin = log_in("admin")
-  expect admin.post("/staff", new_person("{name}-leaver", [])).status() == 201
-  change = json.object()
-    .put("old_password", "{name}-leaver password")
-    .put("new_password", "{name} has left")
-    .finish()
-  leaver = as_user("{name}-leaver").with_login(log_in("{name}-leaver").post("/password", change))
-  own_account = "/login /logout /password /healthz"
-  clerks_writes = "/mailings /runs /runs/:id/withdraw /templates/:id/preview"
-  Customer {
-    people: [office.supervisor, office.clerk, office.author, leaver],
-    staff: [admin],
-    staff_only: ["/staff/*"],
-    refused: [
-      (office.author, "/* except /templates/* {own_account}"),
-      (office.clerk, "POST /* except {clerks_writes} {own_account}"),
-      (office.supervisor, "POST /templates"),
-      (office.supervisor, "POST /mailings"),
-      (office.supervisor, "POST /runs"),
-      (office.supervisor, "POST /runs/:id/withdraw"),
-      (admin, "/* except /staff/* {own_account}"),
-      (leaver, "/* except {own_account}"),
-    ],
-  }
-}
-
-test "each route refuses the roles that it should" with scenarios {
-  set_time_limit(5m)
-  access_test.run(with_server, set_up_staff, [:shared("/*")])
-}
-
-test "no sequence of requests breaks a rule" (seed: request_search.Seed) with scenarios {
-  set_time_limit(5m)
-  request_search.run(with_server, seed, set_up_staff)
-}
-
-// ## Recipients' data
-
-// These differ from `four_rows` in their names, flags, proofs and number of letters.
-const other_rows: List<Text> = [
-  `{"name":"Gus","late":false}`,
-  `{"name":"Hal"}`,
-  `{}`,
-  `{"name":7}`,
-  `{"name":"Ivy","late":false}`,
-]
-
-// Submits a run, and takes it as far as `status`.
-fn Office.take_to(self, status: runs.Status, rows: [Text]) -> Reply {
-  submitted = @clerk.post("/runs", @new_run(rows))
-  run = "/runs/" + submitted.text_at("id")
-  match status {
-    :pending => {}
-    :approved => expect @approve(run).status() == 200
-    :rejected => expect @reject(run).status() == 200
-  }
-
-  submitted
-}
-
-fn outsiders_of(office: Office) -> List<TestClient> {
-  admin = log_in("admin")
-  expect admin.post("/staff", new_person("leaver", [])).status() == 201
-  [office.author, admin, log_in("leaver"), anonymous()]
-}
-
-// Only `other_rows` has a fifth row.
-fn try_withdrawals(outsiders: [TestClient], run_id: Str) {
-  for outsider in outsiders { _ = outsider.post("/runs/{run_id}/withdraw", `{"row":5}`) }
-}
-
-test "nobody but a clerk or a supervisor can tell what a run holds" with scenarios {
-  set_time_limit(5m)
-  (status, is_mailed) = (each(runs.Status.all), each(false, true))
-  two_worlds.run(with_server, worlds => {
-    office = if is_mailed { open_office().with_mailing("name") } else { open_office() }
-    outsiders = outsiders_of(office)
-    submitted = worlds.secretly_either(
-      owner: office.clerk,
-      outsiders: outsiders,
-      () => office.take_to(status, four_rows),
-      () => office.take_to(status, other_rows),
-    )
-
-    try_withdrawals(outsiders, submitted.text_at("id"))
-    worlds.also_get(["/letters/1", "/letters/3", "/runs?limit=1", "/templates?limit=1"])
-    worlds.also_get(["/letters?recipient=Di", "/mailings/{office.mailing else "other"}"])
-  })
-}
-
-test "nobody but a clerk or a supervisor can tell that there's a run" with scenarios {
-  set_time_limit(5m)
-  two_worlds.run(with_server, worlds => {
-    office = open_office()
-    outsiders = outsiders_of(office)
-    submitted = worlds.secretly(
-      owner: office.clerk,
-      outsiders: outsiders,
-      () => office.take_to(:approved, four_rows),
-    )
-
-    try_withdrawals(outsiders, submitted.text_at("id"))
-    worlds.also_get(["/letters/1"])
-  })
-}
-
-test "a recipient's data stays out of the log, even from a request that's refused" with scenarios {
-  with_server(() => {
-    office = open_office()
-    since = checkpoint()
-    run = office.submit([`{"name":"Zebedee","late":true}`, `{"name":["Zebedee"],"late":"Zebedee"}`])
-    expect office.approve(run, [1]).status() == 200
-    expect office.clerk.get("{run}/letters").contains("Zebedee")
-
-    for rows in [`"Zebedee"`, `[{"name":Zebedee}]`, `[{"name":"Zebedee"}`] {
-      expect office.clerk.post("/runs", office.run_body(rows)).status() == 400
-    }
-
-    expect office.author.post("/runs", office.new_run([`{"name":"Zebedee"}`])).status() == 403
-    wait(1m)
-    expect since.places_reached("Zebedee") == []
-    expect since.was_logged("/runs")
-  })
-}
-
-test "a recipient stays out of the log when they're skipped, refused or searched for"
-    with scenarios {
-  with_server(() => {
-    (office, since) = (open_office().with_mailing(), checkpoint())
-    rows = [row_for("Zebedee")]
-    (first, second) = (office.submit(rows), office.submit(rows))
-    expect office.outstanding().size == 1
-    expect office.approve(first, [1]).status() == 200
-    expect office.approve(second, [1]).status() == 409
-    expect office.clerk.get(office.submit(rows)).contains("Zebedee")
-    expect office.search("Zebedee").status() == 200
-    expect office.search("Zebedee", "&limit=0").status() == 400
-    expect office.author.get("/letters?recipient=Zebedee").status() == 403
-
-    wait(1m)
-    expect since.places_reached("Zebedee") == []
-    expect since.was_logged("/runs/:id/approve")
   })
 }

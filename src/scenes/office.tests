@@ -94,6 +94,15 @@ pub const four_rows: List<Text> = [
   `{"name":"Flo","late":false}`,
 ]
 
+// These differ from `four_rows` in their names, flags, proofs and number of letters.
+pub const other_rows: List<Text> = [
+  `{"name":"Gus","late":false}`,
+  `{"name":"Hal"}`,
+  `{}`,
+  `{"name":7}`,
+  `{"name":"Ivy","late":false}`,
+]
+
 pub fn Office.new_run(self, rows: [Text] = four_rows) -> Text {
   @run_body("[" + rows.join(",") + "]")
 }
