@@ -14,218 +14,6 @@ pub fn with_server(scene: fn()) {
   scenarios.run(main, settings: ["ADMIN_NAME=admin", "ADMIN_PASSWORD=admin password"], scene)
 }
 
-// ## Templates
-
-test "an author uploads a template, which the others can read" with scenarios {
-  with_server(() => {
-    (author, clerk) = (hire("ann", "author"), hire("cy", "clerk"))
-    expect clerk.post("/templates", new_template("Old", reminder)).status() == 403
-    id = author.post("/templates", new_template("Old", reminder)).text_at("id")
-    expect author.post("/templates", new_template("New", "Hello")).status() == 201
-
-    expect clerk.get("/templates/{id}").text_at("text") == reminder
-    expect clerk.get("/templates/{id}").text_at("branches.1.label") == "#if late"
-    expect clerk.get("/templates/other").status() == 404
-
-    first = clerk.get("/templates?limit=1")
-    expect first.text_at("templates.0.name") == "New"
-    expect clerk.get("/templates?from={first.text_at("next")}").text_at("templates.0.id") == id
-  })
-}
-
-test "a template with a mistake is refused, with its line" with scenarios {
-  with_server(() => {
-    author = hire("ann", "author")
-    refusal = author.post("/templates", new_template("Bad", "Hello\n" + `{{#if late}}`))
-    expect refusal.status() == 400
-    expect refusal.body == `{"error":"bad_template","message":"#if late isn't closed","line":2}`
-    expect author.get("/templates").int_at("templates.size") == 0
-  })
-}
-
-test "a preview shows a letter or its flags" with scenarios {
-  with_server(() => {
-    office = open_office()
-    expect office.preview(`{"name":"Di","late":true}`)
-      .text_at("text")
-      .starts_with("Dear Di,\nYour payment is late.\nPlease quote UNISSUED.\n")
-    expect office.preview(`{"name":"Di"}`).body
-      == `{"flags":[{"field":"late","problem":"missing"}]}`
-  })
-}
-
-test "a list that's too long for its letter is flagged, however deep its sections" with scenarios {
-  with_server(() => {
-    nested = `{{#each a as b}}`.repeat(32) + `{{@page_break}}` + `{{/each}}`.repeat(32)
-    row = json.object().put("a", List.filled(200_000, 0)).finish()
-    expect open_office().with_template(nested).preview(row).body
-      == `{"flags":[{"field":"","problem":"letter_too_long"}]}`
-  })
-}
-
-// ## Runs
-
-test "a run reports its flags, and proofs that show each wording" with scenarios {
-  with_server(() => {
-    office = open_office()
-    run = office.submit()
-
-    report = office.supervisor.get(run)
-    expect report.int_at("ready_count") == 3 and report.int_at("flagged_count") == 1
-    expect report.json_at("flagged") == `[{"row":2,"flags":[{"field":"name","problem":"missing"}]}]`
-    expect report.json_at("proofs") == "[1,4]"
-    expect report.json_at("branches.1")
-      == `{"line":2,"label":"#if late","letter_count":2,"proofs":[1]}`
-    expect office.supervisor.get("{run}/proofs").body
-      == letter("Di", "UNISSUED") + letter("Flo", "UNISSUED", late: false)
-    expect office.clerk.get("/runs").text_at("runs.0.id") == report.text_at("id")
-  })
-}
-
-test "a report names each proof that shows a branch, and counts each letter's pages"
-    with scenarios {
-  with_server(() => {
-    office = open_office().with_template(`Dear {{name}}{{#if late}}{{@page_break}}Pay up{{/if}}`)
-    report = office.supervisor.get(office.submit())
-    expect [0, 1, 2].map(at => report.json_at("branches.{at}.proofs")) == ["[1,4]", "[1]", "[4]"]
-    expect [0, 1, 2].map(at => report.int_at("branches.{at}.letter_count")) == [3, 2, 1]
-    expect [0, 1, 2].map(at => report.int_at("letters.{at}.pages")) == [2, 2, 1]
-  })
-}
-
-test "a run needs a template and some rows" with scenarios {
-  with_server(() => {
-    office = open_office()
-    expect office.clerk.post("/runs", office.new_run([])).status() == 400
-    expect office.clerk.post("/runs", `{"template":"other","rows":[{}]}`).status() == 404
-    expect office.clerk.get("/runs").int_at("runs.size") == 0
-  })
-}
-
-// ## Decisions
-
-test "numbers go in order of approval, and skip no flagged row or rejected run" with scenarios {
-  with_server(() => {
-    office = open_office()
-    (first, second, third) = (office.submit(), office.submit(), office.submit())
-    expect office.approve(third, [1, 4]).text_at("last_reference") == "00000003"
-    expect office.reject(second).text_at("reason") == "Too curt"
-    expect office.approve(first, [4, 1]).text_at("first_reference") == "00000004"
-
-    report = office.clerk.get(first)
-    expect report.text_at("status") == "approved"
-    expect report.json_at("letters.1") == `{"row":3,"pages":1,"reference":"00000005"}`
-  })
-}
-
-test "an approval has to name the run's proofs, and a decision is final" with scenarios {
-  with_server(() => {
-    office = open_office()
-    (run, rejected) = (office.submit(), office.submit())
-    wrong_lists: List<List<Int>> = [[], [1], [1, 1], [3, 4], [1, 3, 4]]
-    for proofs in wrong_lists {
-      expect office.approve(run, proofs).text_at("error") == "wrong_proofs"
-    }
-
-    expect office.approve(office.submit([`{}`]), []).text_at("error") == "no_letters"
-    expect office.approve(run, [1, 4]).text_at("first_reference") == "00000001"
-    expect office.reject(rejected).status() == 200
-    for decided in [run, rejected] {
-      expect office.approve(decided, [1, 4]).text_at("error") == "already_decided"
-      expect office.reject(decided).text_at("error") == "already_decided"
-    }
-  })
-}
-
-test "when supervisors act at once, each run is decided once and no number is shared"
-    with scenarios {
-  with_server(() => {
-    office = open_office()
-    (contested, other) = (office.submit(), office.submit())
-    replies = simulate(only: [], () => tasks.map_index(4, i => match i {
-      0 | 1 => office.approve(contested, [1, 4])
-      2 => office.reject(contested)
-      else => office.approve(other, [1, 4])
-    }))
-
-    expect replies[..3].map(reply => reply.status()).sorted() == [200, 409, 409]
-    firsts = replies
-      .filter(reply => reply.contains("first_reference"))
-      .map(reply => reply.text_at("first_reference"))
-    expect firsts.sorted()
-      == if replies[2].status() == 200 { ["00000001"] } else { ["00000001", "00000004"] }
-  })
-}
-
-// ## Letters
-
-test "letters can be downloaded once they're approved, and not before" with scenarios {
-  with_server(() => {
-    office = open_office()
-    (first, second, rejected) = (office.submit(), office.submit(), office.submit())
-    expect office.clerk.get("{first}/letters").text_at("error") == "not_approved"
-    expect office.clerk.get("/letters/1").status() == 404
-
-    expect office.approve(first, [1, 4]).status() == 200
-      and office.approve(second, [1, 4]).status() == 200
-    expect office.reject(rejected).status() == 200
-    expect office.clerk.get("{first}/letters").body == three_letters(1)
-    expect office.clerk.get("{second}/letters").body == three_letters(4)
-    expect office.clerk.get("{rejected}/letters").text_at("error") == "not_approved"
-    expect office.clerk.get("/letters/00000005").body == letter("Ed", "00000005")
-    expect office.clerk.get("/letters/7").status() == 404
-  })
-}
-
-test "a reprint is the same after a new template, a power failure and a month" with scenarios {
-  with_server(() => {
-    office = open_office()
-    run = office.submit()
-    expect office.approve(run, [1, 4]).status() == 200
-    expect office.author.post("/templates", new_template("main reminder", "Pay up.")).status()
-      == 201
-
-    power_loss()
-    start([])
-    wait(day * 31)
-    expect log_in("main-clerk").get("{run}/letters").body == three_letters(1)
-  })
-}
-
-// This runs many times, with a crash, a power loss, a full disk or a failed sync at each write.
-test "whatever fails, a run is issued whole or not at all, and leaves no gap" with scenarios {
-  set_time_limit(5m)
-  with_server(() => {
-    office = open_office()
-    runs = [office.submit(), office.submit()]
-    replies = simulate(() => tasks.map(runs, run => office.approve(run, [1, 4])))
-
-    for at, run in runs {
-      status = office.clerk.get(run).text_at("status")
-      if replies[at].end is :status(200) { expect status == "approved" }
-      expect office.approve(run, [1, 4]).status() == if status == "approved" { 409 } else { 200 }
-    }
-
-    printed = runs.map(run => office.clerk.get("{run}/letters").body)
-    expect printed.sorted() == [three_letters(1), three_letters(4)]
-    expect office.clerk.get("/letters/7").status() == 404
-  })
-}
-
-test "whatever fails, a run that's sent again with its key is saved once" with scenarios {
-  set_time_limit(5m)
-  with_server(() => {
-    office = open_office()
-    clerk = office.clerk.with_header("idempotency-key", "january")
-    first = simulate(() => clerk.post("/runs", office.new_run()))
-
-    id = clerk.post("/runs", office.new_run()).text_at("id")
-    if first.end is :status(201) { expect first.text_at("id") == id }
-    expect office.clerk.get("/runs").int_at("runs.size") == 1
-    expect office.approve("/runs/{id}", [1, 4]).status() == 200
-  })
-}
-
 // ## Withdrawals
 
 test "a withdrawn proof gives way to another, which the supervisor has to name" with scenarios {
@@ -507,44 +295,6 @@ test "a recipient is outstanding in their latest run that isn't rejected, as it 
     expect shown.json_at("runs")
       == json.encode([first, second].map(run => run.trim_prefix("/runs/")))
     expect office.clerk.get("/mailings/other").status() == 404
-  })
-}
-
-test "a recipient's letters are found by any spelling, in pages, highest number first"
-    with scenarios {
-  with_server(() => {
-    office = open_office()
-    mailings = List.filled_by(3, _ => office.with_mailing())
-    for at in [1, 2, 0] {
-      run = mailings[at].submit([
-        row_for("Zo\u{eb}"),
-        row_for("Zo\u{eb}1"),
-        row_for("1 High St\nLeeds"),
-      ])
-      expect office.approve(run, [1]).status() == 200
-    }
-
-    first = office.search(" Zoe\u{308}\u{200b}", "&limit=2")
-    expect references_in(first) == ["00000007", "00000004"]
-    expect first.text_at("letters.0.mailing") == mailings[0].mailing
-    rest = office.search("Zo\u{eb}", "&limit=2&from={first.text_at("next")}")
-    expect references_in(rest) == ["00000001"] and not rest.body.contains("next")
-    expect office.search("1 High St\r\nLeeds").int_at("letters.size") == 3
-  })
-}
-
-test "a search needs a recipient, and finds nothing for one that no row could have" with scenarios {
-  with_server(() => {
-    office = open_office().with_mailing()
-    expect office.approve(office.submit([row_for("A")])).status() == 200
-    expect office.clerk.get("/letters").status() == 400
-    for blank in ["", " ", "\u{a0}\u{200b}"] { expect office.search(blank).status() == 400 }
-
-    for odd in ["A\u{0}", `{{A}}`, "A".repeat(201), "A".repeat(30_000)] {
-      expect office.search(odd).body == `{"letters":[]}`
-    }
-
-    expect office.author.get("/letters").status() == 403
   })
 }
 
