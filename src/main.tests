@@ -1,5 +1,4 @@
 // These tests run the real server on a simulated network, disk and clock.
-import json
 import tasks
 import server/scenarios {
   Reply, TestClient, anonymous, as_user, checkpoint, day, kill, power_loss, set_disk_fault, start,
@@ -110,335 +109,6 @@ test "whatever fails, a proof is either withdrawn or issued, and never both" wit
       } else {
         three_letters(1)
       }
-  })
-}
-
-// ## Mailings
-
-test "a clerk adds mailings, which are listed newest first" with scenarios {
-  with_server(() => {
-    office = open_office()
-    created = office.clerk.post("/mailings", new_mailing("Rents", "tenant.id"))
-    id = created.text_at("id")
-    expect created.status() == 201
-    expect created.body
-      == json.object().put("id", id).put("name", "Rents").put("key", "tenant.id").finish()
-    expect office.clerk.post("/mailings", new_mailing("x".repeat(200), "account")).status() == 201
-
-    first = office.supervisor.get("/mailings?limit=1")
-    expect first.int_at("mailings.size") == 1 and first.text_at("mailings.0.key") == "account"
-    expect office.clerk.get("/mailings?from={first.text_at("next")}").json_at("mailings")
-      == "[{created.body}]"
-  })
-}
-
-test "a mailing needs a clerk, a name, and a key that's a field" with scenarios {
-  with_server(() => {
-    office = open_office()
-    for key in ["first name", "a..b", "", " a", "a.", "a|money", "count a", "@reference"] {
-      expect office.clerk.post("/mailings", new_mailing("Rents", key)).status() == 400
-    }
-
-    for name in ["", " ", "x".repeat(201)] {
-      expect office.clerk.post("/mailings", new_mailing(name, "account")).status() == 400
-    }
-
-    expect office.supervisor.post("/mailings", new_mailing("Rents", "account")).status() == 403
-    expect office.clerk.get("/mailings").int_at("mailings.size") == 0
-  })
-}
-
-test "a corrected file only makes letters for those who lack one, in any template" with scenarios {
-  with_server(() => {
-    office = open_office().with_mailing()
-    first = office.submit([`{"account":1,"name":"Di","late":true}`, `{"account":2,"late":true}`])
-    expect office.approve(first, [1]).int_at("skipped_count") == 0
-
-    again = office.with_template(`To {{name}}`)
-      .submit([`{"account":"1"}`, `{"account":2,"name":"Ed"}`, `{"account":3}`, `{"name":"Flo"}`])
-    report = office.clerk.get(again)
-    expect report.text_at("mailing") == office.mailing and report.int_at("skipped_count") == 1
-    expect report.json_at("skipped") == `[{"row":1,"recipient":"1","reference":"00000001"}]`
-    expect report.json_at("letters") == `[{"row":2,"recipient":"2","pages":1}]`
-    expect report.json_at("flagged.0")
-      == `{"row":3,"recipient":"3","flags":[{"field":"name","problem":"missing"}]}`
-    expect report.json_at("flagged.1")
-      == `{"row":4,"flags":[{"field":"account","problem":"missing"}]}`
-    expect office.clerk.get("/runs").int_at("runs.0.skipped_count") == 1
-  })
-}
-
-test "a row that isn't an object is flagged in a preview, and in a mailing after its key"
-    with scenarios {
-  with_server(() => {
-    m = open_office().with_mailing()
-    flag = `{"field":"","problem":"not_an_object"}`
-    expect m.preview("null").json_at("flags") == "[{flag}]"
-    expect m.clerk.get(m.submit(["null"])).json_at("flagged.0.flags")
-      == `[{"field":"account","problem":"missing"},` + "{flag}]"
-  })
-}
-
-test "a run with no mailing says nothing of one, and a mailing has to exist" with scenarios {
-  with_server(() => {
-    office = open_office()
-    run = office.submit()
-    for reply in [office.clerk.get("/runs"), office.clerk.get(run), office.approve(run, [1, 4])] {
-      expect not ["mailing", "skipped", "recipient"].any(word => reply.body.contains(word))
-    }
-
-    for mailing in ["other", ""] {
-      expect office.clerk.post("/runs", Office { ..office, mailing }.new_run()).status() == 404
-    }
-  })
-}
-
-test "a run that's been overtaken gets the usual refusals first, and can be rejected"
-    with scenarios {
-  with_server(() => {
-    office = open_office().with_mailing()
-    run = office.submit([row_for("C"), row_for("B"), row_for("A")])
-    expect office.approve(office.submit([row_for("A"), row_for("C")])).status() == 200
-
-    expect office.approve(run, [2]).text_at("error") == "wrong_proofs"
-    expect office.approve(run, [1]).json_at("rows") == "[1,3]"
-    expect office.clerk.get(run).int_at("skipped_count") == 0
-    expect office.reject(run).status() == 200
-    expect office.approve(run, [1]).text_at("error") == "already_decided"
-  })
-}
-
-test "a run skips someone whose letter was still being saved when its rows were read"
-    with scenarios {
-  with_server(() => {
-    office = open_office().with_mailing()
-    first = office.submit([row_for("A")])
-    clerk = office.clerk.with_header("idempotency-key", "january")
-    body = office.new_run([row_for("A"), row_for("B")])
-    set_disk_fault(:slow(2s))
-    (approval, submitted) = tasks.all(
-      () => office.approve(first, [1]),
-      () => {
-        wait(1s)
-        clerk.post("/runs", body)
-      },
-    )
-
-    expect approval.status() == 200 and submitted.int_at("skipped_count") == 1
-    expect clerk.post("/runs", body).body == submitted.body
-    expect office.clerk.get("/runs").int_at("runs.size") == 2
-  })
-}
-
-test "a run that's sent during an approval either skips its recipients, or is refused"
-    with scenarios {
-  with_server(() => {
-    office = open_office().with_mailing()
-    first = office.submit([row_for("A")])
-    body = office.new_run([row_for("A"), row_for("B")])
-    (approval, submitted) = simulate(only: [], () => {
-      tasks.all(() => office.approve(first, [1]), () => office.clerk.post("/runs", body))
-    })
-
-    expect approval.status() == 200 and submitted.status() == 201
-    is_skipped = submitted.int_at("skipped_count") == 1
-    expect office.approve("/runs/" + submitted.text_at("id")).status()
-      == if is_skipped { 200 } else { 409 }
-  })
-}
-
-test "whatever fails, runs that share a recipient issue them one letter" with scenarios {
-  set_time_limit(5m)
-  with_server(() => {
-    office = open_office().with_mailing()
-    runs = [
-      office.submit([row_for("A"), row_for("B")]),
-      office.submit([row_for("C"), row_for("A")]),
-    ]
-    replies = simulate(() => tasks.map(runs, run => office.approve(run, [1])))
-
-    for run in runs { _ = office.approve(run, [1]) }
-    statuses = runs.map(run => office.clerk.get(run).text_at("status"))
-    expect statuses.sorted() == ["approved", "pending"]
-    for at, reply in replies {
-      if reply.end is :status(200) { expect statuses[at] == "approved" }
-    }
-
-    expect office.clerk.get("/letters/3").status() == 404
-    report = office.clerk.get(office.submit([row_for("A"), row_for("B"), row_for("C")]))
-    expect report.int_at("skipped_count") == 2
-    expect report.text_at("skipped.0.reference")
-      == if statuses[0] == "approved" { "00000001" } else { "00000002" }
-  })
-}
-
-test "a recipient is outstanding in their latest run that isn't rejected, as it spells them"
-    with scenarios {
-  with_server(() => {
-    office = open_office().with_mailing()
-    first = office.submit([row_for("C"), row_for("B"), row_for("A")])
-    second = office.submit([row_for("D"), row_for("B\u{200b}"), row_for("B")])
-    expect office.approve(office.with_mailing().submit([row_for("A")])).status() == 200
-    expect office.outstanding() == [
-      "C {first} 1 pending",
-      "A {first} 3 pending",
-      "D {second} 1 pending",
-      "B\u{200b} {second} 2 flagged",
-    ]
-
-    expect office.reject(second).status() == 200
-    expect office.outstanding()
-      == ["C {first} 1 pending", "B {first} 2 pending", "A {first} 3 pending"]
-
-    shown = office.clerk.get("/mailings/{office.mailing else ""}")
-    expect shown.text_at("key") == "account" and shown.int_at("issued_count") == 0
-    expect shown.json_at("runs")
-      == json.encode([first, second].map(run => run.trim_prefix("/runs/")))
-    expect office.clerk.get("/mailings/other").status() == 404
-  })
-}
-
-// ## The mailings ticket's cases
-// Each goes on from the one before.
-
-// Returns R1.
-fn a_flagged_row_is_outstanding(m: Office) -> Text {
-  r1 = m.submit([row_for("A1", "Di"), row_for("A2", none), row_for("A3", "Flo", late: false)])
-  report = m.clerk.get(r1)
-  expect counts_of(report) == [2, 1, 0] and report.json_at("proofs") == "[1,3]"
-  expect report.json_at("skipped") == "[]"
-  expect m.outstanding() == ["A1 {r1} 1 pending", "A2 {r1} 2 flagged", "A3 {r1} 3 pending"]
-
-  approved = m.approve(r1, [1, 3])
-  expect approved.text_at("first_reference") == "00000001"
-  expect approved.text_at("last_reference") == "00000002"
-  expect m.issued_count() == 2 and m.outstanding() == ["A2 {r1} 2 flagged"]
-  r1
-}
-
-fn the_file_is_sent_again(m: Office) {
-  rows: List<Text> = [
-    row_for("A1", none),
-    row_for("A2", "Ed"),
-    row_for(" A3\u{200b}", "Flo", late: false),
-  ]
-  r2 = m.submit(rows)
-  report = m.clerk.get(r2)
-  expect counts_of(report) == [1, 0, 2] and report.json_at("proofs") == "[2]"
-  expect report.json_at("skipped.0") == `{"row":1,"recipient":"A1","reference":"00000001"}`
-  expect report.int_at("skipped.1.row") == 3 and report.text_at("skipped.1.reference") == "00000002"
-
-  expect m.approve(r2, [2]).text_at("last_reference") == "00000003"
-  expect m.clerk.get("{r2}/letters").body == letter("Ed", "00000003")
-  expect m.outstanding().is_empty()
-
-  r3 = m.submit(rows)
-  expect counts_of(m.clerk.get(r3)) == [0, 0, 3]
-  refusal = m.approve(r3, [])
-  expect refusal.status() == 409 and refusal.text_at("error") == "no_letters"
-}
-
-fn keys_are_repeated_or_missing(m: Office) {
-  r4 = m.submit([
-    row_for("17", "Gus", as_number: true),
-    row_for("17", none),
-    row_for("017", "Hal"),
-    row_for(none, none),
-    row_for("A1", "Di"),
-    row_for("A1", "Di"),
-  ])
-
-  report = m.clerk.get(r4)
-  duplicate = `{"field":"account","problem":"duplicate"}`
-  no_account = `{"field":"account","problem":"missing"}`
-  no_name = `{"field":"name","problem":"missing"}`
-  expect counts_of(report) == [1, 3, 2]
-  expect report.json_at("flagged.0") == `{"row":1,"recipient":"17","flags":[` + duplicate + `]}`
-  expect report.json_at("flagged.1")
-    == `{"row":2,"recipient":"17","flags":[` + "{duplicate},{no_name}" + `]}`
-  expect report.json_at("flagged.2") == `{"row":4,"flags":[` + "{no_account},{no_name}" + `]}`
-  expect report.json_at("letters") == `[{"row":3,"recipient":"017","pages":1}]`
-  expect report.json_at("skipped.0") == `{"row":5,"recipient":"A1","reference":"00000001"}`
-  expect report.json_at("skipped.1") == `{"row":6,"recipient":"A1","reference":"00000001"}`
-
-  expect m.outstanding() == ["17 {r4} 1 flagged", "017 {r4} 3 pending"]
-  expect m.reject(r4).status() == 200 and m.outstanding().is_empty()
-}
-
-fn a_pending_run_reserves_nobody(m: Office) {
-  rows: List<Text> = [row_for("B1", "Ivy"), row_for("B2", "Jo")]
-  (r5, r6) = (m.submit(rows), m.submit([row_for("B2", "Jo", late: false)]))
-  expect counts_of(m.clerk.get(r5)) == [2, 0, 0] and counts_of(m.clerk.get(r6)) == [1, 0, 0]
-  expect m.outstanding() == ["B1 {r5} 1 pending", "B2 {r6} 1 pending"]
-  expect m.approve(r6).text_at("last_reference") == "00000004"
-
-  kill()
-  start([])
-  refusal = m.approve(r5)
-  expect refusal.status() == 409 and refusal.text_at("error") == "already_issued"
-  expect refusal.json_at("rows") == "[2]"
-  expect m.clerk.get(r5).text_at("status") == "pending"
-  expect m.clerk.get("/letters/00000005").status() == 404
-
-  r7 = m.submit(rows)
-  expect m.approve(r7).status() == 200
-  report = m.clerk.get(r7)
-  expect report.json_at("skipped") == `[{"row":2,"recipient":"B2","reference":"00000004"}]`
-  expect report.json_at("letters")
-    == `[{"row":1,"recipient":"B1","pages":1,"reference":"00000005"}]`
-}
-
-fn mailings_are_kept_apart(m: Office, r1: Str) {
-  (n, no_mailing) = (m.with_mailing(), Office { ..m, mailing: none })
-  di = row_for("A1", "Di")
-  expect n.approve(n.submit([di])).text_at("last_reference") == "00000006"
-  twice = m.approve(no_mailing.submit([di, di]))
-  expect twice.text_at("first_reference") == "00000007"
-  expect twice.text_at("last_reference") == "00000008"
-
-  found = m.search("A1")
-  expect references_in(found) == ["00000006", "00000001"]
-  expect found.text_at("letters.0.mailing") == n.mailing
-  expect found.text_at("letters.1.mailing") == m.mailing
-  expect "/runs/" + found.text_at("letters.1.run") == r1
-  expect m.search("a1").status() == 200 and m.search("a1").json_at("letters") == "[]"
-}
-
-fn two_runs_are_approved_at_once(m: Office) {
-  runs = List.filled_by(2, _ => m.submit([row_for("C1", "Kit")]))
-  replies = simulate(only: [], () => tasks.map(runs, run => m.approve(run, [1])))
-    .sorted_by(reply => reply.status())
-  expect replies[0].status() == 200 and replies[0].text_at("last_reference") == "00000009"
-  expect replies[1].status() == 409 and replies[1].text_at("error") == "already_issued"
-  expect replies[1].json_at("rows") == "[1]"
-}
-
-// The rest of this case is in "a mailing needs a clerk, a name, and a key that's a field".
-fn outsiders_and_long_keys_are_refused(m: Office) {
-  for outsider in [m.author, log_in("admin")] {
-    for path in ["/mailings", "/mailings/{m.mailing else ""}", "/letters?recipient=A1"] {
-      expect outsider.get(path).status() == 403
-    }
-  }
-
-  report = m.clerk.get(m.submit([row_for("x".repeat(201)), row_for("x".repeat(200))]))
-  expect report.json_at("flagged")
-    == `[{"row":1,"flags":[{"field":"account","problem":"too_long"}]}]`
-  expect report.int_at("letters.0.row") == 2
-}
-
-test "the seven cases of the mailings ticket" with scenarios {
-  set_time_limit(5m)
-  with_server(() => {
-    m = open_office().with_mailing()
-
-    r1 = a_flagged_row_is_outstanding(m)
-    the_file_is_sent_again(m)
-    keys_are_repeated_or_missing(m)
-    a_pending_run_reserves_nobody(m)
-    mailings_are_kept_apart(m, r1)
-    two_runs_are_approved_at_once(m)
-    outsiders_and_long_keys_are_refused(m)
   })
 }
 

@@ -19,6 +19,17 @@ test "someone whose roles are taken away is refused at once" with scenarios {
   })
 }
 
+test "an author and the admin see nothing of mailings" with scenarios {
+  with_server(() => {
+    office = open_office().with_mailing()
+    for outsider in [office.author, log_in("admin")] {
+      for path in ["/mailings", "/mailings/{office.mailing else ""}", "/letters?recipient=A1"] {
+        expect outsider.get(path).status() == 403
+      }
+    }
+  })
+}
+
 // The next two tests find each route by themselves. Everyone works in one office, so they're about
 // roles, and not about keeping customers apart.
 fn set_up_staff(name: Str) -> Customer {
