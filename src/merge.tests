@@ -259,6 +259,13 @@ test "a value may fill its column, unless it touches another column's" {
   expect body_of(`{{a | left 4}} {{b | left 4}}`, `{"a":"1234","b":"5678"}`) == "1234 5678"
 }
 
+test "a right column straight before a left one touches it, and is only flagged if it's full" {
+  source = `{{a | right 4}}{{b | left 4}}`
+  expect body_of(source, `{"a":12,"b":34}`) == "  1234"
+  expect flags_of(source, `{"a":1234,"b":34}`) == ["a too_wide"]
+  expect body_of(`{{a | right 4}} {{b | left 4}}`, `{"a":12,"b":34}`) == "  12 34"
+}
+
 test "totals, counts and a list's items have to fit too" {
   row = `{"items":[{"n":600},{"n":400}]}`
   expect flags_of(`{{total items.n | right 3}}`, row) == ["items[].n too_wide"]
@@ -291,6 +298,26 @@ test "wrapping follows the indent" {
   indent = " ".repeat(36)
   expect lines_of(indent + `{{b}}`, row)
     == ["{indent}first", indent + "word ".repeat(7).trim_end(), "{indent}end"]
+}
+
+fn indented(indent: Str, value: Str) -> List<Text> {
+  lines_of(indent + `{{b}}`, json.object().put("b", value).finish())
+}
+
+test "a wrapped line keeps at most half the page as its indent" {
+  (deep, half) = (" ".repeat(40), " ".repeat(36))
+  expect indented(deep, "Di Smith\nFlat 12, Riverside Court, 100 High Street\nLeeds")
+    == ["{deep}Di Smith", "{half}Flat 12, Riverside Court, 100 High", "{half}Street", "{deep}Leeds"]
+}
+
+test "a word that's wider than the room after its indent is cut" {
+  expect indented("    ", "x".repeat(70)) == ["    " + "x".repeat(68), "    xx"]
+}
+
+test "no-break spaces indent only the first line of one that's wrapped" {
+  indent = "\u{a0}\u{a0}"
+  expect indented(indent, "word ".repeat(14) + "word")
+    == [indent + "word ".repeat(13) + "word", "word"]
 }
 
 test "indents that would make a letter too long are flagged, and never built" {

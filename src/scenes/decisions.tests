@@ -2,7 +2,7 @@
 import tasks
 import server/scenarios
 import /src/main { with_server }
-import ./office { open_office, three_letters }
+import ./office { conflict_in, open_office, row_for, three_letters }
 
 test "numbers go in order of approval, and skip no flagged row or rejected run" with scenarios {
   with_server(() => {
@@ -34,6 +34,36 @@ test "an approval has to name the run's proofs, and a decision is final" with sc
       expect office.approve(decided, [1, 4]).text_at("error") == "already_decided"
       expect office.reject(decided).text_at("error") == "already_decided"
     }
+  })
+}
+
+test "a run with no letters is told what became of its rows" with scenarios {
+  with_server(() => {
+    office = open_office().with_mailing()
+    expect conflict_in(office.approve(office.submit([row_for("A1", none)])))
+      == "no_letters: every row is flagged"
+
+    di = row_for("A1", "Di")
+    expect office.approve(office.submit([di])).text_at("last_reference") == "00000001"
+    expect conflict_in(office.approve(office.submit([di])))
+      == "no_letters: every row is flagged or skipped"
+
+    mixed = office.submit([di, row_for("A2", none), row_for("A3", "Flo")])
+    alone = office.submit([row_for("A3", "Flo")])
+    expect office.withdraw(mixed, 3).status() == 200 and office.withdraw(alone, 1).status() == 200
+    for run in [mixed, alone] {
+      expect conflict_in(office.approve(run))
+        == "no_letters: every row is flagged, skipped or withdrawn"
+    }
+  })
+}
+
+test "a rejection needs a reason, of up to 4,000 bytes" with scenarios {
+  with_server(() => {
+    office = open_office()
+    run = office.submit()
+    for reason in [" ", "x".repeat(4_001)] { expect office.reject(run, reason).status() == 400 }
+    expect office.reject(run, "x".repeat(4_000)).status() == 200
   })
 }
 

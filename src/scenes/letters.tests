@@ -36,6 +36,14 @@ test "a reprint is the same after a new template, a power failure and a month" w
   })
 }
 
+test "a name that a wrong encoding has damaged is issued as it was sent" with scenarios {
+  with_server(() => {
+    office = open_office().with_mailing()
+    expect office.approve(office.submit([row_for("N/A", "Jos\u{fffd}")])).status() == 200
+    expect office.clerk.get("/letters/1").body == letter("Jos\u{fffd}", "00000001")
+  })
+}
+
 // ## Searching
 
 test "a recipient's letters are found by any spelling, in pages, highest number first"

@@ -3,7 +3,9 @@ import json
 import tasks
 import server/scenarios { kill, set_disk_fault, start, wait }
 import /src/main { with_server }
-import ./office { Office, counts_of, letter, new_mailing, open_office, references_in, row_for }
+import ./office {
+  Office, counts_of, letter, new_mailing, open_office, references_in, row_for, rows_in,
+}
 
 // ## Adding a mailing
 
@@ -141,6 +143,15 @@ test "a repeated or missing key flags its row, unless its recipient has a letter
 
     expect office.outstanding() == left_over + ["17 {run} 1 flagged", "017 {run} 3 pending"]
     expect office.reject(run).status() == 200 and office.outstanding() == left_over
+  })
+}
+
+test "a stand-in key is one recipient" with scenarios {
+  with_server(() => {
+    office = open_office().with_mailing()
+    expect office.approve(office.submit([row_for("N/A", "Jo")])).status() == 200
+    report = office.clerk.get(office.submit([row_for("N/A", "Kit")]))
+    expect rows_in(report, "skipped") == [1] and report.text_at("skipped.0.reference") == "00000001"
   })
 }
 

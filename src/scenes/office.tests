@@ -127,8 +127,8 @@ pub fn Office.approve(self, run: Str, proofs: List<Int>? = none, reinstate: [Int
   @supervisor.post("{run}/approve", body.finish())
 }
 
-pub fn Office.reject(self, run: Str) -> Reply {
-  @supervisor.post("{run}/reject", `{"reason":"Too curt"}`)
+pub fn Office.reject(self, run: Str, reason: Str = "Too curt") -> Reply {
+  @supervisor.post("{run}/reject", json.object().put("reason", reason).finish())
 }
 
 pub fn Office.withdraw(self, run: Str, row: Int) -> Reply {
@@ -176,6 +176,12 @@ pub fn rows_in(report: Reply, list: Str) -> List<Int> {
 
 pub fn references_in(found: Reply) -> List<Text> {
   List.filled_by(found.int_at("letters.size"), at => found.text_at("letters.{at}.reference"))
+}
+
+// A 409's code and message.
+pub fn conflict_in(refusal: Reply) -> Text {
+  expect refusal.status() == 409
+  "{refusal.text_at("error")}: {refusal.text_at("message")}"
 }
 
 // The rows that an approval was refused for.

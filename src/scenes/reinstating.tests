@@ -2,7 +2,7 @@
 import tasks
 import server/scenarios { kill, start }
 import /src/main { with_server }
-import ./office { Office, letter, open_office, row_for, withdrawn_rows }
+import ./office { Office, conflict_in, letter, open_office, row_for, withdrawn_rows }
 
 test "someone who was withdrawn gets no letter unless a supervisor reinstates them" with scenarios {
   with_server(() => {
@@ -41,6 +41,30 @@ test "a withdrawal counts even if its run is rejected, but only in its own maili
     for other in [office.with_mailing(), Office { ..office, mailing: none }] {
       expect other.approve(other.submit(rows)).status() == 200
     }
+  })
+}
+
+test "a flagged row's withdrawal counts too, if the row has a recipient" with scenarios {
+  with_server(() => {
+    office = open_office().with_mailing()
+    (gus, hal) = (row_for("B1", "Gus"), row_for("B2", "Hal"))
+    flagged = office.submit([gus, gus, row_for(none, "Hal")])
+    for row in [1, 3] { expect office.withdraw(flagged, row).status() == 200 }
+
+    (first, second) = (office.submit([hal, gus]), office.submit([hal, gus]))
+    unasked = office.approve(first)
+    expect unasked.json_at("rows") == "[2]"
+    expect conflict_in(unasked)
+      == "was_withdrawn: these rows' recipients were withdrawn from another run of this mailing"
+
+    approved = office.approve(first, reinstate: [2])
+    expect approved.text_at("first_reference") == "00000001"
+    expect approved.text_at("last_reference") == "00000002"
+
+    overtaken = office.approve(second)
+    expect overtaken.json_at("rows") == "[1,2]"
+    expect conflict_in(overtaken)
+      == "already_issued: these rows' recipients have since had a letter in this mailing"
   })
 }
 

@@ -1,7 +1,7 @@
 // Submitting a run, and its report.
-import server/scenarios
+import server/scenarios { wait }
 import /src/main { with_server }
-import ./office { letter, open_office }
+import ./office { hire, letter, open_office }
 
 test "a run reports its flags, and proofs that show each wording" with scenarios {
   with_server(() => {
@@ -37,6 +37,29 @@ test "a run needs a template and some rows" with scenarios {
     expect office.clerk.post("/runs", office.new_run([])).status() == 400
     expect office.clerk.post("/runs", `{"template":"other","rows":[{}]}`).status() == 404
     expect office.clerk.get("/runs").int_at("runs.size") == 0
+  })
+}
+
+test "a run has up to 10,000 rows" with scenarios {
+  with_server(() => {
+    office = open_office()
+    expect office.clerk.post("/runs", office.new_run(List.filled(10_001, `{}`))).status() == 400
+  })
+}
+
+test "an idempotency key is one clerk's, and lasts a day" with scenarios {
+  with_server(() => {
+    office = open_office()
+    clerk = office.clerk.with_header("idempotency-key", "january")
+    other = hire("cy", "clerk").with_header("idempotency-key", "january")
+    id = clerk.post("/runs", office.new_run()).text_at("id")
+    expect clerk.post("/runs", office.new_run()).text_at("id") == id
+    expect other.post("/runs", office.new_run()).text_at("id") != id
+
+    wait(23h)
+    expect clerk.post("/runs", office.new_run()).text_at("id") == id
+    wait(2h)
+    expect clerk.post("/runs", office.new_run()).text_at("id") != id
   })
 }
 

@@ -31,6 +31,27 @@ test "a template with a mistake is refused, with its line" with scenarios {
   })
 }
 
+test "a template has up to 64 KiB, on a page of 40 to 200 by 10 to 200" with scenarios {
+  with_server(() => {
+    author = hire("ann", "author")
+    cases = [
+      (1, 40, 10, 201),
+      (1, 200, 200, 201),
+      (65_536, 72, 60, 201),
+      (1, 39, 60, 400),
+      (1, 201, 60, 400),
+      (1, 72, 9, 400),
+      (1, 72, 201, 400),
+      (65_537, 72, 60, 400),
+    ]
+
+    for (bytes, width, height, status) in cases {
+      template = new_template("Note", "x".repeat(bytes), width, height)
+      expect author.post("/templates", template).status() == status
+    }
+  })
+}
+
 test "a preview shows a letter or its flags" with scenarios {
   with_server(() => {
     office = open_office()
