@@ -159,40 +159,38 @@ pub fn Register.is_heeded_by(self, mailing_id: Text?, prepared: Batch) -> Bool {
   true
 }
 
-// Whether `issue` would give these drafts their numbers.
-pub fn Register.would_issue(self, ready: [ReadyRow], mailing_id: Text?) -> Bool {
-  claim result
-    == (1 <= ready.size <= max_number - @last_number
-      and every each in ready { @listed(mailing_id, each.recipient) is none })
+pub fn Register.has_room_for(self, count: Size) -> Bool { count <= max_number - @last_number }
 
+// The rows whose recipients have a letter in this mailing.
+pub fn Register.rows_issued(self, mailing_id: Text?, ready: [ReadyRow]) -> List<RowNumber> {
+  claim result.is_empty() == every each in ready { @listed(mailing_id, each.recipient) is none }
+  claim result
+    == ready.filter(each => @listed(mailing_id, each.recipient) is not none).map(each => each.row)
+
+  var rows = List<RowNumber>()
   for each in ready {
-    if @number_of(mailing_id, each.recipient) is not none { return false }
+    if @number_of(mailing_id, each.recipient) is not none { rows.push(each.row) }
   }
 
-  1 <= ready.size <= max_number - @last_number
+  rows
 }
 
-pub data AlreadyIssued { rows: List<RowNumber> }
-
-// Gives the drafts the next numbers, in order, and returns the first. Returns none if there are no
-// drafts, or too few numbers left for them all. Otherwise it fails, and issues nothing, if any is
-// for someone who has a letter in the mailing.
+// Gives the drafts the next numbers, in order, and returns the first. It refuses nothing, since
+// src/decisions.stet has all of an approval's refusals.
 pub fn Register.issue(
   edit self,
   run_id: Str,
   ready: [ReadyRow],
   mailing_id: Text? = none,
-) -> Number? {
+) -> Number {
+  require not ready.is_empty() and @has_room_for(ready.size)
+  proved require every each in ready { @listed(mailing_id, each.recipient) is none }
+
   spec last = old @last_number
-  claim (succeeds and result is none) == (ready.is_empty() or last + ready.size > max_number)
-  claim if succeeds and result is some(first) {
-    first == last + 1 and @last_number == last + ready.size
-  } else {
-    identical(self, old self)
-  }
+  claim result == last + 1 and @last_number == last + ready.size
 
   // Each letter is its draft, with its own number filled in.
-  claim if succeeds and result is some(first) { @holds(run_id, first, ready) }
+  claim @holds(run_id, result, ready)
   claim every number in last + 1..@last_number + 1 {
     @letters.row(number) is some(letter)
       and letter.run_id == run_id
@@ -203,33 +201,12 @@ pub fn Register.issue(
     if not (last < number <= @last_number) { @letters.row(number) == (old @letters).row(number) }
   }
 
-  // It's refused just if a recipient has a letter, and then it names just their rows.
-  claim if not ready.is_empty() and last + ready.size <= max_number {
-    fails == any each in ready { (old self).listed(mailing_id, each.recipient) is not none }
-  }
-
-  claim if fails AlreadyIssued(found) {
-    found.rows
-      == ready
-        .filter(each => (old self).listed(mailing_id, each.recipient) is not none)
-        .map(each => each.row)
-  }
-
   // Each new letter is listed under its recipient, and no earlier one's entry changes.
-  claim if succeeds and result is some(first) { @addresses(mailing_id, first, ready) }
+  claim @addresses(mailing_id, result, ready)
   claim if (old self).lists_its_letters() { @lists_its_letters() }
   claim every addressee: Addressee {
     if (old @numbers).row(addressee) is some(number) { @numbers.row(addressee) == number }
   }
-
-  if ready.is_empty() or ready.size > max_number - @last_number { return none }
-
-  var rows = List<RowNumber>()
-  for each in ready {
-    if @number_of(mailing_id, each.recipient) is not none { rows.push(each.row) }
-  }
-
-  if not rows.is_empty() { fail AlreadyIssued { rows } }
 
   first = @last_number + 1
   for offset, each in ready {

@@ -62,7 +62,7 @@ test "a clerk adds a mailing, and it never changes" {
 }
 
 // A mailing's key is `name`.
-fn add_run(
+pub fn add_run(
   edit state: State,
   id: Str,
   rows: Str = `[{"name":"Di"},{},{"name":"Ed"}]`,
@@ -235,7 +235,10 @@ const own_letters = "an approved run's numbers are those of its own letters"
 test "a run can't be approved with no letters, or with too few" {
   count = each(0..2)
   expect first_broken(office_with_run(), "supervisor", state => {
-    _ = state.register.issue("r", state.batch_of("r").ready[..count])
+    if count > 0 {
+      _ = state.register.issue("r", state.batch_of("r").ready[..count])
+    }
+
     decide(edit state, approval())
   }) == own_letters
 
