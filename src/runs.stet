@@ -134,7 +134,7 @@ fn save(
   new: NewRun,
   prepared: Frozen<Batch>,
 ) -> Response {
-  // The run starts with a `withdrawn_count` of 0.
+  // A run starts with nothing withdrawn.
   require prepared.withdrawn.is_empty()
 
   database.write(request, caller, (state, tx) => {
@@ -150,16 +150,7 @@ fn save(
     }
 
     id = tx.new_id()
-    run = Run {
-      template_id: new.template,
-      mailing_id: new.mailing,
-      clerk: tx.user_id,
-      submitted_at: tx.now,
-      ready_count: prepared.ready.size,
-      flagged_count: prepared.flagged.size,
-      skipped_count: prepared.skipped.size,
-    }
-
+    run = Run(new.template, new.mailing, tx.user_id, tx.now, prepared)
     state.runs.insert(id, run)
     state.batches.insert(id, prepared)
     Created(view_of(id, run)).respond()

@@ -61,20 +61,19 @@ pub data Run {
   withdrawn_count: Size = 0,
 }
 
-fn Run.has_counts_of(self, saved: Batch) -> Bool {
-  saved.ready.size == @ready_count
-    and saved.flagged.size == @flagged_count
-    and saved.skipped.size == @skipped_count
-    and saved.withdrawn.size == @withdrawn_count
+pub fn Run.new(template_id: Str, mailing_id: Text?, clerk: Str, at: Moment, batch: Batch) -> Run {
+  run = Run { template_id, mailing_id, clerk, submitted_at: at, ready_count: 0, flagged_count: 0 }
+  run.with_counts_of(batch)
 }
 
-// The run once more of its batch's rows have been withdrawn.
-pub fn Run.recounted(take self, saved: Batch) -> Run {
+// A run keeps its batch's counts, so that it can be listed without reading the batch from disk.
+pub fn Run.with_counts_of(take self, batch: Batch) -> Run {
   Run {
     ..self,
-    ready_count: saved.ready.size,
-    flagged_count: saved.flagged.size,
-    withdrawn_count: saved.withdrawn.size,
+    ready_count: batch.ready.size,
+    flagged_count: batch.flagged.size,
+    skipped_count: batch.skipped.size,
+    withdrawn_count: batch.withdrawn.size,
   }
 }
 
@@ -138,7 +137,7 @@ pub fn State.rows_to_reinstate(self, mailing_id: Text?, ready: [ReadyRow]) -> Li
 }
 
 fn State.describes_batch(self, id: Str, run: Run) -> Bool {
-  @batches.read(id, saved => run.has_counts_of(saved)) == true
+  @batches.read(id, saved => run == run.with_counts_of(saved)) == true
 }
 
 // A letter with no recipient would escape the register's list.
@@ -164,13 +163,15 @@ pub spec fn State.is_valid(self) -> Bool {
 }
 
 // Every run has its batch, and once it's approved, the letters from its `first_number` on are that
-// batch's drafts.
+// batch's drafts. This doesn't call `with_counts_of`, so that it would notice a mistake in it.
 spec fn State.runs_have_their_letters(self) -> Bool {
   every id: Text {
     if @runs.row(id) is some(run) {
       @batches.row(id) is some(saved)
         and run.ready_count == saved.ready.size
         and run.flagged_count == saved.flagged.size
+        and run.skipped_count == saved.skipped.size
+        and run.withdrawn_count == saved.withdrawn.size
         and if run.decision is :approved(approval) {
           saved.ready.size > 0 and @register.holds(id, approval.first_number, saved.ready)
         }
@@ -283,7 +284,7 @@ pub State is saved_state.Stored {
         run.decision is :pending
           and before.has_role(tx.user_id, :clerk)
           and saved.follows(was, tx.user_id)
-          and runs.get(id) == run.recounted(saved)
+          and runs.get(id) == run.with_counts_of(saved)
       })
 
     kept_drafts =
@@ -293,7 +294,7 @@ pub State is saved_state.Stored {
     decided_once = runs.all_changes(before.runs, (id, earlier, later) => {
       was = earlier else return true
       if later?.decision == :pending and was.decision is :pending {
-        return batches.read(id, saved => later == was.recounted(saved)) == true
+        return batches.read(id, saved => later == was.with_counts_of(saved)) == true
       }
 
       was.decision is :pending

@@ -106,11 +106,12 @@ test "a clerk submits a run, with its batch" {
 }
 
 test "a run's counts are those of its batch" {
-  (ready_count, flagged_count, skipped_count) = each((1, 1, 0), (3, 1, 0), (2, 0, 0), (2, 1, 1))
+  (ready_count, flagged_count, skipped_count, withdrawn_count) =
+    each((1, 1, 0, 0), (3, 1, 0, 0), (2, 0, 0, 0), (2, 1, 1, 0), (2, 1, 0, 1))
   expect first_broken(office(), "clerk", state => {
     add_run(edit state, "r")
     expect state.runs.update("r", run => {
-      run = Run { ..run, ready_count, flagged_count, skipped_count }
+      run = Run { ..run, ready_count, flagged_count, skipped_count, withdrawn_count }
     })
   }) == "a run's counts are those of its batch"
 }
@@ -155,7 +156,7 @@ test "a supervisor decides a run, and only once" {
 fn withdraw(edit state: State, row: Int, clerk: Str = "clerk") {
   var saved = state.batch_of("r")
   expect saved.withdraw(row, clerk) catch _ { false }
-  expect state.runs.update("r", run => { run = run.recounted(saved) })
+  expect state.runs.update("r", run => { run = run.with_counts_of(saved) })
   state.batches.put("r", saved)
 }
 

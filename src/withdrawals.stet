@@ -33,7 +33,7 @@ fn withdraw(
     }
 
     if is_new {
-      run = run.recounted(saved)
+      run = run.with_counts_of(saved)
       state.runs.put(id, run)
       state.batches.put(id, saved)
     }
