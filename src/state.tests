@@ -145,8 +145,10 @@ fn office_with_letters() -> State {
 
 test "a supervisor decides a run, and only once" {
   expect is_allowed(office_with_run(), "supervisor", state => approve(edit state))
-  expect not is_allowed(office_with_run(), "clerk", state => approve(edit state))
-  expect not is_allowed(office_with_letters(), "supervisor", state => decide(edit state, :pending))
+  expect first_broken(office_with_run(), "clerk", state => approve(edit state))
+    == "a supervisor decides a run, and changes nothing else in it"
+  expect first_broken(office_with_letters(), "supervisor", state => decide(edit state, :pending))
+    == "a run is never removed, and its decision is final"
   expect first_broken(office(), "clerk", state => {
     add_run(edit state, "r")
     decide(edit state, approval())
@@ -197,13 +199,13 @@ test "a pending run's counts move with its batch, and nothing else about it does
     state.runs.put("r", before.runs.get("r") else panic("that's its run"))
   }) == withdrawal_rule
 
-  expect not is_allowed(before, each("clerk", "supervisor"), state => {
+  expect first_broken(before, each("clerk", "supervisor"), state => {
     expect state.runs.update("r", run => match each(0..3) {
       0 => run.ready_count = 1
       1 => run.withdrawn_count = 1
       else => run.template_id = "u"
     })
-  })
+  }) == "a run that stays pending only takes its batch's counts"
 }
 
 test "nobody's work is recorded under another's name" {
