@@ -2,13 +2,13 @@
 import json { Tree }
 import server/store
 import ./cover
+import ./flag { Flag, Problem }
 import ./layout { PageSize }
 import ./merge { Draft }
 import ./recipient { Recipient }
 import ./register { Number }
 import ./screening { Screening }
 import ./template { Template }
-import ./values { Flag, Problem }
 
 // A row's position in what the clerk sent, from 1.
 pub type RowNumber = Int

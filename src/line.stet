@@ -1,6 +1,7 @@
 // The line that a letter has reached, as far as it matters to the next value.
+import ./flag { Flag }
 import ./layout
-import ./values { Edge, Filled, Flag }
+import ./values { Edge, Filled }
 
 pub data Line { text: Text = "", end: Edge = :clear }
 

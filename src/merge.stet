@@ -3,11 +3,12 @@ part merge_spec
 
 import json { Tree }
 import server/store
+import ./flag { Flag }
 import ./layout { Pages, PageSize }
 import ./line { Line }
 import ./tag { Blank }
 import ./template { Arm, BranchId, Choice, Node, Repeat, Section, Template }
-import ./values { Flag, Items, Scope }
+import ./values { Items, Scope }
 
 // A finished letter that has no number yet, and the branches that it uses. Only `merge` can make
 // one, and nothing else can be issued.
@@ -159,7 +160,7 @@ fn Merger.add_blank(edit self, blank: Blank, scope: Scope) {
     fails
   }
 
-  value = scope.fill(blank) catch flag { return @add_flags([flag]) }
+  value = scope.fill(blank) catch flag { return @leave_out(flag) }
   text = @line.place(value) else fail TooLong {}
   @add_flags(@line.crowded_by(value))
   @add_text(text)
@@ -175,7 +176,7 @@ fn Merger.add_choice(edit self, choice: Choice, scope: Scope) {
     fails
   }
 
-  at = first_met(choice.arms, scope) catch flag { return @add_flags([flag]) }
+  at = first_met(choice.arms, scope) catch flag { return @leave_out(flag) }
   @spend(at)
   @add_section(
     if at < choice.arms.size { choice.arms[at].section } else { choice.otherwise },
@@ -216,7 +217,7 @@ fn Merger.add_repeat(edit self, repeat: Repeat, scope: Scope) {
     fails
   }
 
-  items = scope.list(repeat.list) catch flag { return @add_flags([flag]) }
+  items = scope.list(repeat.list) catch flag { return @leave_out(flag) }
   if items.values.is_empty() { return @add_section(repeat.if_empty, scope) }
 
   for at in 0..items.values.size {
@@ -240,8 +241,13 @@ fn Merger.add_text(edit self, text: Str) {
 fn Merger.add_flags(edit self, flags: [Flag]) {
   @spend(flags.sum(flag => flag.field.size + 1))
   @flags.extend(flags)
+}
 
-  // Whatever was flagged might have kept its neighbors apart.
+// Flags a blank or a section in place of printing it.
+fn Merger.leave_out(edit self, flag: Flag) {
+  @add_flags([flag])
+
+  // What it would have printed might have kept its neighbors apart.
   @line.end = :clear
 }
 

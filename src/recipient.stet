@@ -1,8 +1,9 @@
 // Who a row's letter is for, in a mailing.
 import json { Tree }
+import ./flag { Flag }
 import ./layout
 import ./tag { FieldPath }
-import ./values { Flag, Scope }
+import ./values { Scope }
 
 // Two recipients are the same just when they have the same `identity`.
 pub data Recipient { printed: Text, identity: Text }

@@ -1,3 +1,5 @@
+import ./flag { Problem }
+
 fn of_id(value: Str) -> Recipient {
   row = Tree.read_json(`{"tenant":{"id":` + value + `}}`) else panic("that's JSON")
   of_row(["tenant", "id"], row)
@@ -22,12 +24,12 @@ test are_the_same {
 
 test "a key that's unusable is flagged as its blank would be" {
   (value, problem) = each(
-    ("null", values.Problem.missing),
-    (`" \u200b"`, values.Problem.missing),
-    ("true", values.Problem.not_text),
-    ("[1]", values.Problem.not_text),
-    (`"A\t1"`, values.Problem.unprintable),
-    (`"{{id}}"`, values.Problem.placeholder),
+    ("null", Problem.missing),
+    (`" \u200b"`, Problem.missing),
+    ("true", Problem.not_text),
+    ("[1]", Problem.not_text),
+    (`"A\t1"`, Problem.unprintable),
+    (`"{{id}}"`, Problem.placeholder),
   )
 
   expect of_id(value) fails Flag { field: "tenant.id", problem }

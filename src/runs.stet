@@ -7,12 +7,12 @@ import server/http { Created, Later, Reply, Request, Response, SignedIn }
 import server/verbs { Verbs }
 import ./access
 import ./batch { Batch, RowNumber }
+import ./flag { Flag }
 import ./paging { Paging }
 import ./register
 import ./screening { Screening }
 import ./state { database, Run, State }
 import ./template { Branch }
-import ./values { Flag }
 
 pub fn add_routes(edit router: http.Router<Text>) {
   router.read("GET /runs", list)

@@ -1,9 +1,9 @@
 // Decides where each of a run's rows stands in its mailing, before any is merged.
 import json { Tree }
+import ./flag { Flag, Problem }
 import ./recipient { Recipient }
 import ./register { Number, Register }
 import ./tag { FieldPath }
-import ./values { Flag, Problem }
 
 // A row has the first of these that applies.
 pub type Standing =

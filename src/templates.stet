@@ -4,12 +4,12 @@ import json { Json, Tree }
 import server/http { Created, Reply, Request, Response, SignedIn }
 import server/verbs { Verbs }
 import ./access
+import ./flag { Flag }
 import ./layout { Height, PageSize, Width }
 import ./merge
 import ./paging { Paging }
 import ./state { database, SavedTemplate, State, TemplateName, TemplateText }
 import ./template { Branch }
-import ./values { Flag }
 
 pub fn add_routes(edit router: http.Router<Text>) {
   router.read("GET /templates", list)

@@ -2,28 +2,9 @@
 // missing or of the wrong kind fails with a Flag.
 import json { Json, Tree }
 import unicode
+import ./flag { Flag, Problem }
 import ./layout { ink }
 import ./tag { Amount, Blank, Comparison, Condition, FieldPath, Filter, Source }
-
-pub type Problem =
-  | missing
-  | not_text
-  | not_a_number
-  | not_true_or_false
-  | not_a_list
-  | unprintable
-  | placeholder
-  | fraction_of_a_cent
-  | too_large
-  | letter_too_long
-  | letter_empty
-  | too_long
-  | duplicate
-  | too_wide
-  | not_an_object
-
-// `field` is the place in the row, as in items[2].amount, or "" for the letter as a whole.
-pub data Flag is Json { field: Text, problem: Problem }
 
 // ## Finding a value
 
