@@ -7,7 +7,7 @@ import unicode
 pub type Width = Int where 40 <= it <= 200
 pub type Height = Int where 10 <= it <= 200
 
-// In columns and lines. The height includes the footer.
+// The width is as `width_of` measures it. The height is in lines, and includes the footer.
 pub data PageSize { width: Width = 72, height: Height = 60 }
 
 // The most that one letter's text may have, before it's laid out.
@@ -157,7 +157,7 @@ fn lay_out(text: Str, size: PageSize) -> List<List<Text>> {
 
 fn footer(page: Int, page_count: Int, width: Width) -> Text {
   reference = "Ref. {reference_mark}"
-  reference + "Page {page} of {page_count}".pad_start(width - columns(reference))
+  reference + "Page {page} of {page_count}".pad_start(width - width_of(reference))
 }
 
 // Blank lines at the start are kept, since they leave room for a letterhead. Those that would
@@ -207,7 +207,7 @@ fn wrap(paragraph: Str, width: Width) -> List<Text> {
 
   whole = paragraph.trim_end()
   proof trimming_keeps_ink(paragraph)
-  if columns(whole) <= width { return [whole] }
+  if width_of(whole) <= width { return [whole] }
 
   words = whole.trim_start()
   proof trimming_keeps_ink(whole)
@@ -230,7 +230,7 @@ fn wrap(paragraph: Str, width: Width) -> List<Text> {
     for at, chunk in pieces {
       invariant ink_of_lines(lines) + ink(line) == earlier + ink_of_lines(pieces[..at])
 
-      needed = columns(chunk)
+      needed = width_of(chunk)
       if not line.is_empty() and used + gap + needed > room {
         lines.push(indent + replace(edit line, ""))
         used = 0
@@ -257,27 +257,28 @@ fn wrap(paragraph: Str, width: Width) -> List<Text> {
 fn chunks(word: Str, room: Int) -> List<Str> {
   claim ink_of_lines(result) == ink(word)
 
-  if columns(word) <= room { return [word] }
+  if width_of(word) <= room { return [word] }
 
   var found = List<Str>(), start = 0, end = 0, used = 0
   for character in unicode.graphemes(word) {
     invariant start <= word.size and ink_of_lines(found) == ink(word[..start])
 
-    if used + columns(character) > room and start < end {
+    if used + width_of(character) > room and start < end {
       found.push(word[start..end])
       start = end
       used = 0
     }
 
     end += character.size
-    used += columns(character)
+    used += width_of(character)
   }
 
   found.push(word[start..])
   found
 }
 
-// `display_width` gives a mark no width, as it's a control character.
-pub fn columns(text: Str) -> Int {
+// How much of a line the text takes. `display_width` gives a mark none, as it's a control
+// character.
+pub fn width_of(text: Str) -> Int {
   unicode.display_width(text) + reference_width * text.count(reference_mark)
 }

@@ -1,7 +1,6 @@
 // The line that a letter has reached, as far as it matters to the next value.
-import ./flag { Flag }
+import ./columns { Edge, Filled }
 import ./layout
-import ./values { Edge, Filled }
 
 pub data Line { text: Text = "", end: Edge = :clear }
 
@@ -36,7 +35,7 @@ pub fn Line.place(self, value: Filled) -> Text? {
 fn Line.indent_for(self, value: Filled) -> Text {
   claim result.chars.all(c => c.is_space())
 
-  if value.has_column { return " ".repeat(layout.columns(@text)) }
+  if value.has_column { return " ".repeat(layout.width_of(@text)) }
 
   var spaces = ""
   for c in @text.chars {
@@ -45,20 +44,4 @@ fn Line.indent_for(self, value: Filled) -> Text {
   }
 
   spaces
-}
-
-// The flags for the values that would run together if this one came next.
-pub fn Line.crowded_by(self, value: Filled) -> List<Flag> {
-  claim every flag in result { flag.problem == :too_wide }
-
-  // There are none just if something keeps the two apart, or neither fills its column.
-  claim result.is_empty()
-    == (@end is :clear or value.start is :clear or (@end is :flush and value.start is :flush))
-
-  var flags = List<Flag>()
-  if @end is :clear or value.start is :clear { return flags }
-
-  if @end is :full(field) { flags.push(Flag { field, problem: :too_wide }) }
-  if value.start is :full(field) { flags.push(Flag { field, problem: :too_wide }) }
-  flags
 }

@@ -3,6 +3,7 @@ part merge_spec
 
 import json { Tree }
 import server/store
+import ./columns
 import ./flag { Flag }
 import ./layout { Pages, PageSize }
 import ./line { Line }
@@ -162,7 +163,7 @@ fn Merger.add_blank(edit self, blank: Blank, scope: Scope) {
 
   value = scope.fill(blank) catch flag { return @leave_out(flag) }
   text = @line.place(value) else fail TooLong {}
-  @add_flags(@line.crowded_by(value))
+  @add_flags(columns.crowded(@line.end, value.start))
   @add_text(text)
   @line.end = value.end
 }

@@ -110,7 +110,7 @@ spec fn merged_node(node: Node, scope: Scope, line: Line) -> Merged {
     :blank(blank) => {
       value = scope.fill(blank) catch flag { return flagging([flag], line) }
       text = line.place(value) else return Merged { work: max_work + 1, line }
-      crowding = flagging(line.crowded_by(value), line)
+      crowding = flagging(columns.crowded(line.end, value.start), line)
       whole = crowding.then(printing(text, crowding.line))
       Merged { ..whole, line: Line { ..whole.line, end: value.end } }
     }

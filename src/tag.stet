@@ -11,19 +11,9 @@ pub type FieldPath = List<Text> where not it.is_empty()
 // Where a blank or a condition gets its value.
 pub type Source = field(FieldPath) | count(FieldPath) | total(list: FieldPath, field: Text)
 
-pub type Columns = Int where 1 <= it <= 200
-pub type Filter = money | left(Columns) | right(Columns)
+pub type ColumnWidth = Int where 1 <= it <= 200
+pub type Filter = money | left(ColumnWidth) | right(ColumnWidth)
 pub data Blank { source: Source, filters: List<Filter> }
-
-// The room for a blank's value, if it has a column. With several, it has to fit them all.
-pub fn Blank.column(self) -> Columns? { @filters.filter_map(filter => filter.column()).min() }
-
-pub fn Filter.column(self) -> Columns? {
-  match self {
-    :left(columns) | :right(columns) => columns
-    :money => none
-  }
-}
 
 pub table Comparison | symbol: Str {
   equal              | "=="
@@ -133,14 +123,14 @@ fn parse_source(words: [Str]) -> Source {
 fn parse_filter(words: [Str]) -> Filter {
   match words {
     ["money"] => :money
-    ["left", columns] => :left(parse_columns(columns))
-    ["right", columns] => :right(parse_columns(columns))
+    ["left", width] => :left(parse_width(width))
+    ["right", width] => :right(parse_width(width))
     else => fail BadTag { reason: "a filter is money, left COLUMNS or right COLUMNS" }
   }
 }
 
-fn parse_columns(word: Str) -> Columns {
-  if word.to_int() is some(number) and Columns.of(number) is some(columns) { return columns }
+fn parse_width(word: Str) -> ColumnWidth {
+  if word.to_int() is some(number) and ColumnWidth.of(number) is some(width) { return width }
   fail BadTag { reason: "a column is 1 to 200 wide" }
 }
 

@@ -2,9 +2,10 @@
 // missing or of the wrong kind fails with a Flag.
 import json { Json, Tree }
 import unicode
+import ./columns { Filled }
 import ./flag { Flag, Problem }
 import ./layout { ink }
-import ./tag { Amount, Blank, Comparison, Condition, FieldPath, Filter, Source }
+import ./tag { Amount, Blank, Comparison, Condition, FieldPath, Source }
 
 // ## Finding a value
 
@@ -224,15 +225,6 @@ fn Scope.name_of(self, source: Source) -> Text {
 
 type Money = Decimal(2)
 
-// One end of a blank's text, where it may meet another's.
-pub type Edge =
-  | clear              // It has padding there, or has no column.
-  | flush              // It reaches this edge of its column.
-  | full(field: Text)  // It does, and that line of it fills the column.
-
-// A blank's text, with its padding.
-pub data Filled { text: Text, has_column: Bool = false, start: Edge = :clear, end: Edge = :clear }
-
 pub fn Scope.fill(self, blank: Blank) -> Filled {
   claim if succeeds { @has_value(blank.source) }
 
@@ -240,41 +232,13 @@ pub fn Scope.fill(self, blank: Blank) -> Filled {
   claim if fails Flag { problem: :missing, .. } { not @has_value(blank.source) }
 
   // A blank is filled with its value and padding, and only if that fits each of its columns.
-  claim if @unpadded(blank) returns value and fits(value, blank.filters) {
+  claim if @unpadded(blank) returns value and columns.fits(value, blank.filters) {
     succeeds and ink(result.text) == ink(value)
   } else {
     fails
   }
 
-  value = @unpadded(blank)
-  column = blank.column() else return Filled { text: value }
-  if is_wider(value, column) { fail @flag(blank.source, :too_wide) }
-
-  // A value is trimmed, so a space at either end is padding.
-  text = aligned(value, blank.filters)
-  (first, last) = (value.cut('\n').0, value.cut_last('\n').1 else value)
-  Filled {
-    has_column: true,
-    start: @edge(blank.source, text.starts_with(" "), unicode.display_width(first) == column),
-    end: @edge(blank.source, text.ends_with(" "), unicode.display_width(last) == column),
-    text,
-  }
-}
-
-spec fn fits(value: Str, filters: [Filter]) -> Bool {
-  every filter in filters {
-    if filter is :left(columns) | :right(columns) { not is_wider(value, columns) }
-  }
-}
-
-fn is_wider(value: Str, column: Int) -> Bool {
-  claim result == any line in value.split('\n').list() { unicode.display_width(line) > column }
-
-  value.split('\n').any(line => unicode.display_width(line) > column)
-}
-
-fn Scope.edge(self, source: Source, is_padded: Bool, is_full: Bool) -> Edge {
-  if is_padded { :clear } else if is_full { :full(@name_of(source)) } else { :flush }
+  columns.fit(@unpadded(blank), blank.filters, () => @name_of(blank.source))
 }
 
 fn Scope.unpadded(self, blank: Blank) -> Text {
@@ -296,49 +260,6 @@ fn Scope.unpadded(self, blank: Blank) -> Text {
   } else {
     @amount(blank.source).text().without_trailing_zeros()
   }
-}
-
-fn aligned(take text: Text, filters: [Filter]) -> Text {
-  claim ink(result) == ink(old text)
-
-  var out = text
-  for filter in filters { out = aligned_lines(out, filter) }
-
-  out
-}
-
-fn aligned_lines(text: Str, filter: Filter) -> Text {
-  claim ink(result) == ink(text)
-
-  var out = "", rest = text
-
-  // Padding can make a value a hundred times longer, so stop once no letter could hold it.
-  while out.size + rest.size <= layout.max_text_bytes {
-    invariant ink(out) + ink(rest) == ink(text)
-
-    (line, after) = rest.cut('\n')
-    out.add(aligned_line(line, filter))
-    rest = after else return out
-    out.add("\n")
-  }
-
-  out + rest
-}
-
-fn aligned_line(line: Str, filter: Filter) -> Text {
-  claim ink(result) == ink(line)
-
-  match filter {
-    :left(columns) => line + padding(line, columns)
-    :right(columns) => padding(line, columns) + line
-    :money => line
-  }
-}
-
-fn padding(text: Str, columns: Int) -> Text {
-  claim ink(result) == []
-
-  " ".repeat(columns - unicode.display_width(text))
 }
 
 // ## Conditions

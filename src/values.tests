@@ -6,7 +6,7 @@ fn tag_of(text: Str) -> tag.Tag {
   tag.parse(text) catch _ { panic("that's a tag") }
 }
 
-fn filled(blank: Str, row: Str) -> Text {
+pub fn filled(blank: Str, row: Str) -> Text {
   :blank(parsed) = tag_of(blank) else panic("that's a blank")
   Scope.new(tree(row)).fill(parsed).text
 }
@@ -179,39 +179,6 @@ fn spelling_with(common: [Glyph], extra: Glyph?) -> Text {
   glyphs.extend(common)
   if extra is some(glyph) { glyphs.push(glyph) }
   any_spelling(glyphs + [:e])
-}
-
-// A longer text flags its row, so it's never printed.
-fn if_it_fits(text: Str) -> Text? {
-  if text.size <= 1_000_000 { text } else { none }
-}
-
-test "each line of a column is padded as the library would pad it" (
-  parts: List<Text>,
-  columns: tag.Columns,
-) {
-  text = parts.join("\n")
-  lines = text.split('\n').list()
-  expect if_it_fits(aligned(text, [:left(columns)]))
-    == if_it_fits(lines.map(line => unicode.pad_end(line, columns)).join("\n"))
-  expect if_it_fits(aligned(text, [:right(columns)]))
-    == if_it_fits(lines.map(line => unicode.pad_start(line, columns)).join("\n"))
-}
-
-test "an address is aligned line by line" {
-  row = `{"a":"1 High St\nLeeds"}`
-  expect filled("a | right 20", row) == "           1 High St\n               Leeds"
-  expect filled("a | left 10 | right 12", row) == "  1 High St \n  Leeds     "
-}
-
-test "a value has to fit each of its columns, though its padding needn't" {
-  blank = each("a | left 4 | right 6", "a | left 6 | right 4")
-  expect filled(blank, `{"a":"12345"}`) fails Flag { field: "a", problem: :too_wide }
-  expect filled(blank, `{"a":"1234"}`).size == 6
-}
-
-test "padding stops once a value is too long for any letter" {
-  expect 1_000_000 < aligned("a\n".repeat(100_000), [:right(200)]).size <= 1_000_200
 }
 
 test "whatever a field holds, its blank shows something or is flagged" (sample: json.Sample) {
