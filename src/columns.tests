@@ -1,5 +1,9 @@
 import ./values { filled }
 
+expect filled("a | left 4", `{"a":"é"}`) == "é   "
+expect filled("a | left 2", `{"a":"long"}`) fails Flag { field: "a", problem: :too_wide }
+expect filled("a | money | right 10", `{"a":"-1234.5"}`) == " -1,234.50"
+
 // A longer text flags its row, so it's never printed.
 fn if_it_fits(text: Str) -> Text? {
   if text.size <= 1_000_000 { text } else { none }

@@ -3,7 +3,9 @@ part merge_spec
 
 import json { Tree }
 import server/store
+import ./blanks
 import ./columns
+import ./conditions
 import ./flag { Flag }
 import ./layout { Pages, PageSize }
 import ./line { Line }
@@ -161,7 +163,7 @@ fn Merger.add_blank(edit self, blank: Blank, scope: Scope) {
     fails
   }
 
-  value = scope.fill(blank) catch flag { return @leave_out(flag) }
+  value = blanks.fill(scope, blank) catch flag { return @leave_out(flag) }
   text = @line.place(value) else fail TooLong {}
   @add_flags(columns.crowded(@line.end, value.start))
   @add_text(text)
@@ -189,21 +191,22 @@ fn Merger.add_choice(edit self, choice: Choice, scope: Scope) {
 fn first_met(arms: [Arm], scope: Scope) -> Size {
   claim if succeeds {
     result <= arms.size
-      and every at in 0..result { not scope.meets(arms[at].condition) }
-      and (result == arms.size or scope.meets(arms[result].condition))
+      and every at in 0..result { not conditions.is_met(scope, arms[at].condition) }
+      and (result == arms.size or conditions.is_met(scope, arms[result].condition))
   }
 
   // The other claims call this too, so only this one says that an arm which isn't reached needs no
   // value.
   claim if fails {
     any at, arm in arms {
-      not (scope.meets(arm.condition) returns _)
-        and every earlier in 0..at { scope.meets(arms[earlier].condition) returns false }
+      not (conditions.is_met(scope, arm.condition) returns _) and every earlier in 0..at {
+        conditions.is_met(scope, arms[earlier].condition) returns false
+      }
     }
   }
 
   for at, arm in arms {
-    if scope.meets(arm.condition) { return at }
+    if conditions.is_met(scope, arm.condition) { return at }
   }
 
   arms.size

@@ -14,7 +14,7 @@ spec fn node_is_complete(node: Node, scope: Scope) -> Bool {
   match node {
     :wording(_) | :reference | :page_break | :fresh_line => true
     :blank(blank) => {
-      _ = scope.fill(blank) catch _ { return false }
+      _ = blanks.fill(scope, blank) catch _ { return false }
       true
     }
     :choice(choice) => {
@@ -108,7 +108,7 @@ spec fn merged_node(node: Node, scope: Scope, line: Line) -> Merged {
     :page_break => Merged { work: page_break_work, line }.then(printing(layout.page_break, line))
     :fresh_line => Merged { text: layout.fresh_line.bytes, line: Line {} }
     :blank(blank) => {
-      value = scope.fill(blank) catch flag { return flagging([flag], line) }
+      value = blanks.fill(scope, blank) catch flag { return flagging([flag], line) }
       text = line.place(value) else return Merged { work: max_work + 1, line }
       crowding = flagging(columns.crowded(line.end, value.start), line)
       whole = crowding.then(printing(text, crowding.line))

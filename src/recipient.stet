@@ -11,13 +11,13 @@ pub data Recipient { printed: Text, identity: Text }
 const max_bytes = 200
 
 pub fn of_row(key: FieldPath, row: Tree) -> Recipient {
-  claim if Scope.new(row).plain_text(key) returns text and text.size <= 200 {
+  claim if Scope.new(row).find(key).text() returns text and text.size <= 200 {
     succeeds and result.printed == text and result.identity == tag.comparable(text)
   } else {
     fails
   }
 
-  printed = Scope.new(row).plain_text(key)
+  printed = Scope.new(row).find(key).text()
   if printed.size > max_bytes { fail Flag { field: key.join("."), problem: :too_long } }
 
   Recipient { identity: tag.comparable(printed), printed }
