@@ -35,6 +35,29 @@ pub type Batch {
 
 pub Batch is store.Row, Equal
 
+pub fn Batch.proof_rows(self) -> List<RowNumber> { @proofs.map(at => @ready[at].row) }
+
+pub spec fn Batch.times_listed(self, row: Int) -> Int {
+  @ready.count(each => each.row == row)
+    + @flagged.count(each => each.row == row)
+    + @skipped.count(each => each.row == row)
+    + @withdrawn.count(each => each.row == row)
+}
+
+// Whether the ready rows are in order, and the proofs show each of their branches with none to
+// spare.
+spec fn Batch.has_its_proofs(self) -> Bool {
+  are_in_order(@ready) and cover.is_cover(@ready.map(letter => letter.draft.branches), @proofs)
+}
+
+spec fn are_in_order(ready: [ReadyRow]) -> Bool {
+  every later in 0..ready.size {
+    every at in 0..later { ready[at].row < ready[later].row }
+  }
+}
+
+// ## Preparing
+
 // A batch is saved in one change, and so are its letters, which keeps both all or nothing.
 pub const max_bytes = 32_000_000
 
@@ -50,28 +73,22 @@ pub fn prepare(
 ) -> Batch {
   require if screened is some(given) { given.standings.size == rows.size }
 
-  // Every branch that a letter uses appears in a proof.
+  // Every branch that a letter uses appears in a proof, and no proof is spare.
+  claim if succeeds { result.has_its_proofs() }
+
+  // The proofs are in the rows' order, which an approval relies on.
+  claim if succeeds { result.proof_rows().is_sorted() }
+
+  // Each row is just one of ready, flagged and skipped, and there are no others.
   claim if succeeds {
-    every letter in result.ready {
-      every branch in letter.draft.branches {
-        any at in result.proofs {
-          at < result.ready.size and result.ready[at].draft.branches.has(branch)
-        }
-      }
-    }
+    result.withdrawn.is_empty()
+      and every row: Int { result.times_listed(row) == Int(1 <= row <= rows.size) }
   }
 
-  // No proof is spare.
+  // The flagged and skipped rows are in order, as `has_its_proofs` says of the ready ones.
   claim if succeeds {
-    every at in result.proofs {
-      cover.is_needed(at, result.ready.map(letter => letter.draft.branches), result.proofs)
-    }
-  }
-
-  // No row is lost, and the letters keep the rows' order.
-  claim if succeeds {
-    result.ready.size + result.flagged.size + result.skipped.size == rows.size
-      and every at in 1..result.ready.size { result.ready[at - 1].row < result.ready[at].row }
+    every at in 1..result.flagged.size { result.flagged[at - 1].row < result.flagged[at].row }
+      and every at in 1..result.skipped.size { result.skipped[at - 1].row < result.skipped[at].row }
   }
 
   // Each letter is the merge of its own row, and so is each flagged row's list of flags, after any
@@ -86,22 +103,6 @@ pub fn prepare(
 
   claim if succeeds {
     every each in result.skipped { each.is_from(screened) }
-  }
-
-  // Each row is one of the three, and no row is flagged or skipped twice.
-  claim if succeeds {
-    every row in 1..rows.size + 1 { is_listed(row, result.ready, result.flagged, result.skipped) }
-      and every at in 1..result.flagged.size { result.flagged[at - 1].row < result.flagged[at].row }
-      and every at in 1..result.skipped.size { result.skipped[at - 1].row < result.skipped[at].row }
-  }
-
-  // The proofs are in the rows' order, which an approval relies on.
-  claim if succeeds { result.proof_rows().is_sorted() }
-
-  // A withdrawal starts from these.
-  claim if succeeds { result.withdrawn.is_empty() and result.has_its_proofs() }
-  claim if succeeds {
-    every row: Int { result.times_listed(row) == Int(1 <= row <= rows.size) }
   }
 
   var ready = List<ReadyRow>(), flagged = List<FlaggedRow>(), skipped = List<SkippedRow>()
@@ -187,17 +188,6 @@ spec fn SkippedRow.is_from(self, screened: Screening?) -> Bool {
     and number == @number
 }
 
-spec fn is_listed(
-  row: Int,
-  ready: [ReadyRow],
-  flagged: [FlaggedRow],
-  skipped: [SkippedRow],
-) -> Bool {
-  (any letter in ready { letter.row == row })
-    or (any each in flagged { each.row == row })
-    or (any each in skipped { each.row == row })
-}
-
 // Roughly what it takes to hold.
 fn bytes_of(outcome: merge.Outcome) -> Int {
   match outcome {
@@ -208,31 +198,16 @@ fn bytes_of(outcome: merge.Outcome) -> Int {
 
 // ## Withdrawing
 
-pub spec fn Batch.times_listed(self, row: Int) -> Int {
-  @ready.count(each => each.row == row)
-    + @flagged.count(each => each.row == row)
-    + @skipped.count(each => each.row == row)
-    + @withdrawn.count(each => each.row == row)
-}
-
-spec fn are_in_order(ready: [ReadyRow]) -> Bool {
-  every later in 0..ready.size {
-    every at in 0..later { ready[at].row < ready[later].row }
-  }
-}
-
-spec fn Batch.has_its_proofs(self) -> Bool {
-  are_in_order(@ready) and cover.is_cover(@ready.map(letter => letter.draft.branches), @proofs)
-}
-
 pub data CantWithdraw {}
 
 // Fails if the row is skipped or isn't in the batch. Returns false if it's already withdrawn.
 pub fn Batch.withdraw(edit self, row: RowNumber, clerk: Str) -> Bool {
   spec was = old self
   spec is_repeat = any each in was.withdrawn { each.row == row }
+  spec is_ready = any each in was.ready { each.row == row }
+  spec is_flagged = any each in was.flagged { each.row == row }
+  claim succeeds == (is_repeat or is_ready or is_flagged)
   claim (succeeds and not result) == is_repeat
-  claim succeeds == (is_repeat or is_listed(row, was.ready, was.flagged, []))
   claim if fails or not result { identical(self, was) }
 
   // Just that row leaves its list, and the others stay as they were.
@@ -316,24 +291,3 @@ pub fn Batch.follows(self, earlier: Batch, clerk: Str) -> Bool {
     and @flagged == earlier.flagged.filter(each => each.row != added.row)
     and @skipped == earlier.skipped
 }
-
-pub data WaitingRow { row: RowNumber, recipient: Recipient, is_flagged: Bool }
-
-// The rows whose recipients had no letter when the run was submitted, in order.
-pub fn Batch.waiting_rows(self) -> List<WaitingRow> {
-  ready = @ready.filter_map(each => WaitingRow {
-    row: each.row,
-    recipient: try each.recipient,
-    is_flagged: false,
-  })
-
-  flagged = @flagged.filter_map(each => WaitingRow {
-    row: each.row,
-    recipient: try each.recipient,
-    is_flagged: true,
-  })
-
-  (ready + flagged).sorted_by(each => each.row)
-}
-
-pub fn Batch.proof_rows(self) -> List<RowNumber> { @proofs.map(at => @ready[at].row) }

@@ -5,8 +5,9 @@ import json { Json }
 import server/http { Created, Reply, Request, Response, SignedIn }
 import server/verbs { Verbs }
 import ./access
-import ./batch { RowNumber }
+import ./batch { Batch, RowNumber }
 import ./paging { Paging }
+import ./recipient { Recipient }
 import ./state { database, Mailing, MailingName, Run, State }
 import ./tag
 
@@ -93,20 +94,43 @@ fn outstanding(state: State, runs: [(Text, Run)]) -> List<Outstanding> {
     if run.decision is :rejected(_) { continue }
 
     start = found.size
-    rows = state.batches.read(id, saved => saved.waiting_rows())
+    rows = state.batches.read(id, batch => waiting_rows(batch))
       else panic("a run is saved with its batch")
     for each in rows {
-      if not each.is_flagged and run.decision is :approved(_) { continue }
+      if each.status is :pending and run.decision is :approved(_) { continue }
       if seen.has(each.recipient.identity) { continue }
       seen.add(each.recipient.identity)
       if state.register.number_of(run.mailing_id, each.recipient) is not none { continue }
 
-      status: RowStatus = if each.is_flagged { :flagged } else { :pending }
-      found.push(Outstanding { recipient: each.recipient.printed, run: id, row: each.row, status })
+      found.push(Outstanding {
+        recipient: each.recipient.printed,
+        run: id,
+        row: each.row,
+        status: each.status,
+      })
     }
 
     found[start..].reverse()
   }
 
   found.reversed()
+}
+
+data WaitingRow { row: RowNumber, recipient: Recipient, status: RowStatus }
+
+// The rows whose recipients had no letter when the run was submitted, in order.
+fn waiting_rows(batch: Batch) -> List<WaitingRow> {
+  ready = batch.ready.filter_map(each => WaitingRow {
+    row: each.row,
+    recipient: try each.recipient,
+    status: :pending,
+  })
+
+  flagged = batch.flagged.filter_map(each => WaitingRow {
+    row: each.row,
+    recipient: try each.recipient,
+    status: :flagged,
+  })
+
+  (ready + flagged).sorted_by(each => each.row)
 }
