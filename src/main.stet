@@ -15,8 +15,10 @@ import ./decisions
 import ./letters
 import ./mailings
 import ./privacy
+import ./reports
 import ./runs
 import ./state { admin_role, database }
+import ./submissions
 import ./templates
 import ./withdrawals
 
@@ -25,6 +27,8 @@ fn add_routes(edit router: http.Router<Text>) {
   templates.add_routes(edit router)
   mailings.add_routes(edit router)
   runs.add_routes(edit router)
+  reports.add_routes(edit router)
+  submissions.add_routes(edit router)
   withdrawals.add_routes(edit router)
   decisions.add_routes(edit router)
   letters.add_routes(edit router)

@@ -8,6 +8,7 @@ import ./letters
 import ./mailings
 import ./paging { Paging }
 import ./register { Number }
+import ./reports
 import ./runs
 import ./state { State }
 import ./templates
@@ -49,8 +50,8 @@ pub fn runs_change_no_reply(
       replies_agree(state, changed, it => mailings.mailing_list(it, user_id, paging))
     :mailing(id) => replies_agree(state, changed, it => mailings.progress(it, user_id, id))
     :run_list(paging) => replies_agree(state, changed, it => runs.run_list(it, user_id, paging))
-    :report(id) => replies_agree(state, changed, it => runs.report(it, user_id, id))
-    :proofs(id) => replies_agree(state, changed, it => runs.proofs_of_run(it, user_id, id))
+    :report(id) => replies_agree(state, changed, it => reports.report(it, user_id, id))
+    :proofs(id) => replies_agree(state, changed, it => reports.proofs_of_run(it, user_id, id))
     :letters(id) => replies_agree(state, changed, it => letters.letters_of_run(it, user_id, id))
     :letters_to(sought, paging) =>
       replies_agree(state, changed, it => letters.letters_to(it, user_id, sought, paging))
