@@ -65,8 +65,8 @@ pub fn letters_of_run(state: State, user_id: Str, id: Str) -> Text {
   // It's this run's drafts, all of them and in order, each with its number.
   claim if succeeds and state.is_valid() {
     state.runs.row(id)?.decision is some(:approved(approval))
-      and state.batches.row(id) is some(saved)
-      and result.bytes == register.all_numbered(saved.ready, approval.first_number)
+      and state.batches.row(id) is some(batch)
+      and result.bytes == register.all_numbered(batch.ready, approval.first_number)
   }
 
   access.permit(state, user_id, :see_runs)

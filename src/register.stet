@@ -138,21 +138,21 @@ pub fn Register.number_of(self, mailing_id: Text?, recipient: Recipient?) -> Num
 }
 
 // Whether a batch skips just the recipients who have a letter, each with that letter's number.
-pub fn Register.is_heeded_by(self, mailing_id: Text?, prepared: Batch) -> Bool {
+pub fn Register.is_heeded_by(self, mailing_id: Text?, batch: Batch) -> Bool {
   claim result
-    == ((every each in prepared.ready { @listed(mailing_id, each.recipient) is none })
-      and (every each in prepared.flagged { @listed(mailing_id, each.recipient) is none })
-      and every each in prepared.skipped { @listed(mailing_id, each.recipient) == each.number })
+    == ((every each in batch.ready { @listed(mailing_id, each.recipient) is none })
+      and (every each in batch.flagged { @listed(mailing_id, each.recipient) is none })
+      and every each in batch.skipped { @listed(mailing_id, each.recipient) == each.number })
 
-  for each in prepared.ready {
+  for each in batch.ready {
     if @number_of(mailing_id, each.recipient) is not none { return false }
   }
 
-  for each in prepared.flagged {
+  for each in batch.flagged {
     if @number_of(mailing_id, each.recipient) is not none { return false }
   }
 
-  for each in prepared.skipped {
+  for each in batch.skipped {
     if @number_of(mailing_id, each.recipient) != each.number { return false }
   }
 

@@ -2,6 +2,7 @@
 // would notice if a rule were weakened or removed.
 
 import json
+import ./batch { prepare }
 import ./screening
 
 fn is_allowed(before: State, user_id: Str, make_edit: fn(edit State), role: Int = 0) -> Bool {
@@ -68,25 +69,15 @@ pub fn add_run(
   rows: Str = `[{"name":"Di"},{},{"name":"Ed"}]`,
   mailing_id: Text? = none,
 ) {
-  saved = template_of(`Dear {{name}}`)
+  template = template_of(`Dear {{name}}`)
   trees = json.decode<List<json.Tree>>(rows)
   screened = mailing_id.map(mailing => screening.screen(state.register, mailing, ["name"], trees))
-  prepared = batch.prepare(saved.parsed(), saved.size, trees, screened) catch _ {
+  batch = prepare(template.parsed(), template.size, trees, screened) catch _ {
     panic("those rows make a batch")
   }
 
-  run = Run {
-    template_id: "t",
-    clerk: "clerk",
-    submitted_at: Moment.epoch(),
-    ready_count: prepared.ready.size,
-    flagged_count: prepared.flagged.size,
-    skipped_count: prepared.skipped.size,
-    mailing_id,
-  }
-
-  state.runs.put(id, run)
-  state.batches.put(id, prepared)
+  state.runs.put(id, Run("t", mailing_id, "clerk", Moment.epoch(), batch))
+  state.batches.put(id, batch)
 }
 
 fn office_with_run() -> State {
@@ -156,10 +147,10 @@ test "a supervisor decides a run, and only once" {
 }
 
 fn withdraw(edit state: State, row: Int, clerk: Str = "clerk") {
-  var saved = state.batch_of("r")
-  expect saved.withdraw(row, clerk) catch _ { false }
-  expect state.runs.update("r", run => { run = run.with_counts_of(saved) })
-  state.batches.put("r", saved)
+  var batch = state.batch_of("r")
+  expect batch.withdraw(row, clerk) catch _ { false }
+  expect state.runs.update("r", run => { run = run.with_counts_of(batch) })
+  state.batches.put("r", batch)
 }
 
 const withdrawal_rule = "a batch only changes as a clerk withdraws a pending row"

@@ -92,19 +92,19 @@ inline fn check_submissions(before: State, after: State, edit tx: Tx) {
 }
 
 fn State.describes_batch(self, id: Str, run: Run) -> Bool {
-  @batches.read(id, saved => run == run.with_counts_of(saved)) == true
+  @batches.read(id, batch => run == run.with_counts_of(batch)) == true
 }
 
 // A letter with no recipient would escape the register's list.
 fn State.has_recipients(self, id: Str, run: Run) -> Bool {
   mailing_id = run.mailing_id else return true
   @mailings.has(mailing_id)
-    and @batches.read(id, saved => saved.ready.all(letter => letter.recipient is not none)) == true
+    and @batches.read(id, batch => batch.ready.all(letter => letter.recipient is not none)) == true
 }
 
 fn State.skips_the_served(self, id: Str, run: Run) -> Bool {
   if run.mailing_id is none { return run.skipped_count == 0 }
-  @batches.read(id, saved => @register.is_heeded_by(run.mailing_id, saved)) == true
+  @batches.read(id, batch => @register.is_heeded_by(run.mailing_id, batch)) == true
 }
 
 // ## Withdrawing a row
@@ -116,12 +116,12 @@ inline fn check_withdrawals(before: State, after: State, edit tx: Tx) {
   only_withdraws = batches.all_old_rows(before.batches, _ => false)
     or batches.all_changes(before.batches, (id, earlier, later) => {
       was = earlier else return true
-      saved = later else return false
+      batch = later else return false
       run = before.runs.get(id) else return false
       run.decision is :pending
         and before.has_role(tx.user_id, :clerk)
-        and saved.follows(was, tx.user_id)
-        and runs.get(id) == run.with_counts_of(saved)
+        and batch.follows(was, tx.user_id)
+        and runs.get(id) == run.with_counts_of(batch)
     })
 
   kept_drafts =
@@ -131,7 +131,7 @@ inline fn check_withdrawals(before: State, after: State, edit tx: Tx) {
   only_recounts = runs.all_changes(before.runs, (id, earlier, later) => {
     was = earlier else return true
     if was.decision is not :pending or later?.decision != :pending { return true }
-    batches.read(id, saved => later == was.with_counts_of(saved)) == true
+    batches.read(id, batch => later == was.with_counts_of(batch)) == true
   })
 
   kept_pending =
@@ -180,7 +180,7 @@ inline fn check_decisions(before: State, after: State, edit tx: Tx) {
     run = later else return true
     :approved(approval) = run.decision else return true
     run.mailing_id is none
-      or batches.read(id, saved => before.rows_to_reinstate(run.mailing_id, saved.ready))
+      or batches.read(id, batch => before.rows_to_reinstate(run.mailing_id, batch.ready))
         == approval.reinstated
   })
 

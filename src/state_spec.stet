@@ -16,13 +16,13 @@ pub spec fn State.is_valid(self) -> Bool {
 spec fn State.runs_have_their_letters(self) -> Bool {
   every id: Text {
     if @runs.row(id) is some(run) {
-      @batches.row(id) is some(saved)
-        and run.ready_count == saved.ready.size
-        and run.flagged_count == saved.flagged.size
-        and run.skipped_count == saved.skipped.size
-        and run.withdrawn_count == saved.withdrawn.size
+      @batches.row(id) is some(batch)
+        and run.ready_count == batch.ready.size
+        and run.flagged_count == batch.flagged.size
+        and run.skipped_count == batch.skipped.size
+        and run.withdrawn_count == batch.withdrawn.size
         and if run.decision is :approved(approval) {
-          saved.ready.size > 0 and @register.holds(id, approval.first_number, saved.ready)
+          batch.ready.size > 0 and @register.holds(id, approval.first_number, batch.ready)
         }
     }
   }
@@ -43,13 +43,13 @@ spec fn State.letters_have_their_runs(self) -> Bool {
 // and each skipped row has the number that's listed for its recipient.
 spec fn State.runs_have_their_recipients(self) -> Bool {
   every id: Text {
-    if @runs.row(id) is some(run) and @batches.row(id) is some(saved) {
-      (every each in saved.ready { run.mailing_id is none or each.recipient is not none })
-        and (every each in saved.skipped {
+    if @runs.row(id) is some(run) and @batches.row(id) is some(batch) {
+      (every each in batch.ready { run.mailing_id is none or each.recipient is not none })
+        and (every each in batch.skipped {
           @register.listed(run.mailing_id, each.recipient) == each.number
         })
         and if run.decision is :approved(approval) {
-          @register.addresses(run.mailing_id, approval.first_number, saved.ready)
+          @register.addresses(run.mailing_id, approval.first_number, batch.ready)
         }
     }
   }
@@ -57,9 +57,9 @@ spec fn State.runs_have_their_recipients(self) -> Bool {
 
 spec fn State.withdrawn_rows_have_no_drafts(self) -> Bool {
   every id: Text {
-    if @batches.row(id) is some(saved) {
-      every gone in saved.withdrawn {
-        every letter in saved.ready { letter.row != gone.row }
+    if @batches.row(id) is some(batch) {
+      every gone in batch.withdrawn {
+        every letter in batch.ready { letter.row != gone.row }
       }
     }
   }
@@ -87,9 +87,9 @@ pub proof fn nobody_has_two_letters(state: State, a: Text, a_at: Size, b: Text, 
 pub proof fn no_withdrawn_row_is_issued(state: State, number: Int) {
   claim if state.is_valid() and state.register.letters.row(number) is some(letter) {
     state.runs.row(letter.run_id)?.decision is some(:approved(approval))
-      and state.batches.row(letter.run_id) is some(saved)
-      and saved.ready.get(number - approval.first_number) is some(source)
+      and state.batches.row(letter.run_id) is some(batch)
+      and batch.ready.get(number - approval.first_number) is some(source)
       and state.register.holds(letter.run_id, number, [source])
-      and every gone in saved.withdrawn { gone.row != source.row }
+      and every gone in batch.withdrawn { gone.row != source.row }
   }
 }

@@ -27,15 +27,15 @@ fn withdraw(
   database.write(request, caller, (state, tx) => {
     var run = decisions.pending_run(state, tx, id, :withdraw_row)
     row = body.read().row
-    var saved = state.batch_of(id)
-    is_new = saved.withdraw(row, tx.user_id) catch _ {
+    var batch = state.batch_of(id)
+    is_new = batch.withdraw(row, tx.user_id) catch _ {
       fail error.bad_request("that row is skipped, or isn't in this run")
     }
 
     if is_new {
-      run = run.with_counts_of(saved)
+      run = run.with_counts_of(batch)
       state.runs.put(id, run)
-      state.batches.put(id, saved)
+      state.batches.put(id, batch)
     }
 
     http.json_of(200, runs.view_of(id, run))
