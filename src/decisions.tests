@@ -45,3 +45,9 @@ test "running out of numbers comes before a recipient who has a letter" {
   expect approve_run(edit state, "second", proofs: []) fails Refusal.wrong_proofs
   expect approve_run(edit state, "flagged") fails Refusal.no_letters(0, 0)
 }
+
+expect Refusal.out_of_numbers.respond() fails error.Error {
+  status: 409,
+  code: "out_of_numbers",
+  ..,
+}
