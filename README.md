@@ -1,26 +1,36 @@
 # Numbered Letter Runs
 
-An HTTP service that merges a template with recipients' rows into paginated plain-text letters. It
-flags the rows that lack a value, and picks a few proofs that together show every wording in the
-run. When a supervisor approves those, the letters get consecutive reference numbers and can be
-downloaded. The runs of a mailing give each recipient one letter, however often their row is sent.
-One server serves one office.
+This is an HTTP service for an office that sends more formal letters than anyone could proofread. It
+merges a template with recipients' rows into paginated plain-text letters, and picks a few proofs
+that together show every wording in the run. One server serves one office, whose staff have three
+roles:
 
-## Running it
+1. An **author** uploads a template.
+2. A **clerk** submits the recipients' rows as a *run*. A row that can't make a sound letter, such
+   as one with no name, is *flagged* and set aside.
+3. A **supervisor** reads the proofs and approves the run. Its letters then get consecutive
+   reference numbers, and can be downloaded and reprinted.
+
+## Running the server
 
     stet build
     ADMIN_NAME=admin ADMIN_PASSWORD='a long password' tmp/main
 
 It listens on `HOST` and `PORT` (127.0.0.1:8080), and keeps its data in the folder `DATA` (data).
-The admin's account is made at the first start, and can't be removed.
+
+The admin's account is made at the first start, and can't be removed. The admin only manages the
+staff. They choose each first password and can add anyone in any role, so they have to be trusted.
 
 **Restoring an older copy of the data gives out numbers again, and can give a recipient a second
 letter.** The server can't tell that letters were issued after the copy was made.
 
-This example gives one person all three roles, and needs curl and jq:
+## Issuing your first letters
+
+Start a new server, and run these in another terminal. They need curl and jq. First the admin adds
+Ann, who has all three roles:
 
 ```sh
-api() { path=$1; shift; curl -s "127.0.0.1:8080$path" -H "Authorization: Bearer $token" "$@"; }
+api() { route=$1; shift; curl -s "127.0.0.1:8080$route" -H "Authorization: Bearer $token" "$@"; }
 log_in() {
   token=$(curl -s 127.0.0.1:8080/login -d "name=$1" -d "password=$2" | jq -r .token)
 }
@@ -29,7 +39,11 @@ log_in admin 'a long password'
 api /staff --json '{"name": "ann", "password": "her own password",
   "roles": ["author", "clerk", "supervisor"]}'
 log_in ann 'her own password'
+```
 
+As an author, she uploads a template:
+
+```sh
 cat > reminder.txt <<'END'
 Dear {{name}},
 
@@ -46,7 +60,11 @@ Please pay within 30 days.
 END
 template=$(jq -Rs '{name: "Reminder", text: ., height: 12}' reminder.txt |
   api /templates --json @- | jq -r .id)
+```
 
+As a clerk, she submits four rows and reads the run's report:
+
+```sh
 run=$(api /runs --json '{"template": "'$template'", "rows": [
   {"name": "Di", "late": true, "items": [{"what": "Rent", "amount": 1200}]},
   {"late": true, "items": []},
@@ -54,16 +72,114 @@ run=$(api /runs --json '{"template": "'$template'", "rows": [
   {"name": "Flo", "late": false, "items": [{"what": "Rent", "amount": 950}]}]}' | jq -r .id)
 
 api /runs/$run | jq '{flagged, proofs}'   # Row 2 has no name. Rows 1 and 4 are the proofs.
-api /runs/$run/proofs
+```
+
+As a supervisor, she reads the proofs and approves them by naming their rows:
+
+```sh
+api /runs/$run/proofs                     # Di's and Flo's, to proofread
 api /runs/$run/approve --json '{"proofs": [1, 4]}'
 api /runs/$run/letters                    # 00000001 to 00000003
 api /letters/00000002                     # a reprint of Ed's
 ```
 
+The last line prints this page:
+
+```text
+Dear Ed,
+
+  Water                    40.50
+  Total                    40.50
+
+This is overdue. Please pay today, quoting 00000002.
+
+Ref. 00000002                                                Page 1 of 1
+```
+
+A flagged row doesn't hold up its run, and takes no number. The clerk corrects it and sends it in a
+new run.
+
+## Writing a template
+
+| Write | For |
+|-|-|
+| `{{name}}`, `{{address.town}}` | A text or a number from the row |
+| `{{total items.amount}}`, `{{count items}}` | The exact sum of a list's field, or its length |
+| `{{… \| money}}` | Two decimal places, with commas |
+| `{{… \| left 20}}`, `{{… \| right 10}}` | Padding to a column's width |
+| `{{#if …}}`, `{{else if …}}`, `{{else}}`, `{{/if}}` | A choice of wordings |
+| `{{#each items as item}}`, `{{else}}`, `{{/each}}` | A section for each item, and one for an empty list |
+| `{{@reference}}`, `{{@page_break}}` | The letter's eight-digit number, or a new page |
+
+Each wording that a letter may use is a *branch*, and a run's proofs show every branch that its
+letters use. To try a template on one row, use `POST /templates/:id/preview`. NOTES.md has the
+limits, and the rules for rarer cases.
+
+### Missing values
+
+A value is `missing` if it's absent, null, or has nothing visible. It flags its row, even in a
+condition, so ask about an optional one with `has`, as in `{{#if has flat}}Flat {{flat}}{{/if}}`.
+
+Where `has` would look for a field inside a list, a text, a number, true or false, it flags that
+value `not_an_object`. So `has items.amount` flags a list of items: ask `count items > 0` instead.
+If that value is missing, `has` is false. A row that isn't an object is flagged `not_an_object` too,
+with an empty `field`, and gets no other flag except one on a mailing's key.
+
+### Conditions
+
+A condition is a field that's true or false (`late`), a text (`kind == "final"`, or `!=`), or a
+comparison of a field, total or count with a number (`total items.amount >= 100`). Any may begin
+with `not`.
+
+### Comparing texts
+
+When `==` or `!=` compares texts, it treats the value and the quoted text alike. U+200B, U+2060,
+U+FEFF and U+00AD are ignored, U+00A0 and U+202F count as a plain space, and what's left is trimmed.
+The two are then equal just when Unicode calls them canonically equivalent, as the two ways to write
+é are.
+
+Texts can still look the same and differ. Case, accents and the number of inner spaces matter,
+letters of different alphabets differ (Latin a and Cyrillic а), and no other invisible character is
+ignored.
+
+### Numbers
+
+A number that's added, compared as a number or shown as money may be in quotes. But a quoted one is
+flagged `not_a_number` if it may stand for another sum, which it may in two cases:
+
+- It has an exponent, as `"1.23457E+6"` does.
+- After any sign, it's one to three digits that don't start with 0, a point and exactly three
+  digits, as `"1.200"` is. To send three decimal places, leave out the quotes or add a fourth place.
+
+### Columns
+
+A value with a line that's wider than its `left` or `right` column flags its row `too_wide`. Where
+two columns' values fit but would touch, with nothing between them, so does each that fills its
+column. If there's a space between two columns, both may be filled.
+
+**Put a space between a `right` column and a `left` one that follows it.** Otherwise they touch in
+every letter, so 12 and 34 print as `1234`. A proof shows that, but it isn't flagged.
+
+### Lines and pages
+
+A value's later lines start with the spaces that begin the letter's line, so an indented address
+stays together. If its blank has a column, they start at that column's left edge instead, and each
+is padded.
+
+Where an `else`, an `else if` or a closing tag is on a line that has only section tags, what's
+printed after it starts a new line. If the letter's line so far is empty or only spaces, it's
+dropped, so that never makes a blank line. An opening tag starts no line, and nor does a tag that
+shares its line with wording or a blank.
+
+Long lines are wrapped. Each page has a footer with the reference and "Page 1 of 2", and ends with
+a form feed.
+
 ## Mailings
 
-A mailing's `key` is the field that identifies a recipient, such as `account` or `tenant.id`. Send
-each run with the mailing's id, and you can correct a file and send all of it again:
+A *mailing* is a group of runs that gives each recipient one letter, however often their row is
+sent. Its `key` is the field that identifies a recipient, such as `account` or `tenant.id`. Send
+each run with the mailing's id, and you can correct a file and send all of it again. This goes on
+from the example above:
 
 ```sh
 mailing=$(api /mailings --json '{"name": "January", "key": "account"}' | jq -r .id)
@@ -88,26 +204,22 @@ api '/letters?recipient=A2'
 ```
 
 A row's recipient is its key's value, as a plain blank would print it. Two are the same just when
-they're equal by the rule for texts under Templates, so 17 and "17" are, and "017" differs. Each row
-gets the first of these that applies:
+they're equal by the rule under Comparing texts, so 17 and "17" are, and "017" differs. A stand-in
+key, such as `N/A`, is one recipient, so only one of the people who share it gets a letter.
+
+Each row gets the first of these that applies:
 
 1. Its key is unusable. It's flagged as that blank would be, or `too_long` past 200 bytes.
-2. Its recipient has a letter in this mailing. It's skipped, whatever else it holds.
+2. Its recipient has a letter in this mailing. It's *skipped*, whatever else it holds.
 3. Another row of the run has the same recipient. Each of them is flagged `duplicate`.
 4. It's merged as in any run.
-
-A stand-in key, such as `N/A`, is one recipient, so only one of those who share it gets a letter.
 
 A flag on the key comes before the row's other flags. A mailing's run shows `mailing` and
 `skipped_count`, and its report lists `skipped` and gives each row's `recipient`.
 
-A pending run reserves nobody. If any of its drafts is for someone who has since had a letter in the
-mailing, approval gets 409 `already_issued` with those `rows`, and issues nothing. Withdraw those
-rows, or reject the run and send its rows again.
-
-`outstanding` lists those who have no letter and are in a run that isn't rejected. Each has their
-latest such `run`, their first `row` in it, and a `status` of `flagged` or `pending`. A row with no
-usable key names nobody, so it's only in its run's report.
+A mailing's `outstanding` lists those who have no letter and are in a run that isn't rejected. Each
+has their latest such `run`, their first `row` in it, and a `status` of `flagged` or `pending`. A
+row with no usable key names nobody, so it's only in its run's report.
 
 ## Withdrawing a row
 
@@ -128,18 +240,28 @@ The run then shows `withdrawn_count`, and its report lists `withdrawn` in row or
 rows keep their row numbers, wording and flags, even `duplicate`. In a mailing, it counts for
 neither `outstanding` nor `already_issued`.
 
-Its recipient may be in another run of that mailing, but only the office knows why they were
-withdrawn, so the supervisor has to say that they should get the letter. An approval's `reinstate`
-has to list each ready row whose recipient was withdrawn from another of the mailing's runs, even a
-rejected one. Otherwise it gets 409 `was_withdrawn` with all of those `rows`, and issues nothing.
-Reinstate them, as in `{"proofs": [1], "reinstate": [2]}`, or withdraw them from this run too. Other
-numbers in `reinstate` are ignored.
-
 If the row was a proof, others are picked to show its wordings that are still in use, and an
 approval has to name the new list. Otherwise the proofs stay as they were.
 
 Anyone but a clerk gets 403. After that, an unknown run gets 404, a decided one gets 409
 `already_decided`, and a `row` that's skipped or isn't in the run gets 400.
+
+## When an approval is refused
+
+A refused approval issues nothing. It gets 409, with the first of these that applies:
+
+| `error` | Why | What to do |
+|-|-|-|
+| `already_decided` | The run has been approved or rejected | Nothing, since a decision is final |
+| `no_letters` | Every row is flagged, skipped or withdrawn | Reject the run |
+| `wrong_proofs` | `proofs` isn't the run's list of proofs | Read the proofs again, and name those |
+| `out_of_numbers` | The run would pass 99999999 | Send fewer rows, if any numbers are left |
+| `already_issued` | The recipients of its `rows` have had a letter in the mailing since the run was sent, as a pending run reserves nobody | Withdraw those rows, or reject the run and send its rows again |
+| `was_withdrawn` | The recipients of its `rows` were withdrawn from another of the mailing's runs, even a rejected one | Reinstate those rows, or withdraw them from this run too |
+
+Only the office knows why someone was withdrawn, so the supervisor has to say that they should get
+the letter after all, as in `{"proofs": [1], "reinstate": [2]}`. Unless `reinstate` lists each such
+ready row, the refusal names all of them. Other numbers in it are ignored.
 
 ## Routes
 
@@ -165,148 +287,123 @@ Anyone but a clerk gets 403. After that, an unknown run gets 404, a decided one 
 | `GET /healthz` | anyone | Whether it's up |
 
 Templates, mailings, runs and a recipient's letters are listed newest first. Pass `?limit=`, and
-`?from=` with the last reply's `next`. An error has `error` and `message`. Send an `Idempotency-Key`
-header with `POST /runs`, and a retry won't make a second run. A key is one clerk's, and lasts 24
-hours.
+`?from=` with the last reply's `next`. An error has `error` and `message`.
 
-## Templates
+Send an `Idempotency-Key` header with `POST /runs`, and a retry won't make a second run. A key is
+one clerk's and lasts 24 hours, so the same request from another clerk, or after that, makes a new
+run.
 
-| Write | For |
-|-|-|
-| `{{name}}`, `{{address.town}}` | A text or a number from the row |
-| `{{total items.amount}}`, `{{count items}}` | The exact sum of a list's field, or its length |
-| `{{… \| money}}` | Two decimal places, with commas |
-| `{{… \| left 20}}`, `{{… \| right 10}}` | Padding to a column's width |
-| `{{#if …}}`, `{{else if …}}`, `{{else}}`, `{{/if}}` | A choice of wordings |
-| `{{#each items as item}}`, `{{else}}`, `{{/each}}` | A section for each item, and one for an empty list |
-| `{{@reference}}`, `{{@page_break}}` | The letter's eight-digit number, or a new page |
+## What's proved
 
-A condition is a field that's true or false (`late`), a text (`kind == "final"`, or `!=`), or a
-comparison of a field, total or count with a number (`total items.amount >= 100`). Any may begin
-with `not`. A value that's missing flags its row, even in a condition, so ask about an optional one
-with `has`, as in `{{#if has flat}}Flat {{flat}}{{/if}}`.
+The compiler proves these for every input. They take the store and the libraries on trust, and rely
+on the jobs that are listed under What's only tested. They follow the data from an empty store, so
+they also trust whatever an older version saved.
 
-Where `has` would look for a field inside a list, a text, a number, true or false, it flags that
-value `not_an_object`. So `has items.amount` flags a list of items: ask `count items > 0` instead.
-If that value is missing, `has` is false. A row that isn't an object gets just that flag, with an
-empty `field`, after any on a mailing's key.
+**Proofs and rows**
 
-A value with a line that's wider than its `left` or `right` column flags its row `too_wide`. Where
-two columns' values fit but would touch, with nothing between them, so does each that fills its
-column. Put a space between two columns, and both may be filled. A `right` column straight before a
-`left` one touches it in every letter, so 12 and 34 print as `1234`. That isn't flagged, since a
-proof shows it, so always put a space between those two.
+- Every branch that a run's letters go through is in one of its proofs, before and after any
+  withdrawal. No two sections of a template count as one branch.
+- Each proof has a branch that no other does, though a smaller set of proofs may exist.
+- Each row is just one of ready, flagged, skipped and withdrawn, and its letter or its flags come
+  from that row.
 
-A value's later lines start with the spaces that begin the letter's line, so an indented address
-stays together. If its blank has a column, they start at that column's left edge instead, and each
-is padded.
+**Merging**
 
-A number that's added, compared as a number or shown as money may be in quotes. But a quoted one is
-flagged `not_a_number` if it may stand for another sum: if it has an exponent, as `"1.23457E+6"`
-does, or if after any sign it's one to three digits that don't start with 0, a point and exactly
-three digits, as `"1.200"` is. So to send a number with three decimal places, leave out the quotes
-or add a fourth place.
-
-When `==` or `!=` compares texts, it treats the value and the quoted text alike. U+200B, U+2060,
-U+FEFF and U+00AD are ignored, U+00A0 and U+202F count as a plain space, and what's left is trimmed.
-The two are then equal just when Unicode calls them canonically equivalent, as the two ways to write
-é are. Texts can still look the same and differ: case, accents and the number of inner spaces
-matter, letters of different alphabets differ (Latin a and Cyrillic а), and no other invisible
-character is ignored.
-
-Where an `else`, an `else if` or a closing tag is on a line that has only section tags, what's
-printed after it starts a new line. If the letter's line so far is empty or only spaces, it's
-dropped, so that never makes a blank line. An opening tag starts no line, and nor does a tag that
-shares its line with wording or a blank.
-
-Long lines are wrapped. Each page has a footer with the reference and "Page 1 of 2", and ends with
-a form feed. NOTES.md has the finer rules and the limits.
-
-## What's proved, and what's tested
-
-These are proved, taking the store and the libraries on trust. Each says where its own proof stops,
-and the gaps that they share come after the list.
-
-- **Every branch that a run's letters go through is in one of its proofs,** before and after any
-  withdrawal. Each proof has a branch that no other does, though a smaller set may exist. No two
-  sections of a template count as one branch. Which proofs stay after a withdrawal is only tested.
-- **Each row is just one of ready, flagged, skipped and withdrawn,** and its letter or its flags
-  come from that row.
-- **A row makes a letter just when it's an object with a usable value for each blank, condition and
-  list that it reaches,** no columns run together, and the letter is neither too long nor empty. A
-  mailing's rules and a withdrawal can still hold it back. A value that's absent, null or all spaces
-  is never usable. Which columns run together, which quoted numbers are refused, the finer rules on
-  values, the field that a flag names and the limit on a whole run's size are only tested.
-- **No line of a value in a newly merged letter is wider than its column.**
-- **`has` flags its row just when it would look for a field in a list, a visible text, a number,
-  true or false.** A row that isn't an object gets just `not_an_object`, after any flag on its key.
-- **A withdrawn row's letter is never issued, whichever route runs.** That's about one row of one
-  run. That its recipient only gets a letter from another of the mailing's runs if the approval
-  reinstates them is checked at every change, and finding who was withdrawn is only tested.
-- **Only a clerk withdraws a row,** in their own name and while its run is pending. It stays
-  withdrawn, and the other rows' drafts and flags stay as they were. Any ready or flagged row can be
-  withdrawn, and a repeat changes nothing.
-- **A mailing's rows follow the four rules under Mailings,** with a key's flag first. Which problem
-  an unusable key is flagged with is only tested.
-- **No recipient is issued two letters in one mailing, whichever route runs.** That each of a
-  mailing's drafts has a recipient is checked as its run is saved.
-- **The reference beside a skipped row is that recipient's own letter in that mailing.** Who is
-  `outstanding`, `issued_count` and the search for a recipient's letters are only tested.
-- **A letter is its template's wording, with each value in its blank's place.** A plain blank gets
-  the text or number of its own field. Only spaces go before a value's later lines, and how many is
-  only tested. So are what a total, a count or `money` prints, and the answer to a comparison of
-  numbers.
-- **Two usable values that count as the same text get the same answer** from every comparison with a
+- Merging a row gives a letter just when the row is an object with a usable value for each blank,
+  condition and list that it reaches, no columns run together, and the letter is neither too long
+  nor empty. A value that's absent, null or all spaces is never usable.
+- A letter is its template's wording, with each value in its blank's place. A plain blank gets the
+  text or number of its own field, and only spaces go before a value's later lines.
+- No line of a value in a newly merged letter is wider than its column.
+- `has` flags its row just when it would look for a field in a list, a visible text, a number, true
+  or false. A row that isn't an object gets just `not_an_object`, after any flag on its key.
+- Two usable values that count as the same text get the same answer from every comparison with a
   quoted text.
-- **Where a tag starts a new line, what follows it is at the start of one,** and the line so far is
-  dropped just if it has nothing visible. Which tags start a line is only tested.
-- **Wrapping and paging lose, add and reorder nothing but white space,** apart from adding the
-  footers and dropping pages with nothing visible. This isn't proved of a letter that has a byte
-  order mark (U+FEFF) in it. Where lines and pages break, the spaces between words and in columns,
-  and that the footer shows the reference and the page number are only tested.
-- **Issued numbers are exactly 1 to the last one,** whichever route runs, and no two are printed
+- Where a tag starts a new line, what follows it is at the start of one, and the line so far is
+  dropped just if it has nothing visible.
+- In a letter with no byte order mark (U+FEFF), wrapping and paging lose, add and reorder nothing
+  but white space, apart from adding the footers and dropping pages with nothing visible.
+
+**Approvals and numbers**
+
+- Whichever route runs, a letter is only issued as a supervisor approves its run.
+- An approval has to name each of the proofs, and gives the next numbers.
+- A pending run's approval is refused for `no_letters`, `wrong_proofs`, `out_of_numbers` or
+  `already_issued` just when that's the first to apply, and the last names just the rows concerned.
+  Failing those, it can only be refused as `was_withdrawn`, over a row that it doesn't reinstate. It
+  reinstates no row that it didn't name.
+- Whichever route runs, the issued numbers are exactly 1 to the last one, and no two are printed
   alike.
-- **An approved run's numbers hold its own letters, whichever route runs.** They're all of the
-  drafts that were saved with it and weren't withdrawn, in order, each with its number filled in,
-  and there are no other letters.
-- **A letter is only issued as a supervisor approves its run,** whichever route runs.
-- **An approval has to name each of the proofs, and gives the next numbers.** If it names just the
-  proofs, a pending run is only refused if it has no letters, the numbers would run out, or a draft
-  is for someone with a letter in its mailing. That last refusal names just those drafts' rows.
-  Failing those, it can only be refused as `was_withdrawn`, over a row that it doesn't reinstate,
-  and which rows that names is only tested. It reinstates no row that it didn't name.
-- **Templates, mailings, skipped rows, decisions and issued letters never change,** whichever route
-  runs, and a run's drafts and proofs only change by a withdrawal. A template, a run and a decision
-  each name the person who made them.
-- **A reprint is the letter's saved text, and a run's download is all of its letters, in order.**
-  The reference beside a row in a report is that of the row's own letter, and the proofs that are
-  sent are the saved drafts. Any clerk or supervisor gets them. The rest of a report is only tested,
-  including its lists of proofs, flags and withdrawn rows.
-- **Only clerks and supervisors can read anything about mailings, runs or letters.** Anyone else's
+- Whichever route runs, an approved run's numbers hold its own letters. They're all of the drafts
+  that were saved with it and weren't withdrawn, in order, each with its number filled in, and there
+  are no other letters.
+
+**Mailings and withdrawals**
+
+- A mailing's rows follow the four rules under Mailings, with a key's flag first.
+- Whichever route runs, no recipient is issued two letters in one mailing.
+- The reference beside a skipped row is that recipient's own letter in that mailing.
+- Whichever route runs, a withdrawn row's own letter is never issued.
+- Only a clerk withdraws a row, in their own name and while its run is pending. It stays withdrawn,
+  and the other rows' drafts and flags stay as they were. Any ready or flagged row can be withdrawn,
+  and a repeat changes nothing.
+
+**Records and who sees them**
+
+- Whichever route runs, templates, mailings, skipped rows, decisions and issued letters never
+  change, and a run's drafts and proofs only change by a withdrawal. A template, a run and a
+  decision each name the person who made them.
+- A reprint is the letter's saved text, and a run's download is all of its letters, in order. The
+  reference beside a row in a report is that of the row's own letter, and the proofs that are sent
+  are the saved drafts. Any clerk or supervisor gets them.
+- Only clerks and supervisors can read anything about mailings, runs or letters. Anyone else's
   replies, even refusals, are the same whatever those hold. That covers the reads that
-  src/privacy.stet lists, which are all of today's, and says nothing of timing. That writes and the
-  log give nothing away is only tested.
-- **Only the admin gives out roles.** Signing in and passwords are only tested.
+  src/privacy.stet lists, which are all of today's.
+- Only the admin gives out roles.
 
-Those rules rely on three jobs that are only tested:
+## What's checked as the server runs
 
-- **Reading a template.** The proofs start once its text has been parsed. It's only tested that this
-  finds the wording, blanks, conditions and sections that the author wrote.
-- **Deciding who a row is for, and which texts are the same.** It's only tested that a row's
-  recipient is its key's value, and that recipients and quoted texts are compared by the rule under
-  Templates. So is which characters outside ASCII count as visible.
-- **Handling a request.** It's only tested that each route hands the real caller and inputs to the
-  proved code, saves the result and sends it. That includes merging a run from the rows, template,
-  mailing and page size that were asked for, accepting and saving a clerk's withdrawal, and the
-  order of refusals.
+Every change to the saved data is checked against the rules in src/state_rules.stet, and one that
+breaks a rule saves nothing. Most of those are proved as well, but these two are only checked:
 
-The rules about saved data are also checked at every change, except that a letter's text and
-recipient are its draft's, which is only proved. The proofs follow the data from an empty store, so
-they take on trust whatever an older version saved.
+- Someone who was withdrawn only gets a letter from another of the mailing's runs if the approval
+  reinstates them.
+- A mailing's run belongs to a mailing that exists, and each of its drafts has a recipient.
 
-Simultaneous approvals and withdrawals, crashes and disk faults are only tested. So is the largest
-run, which takes about a second and 350 MB, and little more in a mailing that has issued 100,000
-letters. Showing a mailing reads all of its runs that aren't rejected, at about 0.1 s for each of
-the largest. Each withdrawal saves its run's drafts again while other writes wait, which takes about
-0.4 s for the largest, or a second and 900 MB if its letters are nothing but references. Nothing is
-proved about time or memory.
+That a letter's text and recipient are its draft's is proved, and isn't checked again.
+
+## What's only tested
+
+The proofs above rely on these three jobs:
+
+- **Reading a template** finds the wording, blanks, conditions and sections that the author wrote.
+- **Deciding who a row is for, and which texts are the same,** follows the rules under Mailings and
+  Comparing texts. That includes which characters outside ASCII count as visible.
+- **Each route** hands the real caller and inputs to the proved code, saves the result and sends it.
+  That includes merging a run from the rows, template, mailing and page size that were asked for,
+  accepting and saving a clerk's withdrawal, wording each refusal, and the order of the other
+  refusals.
+
+No proof covers the rest, which is only tested too:
+
+- **Values.** Tests cover which quoted numbers are refused, the finer rules on values, the field
+  that a flag names, what a total, a count or `money` prints, and how numbers compare.
+- **Layout.** Tests cover which columns run together, how far a value's later lines are indented,
+  which tags start a line, where lines and pages break, the spaces between words and in columns, the
+  footer's text, and letters with a byte order mark.
+- **Runs.** Tests cover the limit on a run's size, which proofs stay after a withdrawal, and the
+  rest of a report, including its lists of proofs, flags and withdrawn rows.
+- **Mailings.** Tests cover which problem an unusable key is flagged with, finding who was withdrawn
+  and so which rows `was_withdrawn` names, `outstanding`, `issued_count`, and the search for a
+  recipient's letters.
+- **Privacy.** Tests cover signing in and passwords, and that writes and the log give nothing away.
+  Nothing covers what the timing of a reply might show.
+- **Failures.** Tests cover simultaneous approvals and withdrawals, crashes and disk faults.
+
+Nothing is proved about time or memory. The largest run takes about a second and 350 MB, and little
+more in a mailing that has issued 100,000 letters. Showing a mailing reads all of its runs that
+aren't rejected, at about 0.1 s for each of the largest. Each withdrawal saves its run's drafts
+again while other writes wait, which takes about 0.4 s for the largest, or a second and 900 MB if
+its letters are nothing but references.
+
+`stet prove` runs the proofs, and `stet test --scripts` runs the tests.
