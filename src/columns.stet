@@ -66,37 +66,35 @@ fn unpadded_edge(line: Str, width: Int, field: fn() -> Text) -> Edge {
 
 // ## Padding
 
+// The filters take turns on the whole value, so the rest cost little once one has made it too long.
 fn padded(value: Str, filters: [Filter]) -> Text {
   claim ink(result) == ink(value)
 
-  var out = "", rest = value
+  var text = copy value
+  for filter in filters { text = padded_by(text, filter) }
+
+  text
+}
+
+fn padded_by(text: Str, filter: Filter) -> Text {
+  claim ink(result) == ink(text)
+
+  var out = "", rest = text
 
   // Padding can make a value a hundred times longer, so stop once no letter could hold it.
   while out.size + rest.size <= layout.max_text_bytes {
-    invariant ink(out) + ink(rest) == ink(value)
+    invariant ink(out) + ink(rest) == ink(text)
 
     (line, after) = rest.cut('\n')
-    out.add(padded_line(line, filters))
+    if filter is :right(width) { out.add(padding(line, width)) }
+    out.add(line)
+    if filter is :left(width) { out.add(padding(line, width)) }
+
     rest = after else return out
     out.add("\n")
   }
 
   out + rest
-}
-
-fn padded_line(line: Str, filters: [Filter]) -> Text {
-  claim ink(result) == ink(line)
-
-  var text = copy line
-  for filter in filters {
-    match filter {
-      :left(width) => text.add(padding(text, width))
-      :right(width) => text = padding(text, width) + text
-      :money => {}
-    }
-  }
-
-  text
 }
 
 fn padding(line: Str, width: Int) -> Text {
